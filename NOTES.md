@@ -1,0 +1,34 @@
+# Notes
+
+## Open questions
+The brief doesn't settle these. Each says what the app does until the owner decides otherwise.
+
+- **Is there any grace?** No. "By 9:30" means 9:30:00, and a post one second later is a minute late.
+- **May only an incident's owner post on it?** No, any responder may, since the brief has colleagues posting over each other. The owner is who answers for the next promise.
+- **Can a closed incident be reopened, or a typo be corrected?** No. A correction is another post, and a relapse is another incident.
+- **How far off may a promise be?** Seven days, so that a mistyped date can't make an incident look on time for a year.
+- **Should visitors see who is responding?** They don't. The service speaks with one voice.
+
+## Rules that always hold
+
+### Who may see and do what
+- A **visitor** needs no account. They see every incident, every post and the record of promises, and can change nothing.
+- A visitor never learns who is on the team, who wrote or has read a post, who owns an incident, or what a handover said.
+- A **responder** sees all of that but others' reading, opens incidents, and posts on any open one.
+- A **manager** is a responder who can also hand an incident over, and invite or disable responders.
+- An **admin** is a manager who also gives out roles. Nobody joins without an invitation.
+
+### Promises
+- Every post either closes the incident or names a future time for the next one.
+- An incident's first post makes a promise, and nothing follows the post that closes it.
+- A new post answers the promise that was outstanding, and carries the time at which the server saved it.
+- A new post never erases lateness that has been run up.
+- Nothing that has been published is ever edited or removed.
+- Nobody publishes on an incident until they've read every post that colleagues have made on it.
+- Whoever opens an incident owns it, until a manager hands it to someone else. A handover never moves the promise.
+
+## Other rules that a user would notice
+- A promise is kept if the next post, even a closing one, comes at or before its time.
+- A promise counts as missed as soon as its time has passed, whether or not anyone has posted since.
+- Each missed promise's wait is rounded up to a whole minute, and an incident's minutes are the sum of those.
+- A promised time is a whole minute. "In 15 minutes", sent at 9:00:40, promises 9:15.
