@@ -1,0 +1,51 @@
+// An incident and its posts, as they're saved and as everyone sees them. All of this is public.
+import json { Json }
+
+// A form shows the message that follows each `where`.
+pub type Title = Text
+  where not it.is_blank() and it.char_count() <= 120, "Say what's wrong, in up to 120 characters."
+
+pub type PostText = Text
+  where not it.is_blank() and it.char_count() <= 2_000,
+    "Say what you know, in up to 2,000 characters."
+
+pub table Stage | label: Str {
+  investigating | "Investigating"
+  identified    | "Identified"
+  monitoring    | "Monitoring"
+  resolved      | "Resolved"
+}
+
+// These go from the mildest to the worst.
+pub table Impact | label: Str {
+  degraded       | "Degraded"
+  partial_outage | "Partial outage"
+  major_outage   | "Major outage"
+}
+
+pub data Post {
+  at: Moment,
+  text: PostText,
+  stage: Stage,
+  impact: Impact,
+  was_due: Moment?,   // When this post had been promised for. The first wasn't promised.
+  next_due: Moment?,  // When it promises the next one for.
+} where if next_due is some(due) { stage != :resolved and due > at } else { stage == :resolved }
+
+// The posts are in the order that they were published.
+pub data Incident { title: Title, posts: List<Post> } where posts.size > 0
+
+// Visitors are sent these whole, so anything that's only for the team belongs in another table.
+pub Post is Json
+pub Incident is Json
+
+pub fn Incident.latest(self) -> read Post { @posts[@posts.size - 1] }
+
+// The promise that's outstanding. Only a closed incident has none.
+pub fn Incident.next_due(self) -> Moment? { @latest().next_due }
+
+pub fn Incident.opened_at(self) -> Moment { @posts[0].at }
+
+pub fn Incident.closed_at(self) -> Moment? {
+  if @next_due() is none { @latest().at } else { none }
+}
