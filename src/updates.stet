@@ -1,0 +1,81 @@
+// Turns what a responder has written into a post, or says why it can't be one.
+import calls
+import ../share/incident { Impact, Incident, Post, PostText, Stage, Title }
+import ../share/promises { tally }
+
+// "In 15 minutes" is counted from when the server gets it, so it doesn't matter how long the post
+// took to write, or whether the responder's clock is right.
+pub type Deadline = in_minutes(Int) | at(Moment)
+
+pub data Update { text: PostText, stage: Stage, impact: Impact, next: Deadline? }
+
+const longest_promise = 24h * 7
+
+pub fn opened_with(title: Title, update: Update, now: Moment) -> Incident {
+  claim if succeeds { result.next_due() is some(due) and due > now }
+
+  if update.stage == :resolved {
+    fail calls.invalid("An incident's first post has to promise another, so it can't close it.")
+  }
+
+  Incident { title, posts: [new_post(update, none, now)] }
+}
+
+pub fn answered_with(incident: Incident, update: Update, now: Moment) -> Incident {
+  // Whatever a post says or promises, the lateness that customers have seen stays on the record.
+  claim if succeeds {
+    tally(result, now).minutes_late == tally(incident, now).minutes_late
+  }
+
+  claim if succeeds { tally(result, now).missed == tally(incident, now).missed }
+
+  // It earns one kept promise if it's in time, and none if it isn't.
+  claim if succeeds and incident.next_due() is some(due) {
+    tally(result, now).kept == tally(incident, now).kept + (if now <= due { 1 } else { 0 })
+  }
+
+  // However late an incident is, it can still be closed.
+  claim if incident.next_due() is not none and update.stage == :resolved and update.next is none {
+    succeeds
+  }
+
+  was_due = incident.next_due() else fail calls.invalid(
+    "This incident has been closed. If the problem is back, open a new one."
+  )
+  var posts = incident.posts
+  posts.push(new_post(update, was_due, now))
+  Incident { title: incident.title, posts }
+}
+
+fn new_post(update: Update, was_due: Moment?, now: Moment) -> Post {
+  Update { text, stage, impact, next } = update
+  if stage == :resolved and next is not none {
+    fail calls.invalid("A post that closes an incident can't promise another.")
+  }
+
+  if stage != :resolved and next is none {
+    fail calls.invalid("Say when you'll post next, or close the incident.", field: "next")
+  }
+
+  next_due: Moment? = if next is some(deadline) { promised_time(deadline, now) } else { none }
+  Post { at: now, text, stage, impact, was_due, next_due }
+}
+
+// This is a whole minute, so that the time that visitors read is exactly the time that's owed.
+fn promised_time(deadline: Deadline, now: Moment) -> Moment {
+  asked = match deadline {
+    :in_minutes(count) => now + 1m * count
+    :at(time) => time
+  }
+
+  due = asked.round_down(1m)
+  if due <= now {
+    fail calls.invalid("That time has already passed. Promise a later one.", field: "next")
+  }
+
+  if due - now > longest_promise {
+    fail calls.invalid("Promise a time within the next 7 days.", field: "next")
+  }
+
+  due
+}
