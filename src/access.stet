@@ -1,5 +1,7 @@
 // Who may see and do what. Queries and mutations get their rows from these functions, and don't
 // test the user themselves.
+import calls
+import server/backend { Tx }
 import ../share/incident { Incident }
 import ./state { State }
 
@@ -8,4 +10,16 @@ import ./state { State }
 // The open incidents and their ids, starting with the one whose promise falls due soonest.
 pub fn open_incidents(db: State) -> List<(Text, Incident)> {
   db.incidents.all_by(it => it.next_due).to_list()
+}
+
+pub fn incident(db: State, id: Str) -> Incident {
+  db.incidents.get(id) else fail calls.not_found("There's no such incident.")
+}
+
+// ## What the team may do
+
+// Any responder may post on any incident, whoever owns it. A visitor or a job has no id.
+pub fn author_id(tx: Tx) -> Text {
+  if tx.user_id == "" { fail calls.refusal(:signed_out) }
+  tx.user_id
 }

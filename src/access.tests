@@ -4,21 +4,22 @@ import server/two_worlds
 import ./account { signed_in }
 import ./main { play }
 import ./people { invited }
+import ./posting { opened }
+import ./updates { promising }
 
-// This fails if a user can see or change what's another's, or use what's only for staff. It finds
-// each export by itself, so keep it when you replace the example. If the app is meant to share
-// something, list that here.
+// The whole team works on the same incidents, so those routes are listed as shared. This finds each
+// export by itself, and fails if a visitor or a lower role can use one that isn't listed for them.
 test "each route keeps users apart" with scenarios {
   set_time_limit(5m)
   access_test.run(play, set_up_users, [
     :shared("/_calls/reset/*"),
     :shared("/_calls/status/*"),
+    :shared("/_calls/posting/*"),
   ])
 }
 
 // The test above lets a `:shared` route send anything. This one plays a scene twice, changing only
-// a secret, and fails if any route then sends an outsider something different. Copy it for each
-// thing that your app hides, such as a private title or a bid.
+// a secret, and fails if any route then sends an outsider something different.
 test "only a manager can tell what a responder's email address is" with scenarios {
   set_time_limit(5m)
   two_worlds.run(play, worlds => {
@@ -29,10 +30,15 @@ test "only a manager can tell what a responder's email address is" with scenario
       () => admin.post_call(Server.people.invite("Ann", "ann@example.com", :responder)),
       () => admin.post_call(Server.people.invite("Ann", "amy@example.com", :responder)),
     )
+    bo.send(Server.posting.publish(opened(bo, 30), promising(30)))
   })
 }
 
 // List what a lower role may use after `except`, so that a route that's added later is refused too.
+const only_for_the_team = """
+  /_calls/* except /_calls/status/* /_calls/reset/* /_calls/account/sign_in /_calls/sign_out
+  """
+
 const only_for_admins = """
   /_calls/people/* except /_calls/people/list /_calls/people/invite /_calls/people/withdraw
   /_calls/people/set_disabled
@@ -45,11 +51,13 @@ fn set_up_users(name: Str) -> Customer {
   expect signed_out.post("/_calls/sign_out", "").status() == 204
   ((manager, _), (leaver, leaver_id)) =
     (invited("manager-{name}", :manager), invited("left-{name}", :manager))
+  id = opened(user, 30)
+  user.send(Server.posting.publish(id, promising(30)))
   Customer {
     people: [user],
     staff: [copy admin, copy manager],  // They may see every user's data.
     staff_only: ["/_calls/people/*"],
-    refused: [(signed_out, "/_calls/account/my_name"), (manager, only_for_admins)],
+    refused: [(signed_out, only_for_the_team), (manager, only_for_admins)],
     leavers: [(leaver, admin.new_call(Server.people.set_disabled(leaver_id, true)))],
   }
 }

@@ -1,10 +1,11 @@
-// What the server saves, and the rules that it follows. Rows are held in memory, and each change is
-// synced to a log on disk before the reply is sent.
+// What the server saves. Rows are held in memory, and each change is synced to a log on disk before
+// the reply is sent.
 import server/members
 import server/saved_state
 import server/store
 import ../share/incident { Incident }
 import ./roles { Role }
+import ./rules
 
 // A form shows the message that follows each `where`.
 pub type UserName = Text
@@ -21,10 +22,14 @@ pub IncidentIndexes is store.Indexes<Text, Incident> {
 }
 
 pub type State {
-  // By user id. Show these to others, and not email addresses.
-  pub names: store.Table<Text, UserName> = store.Table(),
-  // by id
   pub incidents: store.Table<Text, Incident, store.InMemory, IncidentIndexes> = store.Table(),
+
+  // The rest is only for the team.
+  pub names: store.Table<Text, UserName> = store.Table(),  // by user id
+  pub owners: store.Table<Text, Text> = store.Table(),     // a user id, by incident id
+
+  // A user id, by the incident's id and the post's position in it.
+  pub authors: store.Table<(Text, Int), Text> = store.Table(),
 }
 
 pub State is store.Tables
@@ -47,16 +52,53 @@ pub State is saved_state.Stored {
   keeps_jobs = true
   staff_role = Role.manager.rank()  // The lowest rank for an export that takes `Staff`.
 
-  // This runs after every change, whichever mutation, job or sign-up made it. If a rule is broken,
-  // nothing is saved. To add a rule, copy one of these, and test it in state.tests.
+  // This runs after every change, whichever mutation or job made it. If a rule is broken, nothing
+  // is saved, and each `proved require` shows that no change breaks the rule above it.
   fn rules(before: State, after: State, edit tx: saved_state.Tx) {
-    // A new table won't compile until it's listed here. Give it a rule, or write `name: _`.
-    State { names, incidents: _ } = after
+    // A new table won't compile until it's listed here, as a reminder to give it a rule.
+    State { incidents: _, names: _, owners: _, authors: _ } = after
 
-    only_own_name = names.all_changes(before.names, (member_id, _, _) => member_id == tx.user_id)
+    kept_intact = tx.keeps_rule(
+      "nothing that's published is edited or removed",
+      rules.posts_stay_intact(before, after),
+    )
+    proved require kept_intact
+
+    kept_answer = tx.keeps_rule(
+      "a new post answers the outstanding promise, now",
+      rules.post_answers_promise(before, after, tx.now),
+    )
+    proved require kept_answer
+
+    kept_open = tx.keeps_rule(
+      "an incident begins open, and nothing follows its close",
+      rules.incident_is_open(before, after),
+    )
+    proved require kept_open
+
+    kept_lateness =
+      tx.keeps_rule("lateness is never erased", rules.lateness_stays(before, after, tx.now))
+    proved require kept_lateness
+
+    kept_signed = tx.keeps_rule(
+      "a post is signed for good by whoever made it",
+      rules.post_is_signed(before, after, tx),
+    )
+    proved require kept_signed
+
+    kept_opener =
+      tx.keeps_rule("whoever opens an incident owns it", rules.opener_owns(before, after, tx))
+    proved require kept_opener
+
+    kept_owner = tx.keeps_rule(
+      "only a manager can change an incident's owner",
+      rules.manager_changes_owner(before, after, tx),
+    )
+    proved require kept_owner
+
     tx.guard_rule(
       "only a manager can set someone else's name",
-      only_own_name or tx.role >= Role.manager.rank(),
+      rules.manager_names_others(before, after, tx),
     )
   }
 }

@@ -1,0 +1,71 @@
+// These call the server directly, as anyone could.
+import server/scenarios { TestClient, anonymous, kill, start, wait }
+import ../share/promises { Tally, tally }
+import ./main { play }
+import ./people { invited }
+import ./status
+import ./updates { closing, promising }
+
+with scenarios
+
+// Opens an incident whose next update is due in `minutes`, and returns its id.
+pub fn opened(responder: TestClient, minutes: Int, title: Title = "Checkout is failing") -> Text {
+  responder.send(Server.posting.open(title, promising(minutes)))
+}
+
+// What a visitor is sent.
+pub fn published(id: Str) -> Incident { anonymous().send(Server.status.incident(id)) }
+
+test "a late post stays on the record, whatever follows it" {
+  play(() => {
+    (ann, _) = invited("ann")
+    id = opened(ann, 15)
+    wait(21m)
+    ann.send(Server.posting.publish(id, promising(120)))
+    ann.send(Server.posting.publish(id, closing()))
+
+    // A scene starts a few seconds past the minute, so a seventh minute had begun.
+    expect tally(published(id), Clock.now()) == Tally { kept: 1, missed: 1, minutes_late: 7 }
+    expect anonymous().send(Server.status.open_incidents()).is_empty()
+    expect ann.send(Server.posting.publish(id, promising(5))) fails e
+      and e.message.contains("has been closed")
+  })
+}
+
+test "a visitor can't post, and nor can someone who has left" {
+  play(() => {
+    ((ann, ann_id), (meg, _)) = (invited("ann"), invited("meg", :manager))
+    id = opened(ann, 15)
+    meg.send(Server.people.set_disabled(ann_id, true))
+    for outsider in [anonymous(), ann] {
+      expect opened(outsider, 15) fails e and e.kind is :signed_out
+      expect outsider.send(Server.posting.publish(id, closing())) fails e and e.kind is :signed_out
+    }
+
+    expect meg.send(Server.posting.publish("no-such-id", closing())) fails e
+      and e.kind is :not_found
+  })
+}
+
+test "a promise runs late while the server is down" {
+  play(() => {
+    (ann, _) = invited("ann")
+    id = opened(ann, 15)
+    kill()
+    wait(24m)
+    start([])
+    ann.send(Server.posting.publish(id, closing()))
+    expect tally(published(id), Clock.now()) == Tally { missed: 1, minutes_late: 10 }
+  })
+}
+
+test "a post is published once, even if the server crashes or its disk fails" {
+  play(() => {
+    (ann, _) = invited("ann")
+    id = opened(ann, 15)
+    same_call = ann.with_header("idempotency-key", "second-post")
+    _ = simulate(() => same_call.post_call(Server.posting.publish(id, promising(30))))
+    same_call.send(Server.posting.publish(id, promising(30)))
+    expect published(id).posts.size == 2
+  })
+}

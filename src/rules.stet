@@ -1,0 +1,69 @@
+// What each of the rules in `State.rules` means. Each compares the saved data before a change with
+// the data after it. A row is none before it's added, and after it's removed.
+import server/saved_state { Tx }
+import ../share/promises { tally }
+import ./roles { Role }
+import ./state { State }
+
+pub fn posts_stay_intact(before: State, after: State) -> Bool {
+  after.incidents.all_changes(before.incidents, (_, old_row, new_row) => {
+    was = old_row else return true
+    incident = new_row else return false
+    incident.title == was.title
+      and incident.posts.size >= was.posts.size
+      and incident.posts[..was.posts.size] == was.posts
+  })
+}
+
+// Post's own `where` says that it either closes its incident or names a time after its own. Since
+// its own has to be now, that's a future time.
+pub fn post_answers_promise(before: State, after: State, now: Moment) -> Bool {
+  after.incidents.all_changes(before.incidents, (_, old_row, new_row) => {
+    incident = new_row else return true
+    incident.posts.size == (old_row?.posts.size else 0) + 1
+      and incident.latest().at == now
+      and incident.latest().was_due == old_row?.next_due()
+  })
+}
+
+pub fn incident_is_open(before: State, after: State) -> Bool {
+  after.incidents.all_changes(before.incidents, (_, old_row, new_row) => {
+    if old_row is some(was) { was.next_due() is not none } else { new_row?.next_due() is not none }
+  })
+}
+
+// This follows from the rules above. It's here in case one of those is ever loosened.
+pub fn lateness_stays(before: State, after: State, now: Moment) -> Bool {
+  after.incidents.all_changes(before.incidents, (_, old_row, new_row) => {
+    was = old_row else return true
+    incident = new_row else return false
+    (earlier, later) = (tally(was, now), tally(incident, now))
+    later.minutes_late >= earlier.minutes_late and later.missed >= earlier.missed
+  })
+}
+
+pub fn post_is_signed(before: State, after: State, tx: Tx) -> Bool {
+  is_signed = after.incidents.all_changes(before.incidents, (id, old_row, _) => {
+    tx.user_id != "" and after.authors.get((id, old_row?.posts.size else 0)) == tx.user_id
+  })
+
+  is_signed and after.authors.all_old_rows(before.authors, _ => false)
+}
+
+pub fn opener_owns(before: State, after: State, tx: Tx) -> Bool {
+  after.incidents.all_changes(before.incidents, (id, old_row, _) => {
+    old_row is not none or after.owners.get(id) == tx.user_id
+  })
+}
+
+pub fn manager_changes_owner(before: State, after: State, tx: Tx) -> Bool {
+  after.owners.all_changes(before.owners, (_, old_owner, new_owner) => {
+    old_owner is none or (new_owner is not none and is_manager(tx))
+  })
+}
+
+pub fn manager_names_others(before: State, after: State, tx: Tx) -> Bool {
+  is_manager(tx) or after.names.all_changes(before.names, (user_id, _, _) => user_id == tx.user_id)
+}
+
+fn is_manager(tx: Tx) -> Bool { tx.role >= Role.manager.rank() }

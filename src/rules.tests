@@ -1,0 +1,83 @@
+// These tests break each rule on purpose. The mutations never do, so nothing else would notice if a
+// rule were weakened or removed.
+import ../share/incident { Incident, Post, incident_with, minute, post_at }
+
+// Ann's incident "open" has been overdue since minute 30, and her incident "closed" is closed.
+fn sample_state() -> State {
+  var db = State {}
+  db.incidents.insert("open", incident_with([(0, 30)]))
+  db.incidents.insert("closed", incident_with([(0, 5), (9, none)]))
+  db.authors.insert(("open", 0), "ann")
+  db.owners.insert("open", "ann")
+  db
+}
+
+// The rule that this user's edit breaks at minute 40, or "" if it's allowed.
+fn broken_rule(user_id: Str, role: Role = :responder, make_edit: fn(edit State)) -> Text {
+  before = sample_state()
+  var after = copy before, tx = saved_state.fake_tx(user_id, minute(40), role.rank())
+  make_edit(edit after)
+  saved_state.run_rules(before, after, edit tx)
+  if tx.broken_rule is some(rule) { "{rule.text()}" } else { "" }
+}
+
+// Adds a post without any of the mutations' checks.
+fn force_post(edit db: State, id: Text, author_id: Text, post: Post) {
+  posts = (db.incidents.get(id)?.posts else []) + [post]
+  db.authors.put((id, posts.size - 1), author_id)
+  if posts.size == 1 { db.owners.put(id, author_id) }
+  db.incidents.put(id, Incident { title: "Checkout is failing", posts })
+}
+
+fn honest_post() -> Post { post_at(40, 60, was_due: 30) }
+
+test "honest posts are allowed" {
+  expect broken_rule("ann", db => force_post(edit db, "open", "ann", honest_post())) == ""
+  expect broken_rule("bo", db => force_post(edit db, "new", "bo", post_at(40, 60))) == ""
+}
+
+test "not even an admin can edit or remove what's published" {
+  rule = "nothing that's published is edited or removed"
+  renamed = Incident { ..incident_with([(0, 30), (40, 60)]), title: "A small hiccup" }
+  rewritten = each(incident_with([(0, 50)]), incident_with([(0, 50), (40, 60)]), renamed)
+  expect broken_rule("ann", :admin, db => db.incidents.put("open", rewritten)) == rule
+  expect broken_rule("ann", :admin, db => db.incidents.remove("closed")) == rule
+}
+
+test "a post can't be backdated, or answer a promise of its own choosing" {
+  post = each(post_at(29, 60, was_due: 30), post_at(40, 60, was_due: 45), post_at(40, 60))
+  expect broken_rule("ann", db => force_post(edit db, "open", "ann", post))
+    == "a new post answers the outstanding promise, now"
+}
+
+test "an incident begins open, and nothing follows its close" {
+  (id, post) = each(("closed", post_at(40, 60)), ("new", post_at(40, none)))
+  expect broken_rule("ann", db => force_post(edit db, id, "ann", post))
+    == "an incident begins open, and nothing follows its close"
+}
+
+test "a post is signed for good by whoever made it" {
+  rule = "a post is signed for good by whoever made it"
+  expect broken_rule("ann", db => force_post(edit db, "open", "bo", honest_post())) == rule
+  expect broken_rule("", db => force_post(edit db, "new", "", post_at(40, 60))) == rule
+  expect broken_rule("bo", db => db.authors.put(("open", 0), "bo")) == rule
+}
+
+test "whoever opens an incident owns it, until a manager says otherwise" {
+  rule = "only a manager can change an incident's owner"
+  expect broken_rule(each("ann", "bo"), db => db.owners.put("open", "bo")) == rule
+  expect broken_rule("meg", :manager, db => db.owners.remove("open")) == rule
+  expect broken_rule("meg", :manager, db => db.owners.put("open", "bo")) == ""
+  passed_on = broken_rule("ann", db => {
+    force_post(edit db, "new", "ann", post_at(40, 60))
+    db.owners.put("new", "bo")
+  })
+
+  expect passed_on == "whoever opens an incident owns it"
+}
+
+test "only a manager can set someone else's name" {
+  expect broken_rule("ann", db => db.names.put("ann", "Ann")) == ""
+  expect broken_rule("bo", db => db.names.put("ann", "Ann")) != ""
+  expect broken_rule("meg", :manager, db => db.names.put("ann", "Ann")) == ""
+}
