@@ -23,3 +23,8 @@ pub fn author_id(tx: Tx) -> Text {
   if tx.user_id == "" { fail calls.refusal(:signed_out) }
   tx.user_id
 }
+
+// Their own posts count as read, so any post after this many is a colleague's.
+pub fn read_count(db: State, user_id: Str, id: Str) -> Int {
+  db.read_counts.get((id, user_id)) else 0
+}

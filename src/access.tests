@@ -4,7 +4,7 @@ import server/two_worlds
 import ./account { signed_in }
 import ./main { play }
 import ./people { invited }
-import ./posting { opened }
+import ./posting { catch_up, opened }
 import ./updates { promising }
 
 // The whole team works on the same incidents, so those routes are listed as shared. This finds each
@@ -30,7 +30,9 @@ test "only a manager can tell what a responder's email address is" with scenario
       () => admin.post_call(Server.people.invite("Ann", "ann@example.com", :responder)),
       () => admin.post_call(Server.people.invite("Ann", "amy@example.com", :responder)),
     )
-    bo.send(Server.posting.publish(opened(bo, 30), promising(30)))
+    id = opened(bo, 30)
+    catch_up(bo, id)
+    bo.send(Server.posting.publish(id, promising(30)))
   })
 }
 
@@ -53,6 +55,7 @@ fn set_up_users(name: Str) -> Customer {
     (invited("manager-{name}", :manager), invited("left-{name}", :manager))
   id = opened(user, 30)
   user.send(Server.posting.publish(id, promising(30)))
+  catch_up(user, id)
   Customer {
     people: [user],
     staff: [copy admin, copy manager],  // They may see every user's data.

@@ -1,4 +1,5 @@
 // These call the server directly, as anyone could.
+import tasks
 import server/scenarios { TestClient, anonymous, kill, start, wait }
 import ../share/promises { Tally, tally }
 import ./main { play }
@@ -15,6 +16,10 @@ pub fn opened(responder: TestClient, minutes: Int, title: Title = "Checkout is f
 
 // What a visitor is sent.
 pub fn published(id: Str) -> Incident { anonymous().send(Server.status.incident(id)) }
+
+pub fn catch_up(responder: TestClient, id: Str) {
+  responder.send(Server.posting.mark_read(id, Seen.of(Int(published(id).posts.size))))
+}
 
 test "a late post stays on the record, whatever follows it" {
   play(() => {
@@ -66,6 +71,41 @@ test "a post is published once, even if the server crashes or its disk fails" {
     same_call = ann.with_header("idempotency-key", "second-post")
     _ = simulate(() => same_call.post_call(Server.posting.publish(id, promising(30))))
     same_call.send(Server.posting.publish(id, promising(30)))
+    expect published(id).posts.size == 2
+  })
+}
+
+test "a responder has to read a colleague's newer post, even on their own incident" {
+  play(() => {
+    ((ann, _), (bo, _)) = (invited("ann"), invited("bo"))
+    (id, other_id) = (opened(ann, 15), opened(ann, 15))
+    update = each(promising(30), closing())
+    catch_up(bo, other_id)
+    expect bo.send(Server.posting.publish(id, update)) fails e and e.message.contains("Read theirs")
+    catch_up(bo, id)
+    bo.send(Server.posting.publish(id, promising(30)))
+
+    expect ann.send(Server.posting.publish(id, update)) fails e
+      and e.message.contains("Read theirs")
+    expect ann.send(Server.posting.mark_read(id, Seen.of(each(1, 3)))) fails e
+      and e.message.contains("Read that one too")
+    catch_up(ann, id)
+    ann.send(Server.posting.publish(id, update))
+    expect published(id).posts.size == 3
+  })
+}
+
+test "of four responders who publish at once, only one gets through" {
+  play(() => {
+    team = ["ann", "bo", "cy", "di"].map(name => invited(name).0)
+    id = opened(team[0], 15)
+    for responder in team { catch_up(responder, id) }
+    replies = simulate(only: [], () => {
+      tasks.map_index(team.size, i => team[i].post_call(Server.posting.publish(id, promising(30))))
+    })
+
+    expect replies.count(reply => reply.status() == 200) == 1
+    expect replies.count(reply => reply.contains("Read theirs first")) == 3
     expect published(id).posts.size == 2
   })
 }

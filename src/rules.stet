@@ -50,6 +50,21 @@ pub fn post_is_signed(before: State, after: State, tx: Tx) -> Bool {
   is_signed and after.authors.all_old_rows(before.authors, _ => false)
 }
 
+// This looks at the count from before the change, so one change can't both read and publish.
+pub fn author_has_read(before: State, after: State, tx: Tx) -> Bool {
+  after.incidents.all_changes(before.incidents, (id, old_row, _) => {
+    was = old_row else return true
+    before.read_counts.get((id, tx.user_id)) == was.posts.size
+  })
+}
+
+pub fn reading_is_honest(before: State, after: State, tx: Tx) -> Bool {
+  after.read_counts.all_changes(before.read_counts, (key, _, count) => {
+    (id, reader_id) = key
+    reader_id == tx.user_id and (count else 0) <= (after.incidents.get(id)?.posts.size else 0)
+  })
+}
+
 pub fn opener_owns(before: State, after: State, tx: Tx) -> Bool {
   after.incidents.all_changes(before.incidents, (id, old_row, _) => {
     old_row is not none or after.owners.get(id) == tx.user_id

@@ -9,6 +9,7 @@ fn sample_state() -> State {
   db.incidents.insert("closed", incident_with([(0, 5), (9, none)]))
   db.authors.insert(("open", 0), "ann")
   db.owners.insert("open", "ann")
+  db.read_counts.insert(("open", "ann"), 1)
   db
 }
 
@@ -61,6 +62,23 @@ test "a post is signed for good by whoever made it" {
   expect broken_rule("ann", db => force_post(edit db, "open", "bo", honest_post())) == rule
   expect broken_rule("", db => force_post(edit db, "new", "", post_at(40, 60))) == rule
   expect broken_rule("bo", db => db.authors.put(("open", 0), "bo")) == rule
+}
+
+test "nobody publishes over a post that they haven't read" {
+  reads_at_once = each(false, true)
+  barged_in = broken_rule("bo", :admin, db => {
+    if reads_at_once { db.read_counts.put(("open", "bo"), 1) }
+    force_post(edit db, "open", "bo", honest_post())
+  })
+
+  expect barged_in == "nobody publishes over a post that they haven't read"
+}
+
+test "nobody reads for someone else, or in advance" {
+  rule = "nobody reads for someone else, or in advance"
+  expect broken_rule("bo", db => db.read_counts.put(("open", "bo"), 1)) == ""
+  expect broken_rule("bo", db => db.read_counts.put(("open", "bo"), 2)) == rule
+  expect broken_rule("meg", :manager, db => db.read_counts.put(("open", "bo"), 1)) == rule
 }
 
 test "whoever opens an incident owns it, until a manager says otherwise" {

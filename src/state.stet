@@ -30,6 +30,10 @@ pub type State {
 
   // A user id, by the incident's id and the post's position in it.
   pub authors: store.Table<(Text, Int), Text> = store.Table(),
+
+  // How many of an incident's posts someone has read or written, by its id and theirs. It's saved
+  // here and not in the page, so that a reload can't get a draft past a post that came meanwhile.
+  pub read_counts: store.Table<(Text, Text), Int> = store.Table(),
 }
 
 pub State is store.Tables
@@ -56,7 +60,7 @@ pub State is saved_state.Stored {
   // is saved, and each `proved require` shows that no change breaks the rule above it.
   fn rules(before: State, after: State, edit tx: saved_state.Tx) {
     // A new table won't compile until it's listed here, as a reminder to give it a rule.
-    State { incidents: _, names: _, owners: _, authors: _ } = after
+    State { incidents: _, names: _, owners: _, authors: _, read_counts: _ } = after
 
     kept_intact = tx.keeps_rule(
       "nothing that's published is edited or removed",
@@ -85,6 +89,18 @@ pub State is saved_state.Stored {
       rules.post_is_signed(before, after, tx),
     )
     proved require kept_signed
+
+    kept_read = tx.keeps_rule(
+      "nobody publishes over a post that they haven't read",
+      rules.author_has_read(before, after, tx),
+    )
+    proved require kept_read
+
+    kept_reader = tx.keeps_rule(
+      "nobody reads for someone else, or in advance",
+      rules.reading_is_honest(before, after, tx),
+    )
+    proved require kept_reader
 
     kept_opener =
       tx.keeps_rule("whoever opens an incident owns it", rules.opener_owns(before, after, tx))
