@@ -2,6 +2,9 @@
 // runs late while someone watches.
 import ./incident { Incident, Post }
 
+// A promise is "due soon" for this long before its time.
+pub const warning_time = 5m
+
 pub data Tally { kept: Int = 0, missed: Int = 0, minutes_late: Int = 0 }
 
 pub fn Tally.promise_count(self) -> Int { @kept + @missed }

@@ -1,7 +1,35 @@
 @import "stet/look";
 
-/* The build works out the page's colors from this one. `stet doc PAGE-PARTS.look` has the other settings, and the classes. */
-@palette { color: #0f766e }
+@palette { color: #2f4b9e; gray: warm }
+
+/* Beyond the brand's blue, color says how a promise stands. */
+:root {
+  --kept: light-dark(#177245, #5fd09a);
+  --soon: light-dark(#9a5200, #f5b75a);
+  --missed: light-dark(#b42318, #ff8f85);
+  --font-size: 15px;
+}
+
+main.flow { max-width: 66rem }
+h1, h2, h3 { overflow-wrap: anywhere }
+.zone { max-width: none; font-size: 0.8rem; text-align: center }
+.post-text { max-width: 68ch; line-height: 1.55; white-space: pre-line; overflow-wrap: anywhere }
+.short-form { max-width: 26rem }
+
+/* An open incident, with its promise as the stub. */
+.ticket {
+  display: grid;
+  grid-template-columns: minmax(0, 1fr) 15rem;
+  overflow: hidden;
+  border: 1px solid var(--border);
+  border-radius: 0.8rem;
+  background: var(--card);
+}
+.ticket > .stack { align-content: space-between; justify-content: space-between; grid-template-columns: minmax(0, 1fr); --gap: 0.7rem; padding: 1.2rem 1.4rem }
+.ticket h2 { font-size: 1.15rem }
+.ticket h2 a { color: inherit; text-decoration: none }
+.ticket h2 a:hover { text-decoration: underline }
+@media (width < 40rem) { .ticket { grid-template-columns: minmax(0, 1fr) } }
 
 .sign-in { width: 100%; max-width: 24rem; margin-inline: auto }
 .signed-out { visibility: hidden }

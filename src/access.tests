@@ -39,6 +39,7 @@ test "only a manager can tell what a responder's email address is" with scenario
 // List what a lower role may use after `except`, so that a route that's added later is refused too.
 const only_for_the_team = """
   /_calls/* except /_calls/status/* /_calls/reset/* /_calls/account/sign_in /_calls/sign_out
+  /_calls/account/me
   """
 
 const only_for_admins = """

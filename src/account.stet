@@ -8,10 +8,20 @@ pub type UserName = state.UserName
 
 pub fn name_of(db: State, user_id: Str) -> Text { db.names.get(user_id) else "" }
 
-export query my_name(user: User, db: State) -> Text { name_of(db, user.id) }
+pub data Me { id: Text, name: Text, is_manager: Bool, is_admin: Bool }
 
-export query is_manager(user: User) -> Bool { user.role >= Role.manager.rank() }
-export query is_admin(user: User) -> Bool { user.role >= Role.admin.rank() }
+// This is none for a visitor.
+export query me(user: User?, db: State) -> Me? by anyone {
+  member = try user
+  Me {
+    id: member.id,
+    name: name_of(db, member.id),
+    is_manager: member.role >= Role.manager.rank(),
+    is_admin: member.role >= Role.admin.rank(),
+  }
+}
+
+export query my_role(user: User) -> Role { roles.with_rank(user.role) }
 
 export mutation sign_in(edit session: Session, email: Text, password: Password) by anyone {
   safe to repeat

@@ -1,20 +1,15 @@
 // A user's own account.
 import ../../src/account
-import ./layout { Field, Layout }
+import ./layout { Field, Shell }
 
-view AccountScreen() at "/account" in Layout {
-  live is_manager = await Server.account.is_manager()
+view AccountScreen() at "/account" in Shell {
+  live role = await Server.account.my_role()
   var is_changed = false
 
   <title>"Your account"</title>
-  <nav class="row">
-    <a href="/">"Back"</a>
-    if @is_manager { <a href="/people">"People"</a> }
-    <button class="end" on.click={Server.sign_out("/")}>"Sign out"</button>
-  </nav>
-  <h1>"Your account"</h1>
+  <hgroup><h1>"Your account"</h1><p>"Your role is {@role.name}."</p></hgroup>
   <form
-    class="card"
+    class="card short-form"
     on.submit={
       @is_changed = false
       await Server.account.change_password(form)

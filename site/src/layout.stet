@@ -1,18 +1,65 @@
 // What the screens share.
+import avatar { Avatar }
+import icons { Icon }
+import locale
+import router
+import widgets/menus
+import ../../src/account { Me }
 import ./sign_in { SignInAgain }
 
-// Goes around every screen.
-pub view Layout(children: view()) {
-  <title>"Next Update By"</title>
+// Goes around everything.
+view Layout(children: view()) {
   if Server.session_ended { <SignInAgain/> }
 
-  // Put any header in here too. An invisible screen keeps its typing and its scroll position.
-  <div class.signed-out={Server.session_ended}>
-    <main class="flow narrow">children()</main>
-  </div>
+  // An invisible screen keeps its typing and its scroll position.
+  <div class.signed-out={Server.session_ended}>children()</div>
 
   // The last title wins, and the screen's may be private.
   if Server.session_ended { <title>"Sign in again"</title> }
+}
+
+pub view Shell(children: view()) in Layout {
+  live me = await Server.account.me()
+
+  task live { await Server.follow_changes() }
+
+  <title>"Next Update By"</title>
+  <div class="shell">
+    <header>
+      <a class="brand" href="/"><Icon name={icons.clock}/>"Next Update By"</a>
+      <nav>
+        <a href="/" aria-current={current("")}><Icon name={icons.activity}/>"Status"</a>
+        if @me?.is_manager == true {
+          <a href="/people" aria-current={current("people")}><Icon name={icons.users}/>"People"</a>
+        }
+      </nav>
+      <div class="row">
+        if @me is some(me) {
+          <AccountMenu me={me}/>
+        } else {
+          <a class="button ghost small" href="/account">"Team sign-in"</a>
+        }
+      </div>
+    </header>
+    <main class="flow">
+      children()
+      <p class="zone muted">"Times are in {locale.zone_name() else "UTC"}."</p>
+    </main>
+  </div>
+}
+
+fn current(section: Str) -> Literal? {
+  if (router.segments().first() else "") == section { "page" } else { none }
+}
+
+view AccountMenu(me: Me) {
+  <menus.Menu class="ghost" aria-label="Your account">
+    view label() {
+      <Avatar name={me.name}/> <span class="wide-only">{me.name}</span>
+    }
+    <menus.MenuLink href="/account">"Change your password"</menus.MenuLink>
+    <menus.MenuItem on.click={Server.sign_out("/")}>"Sign out"</menus.MenuItem>
+  </menus.Menu>
 }
 
 // An input and its label. If what's typed is refused, Stet puts the reason after the label, inside

@@ -1,15 +1,15 @@
 // A form that asks for a link by email, and the form that a reset link or an invitation opens.
 import router
 import ../../src/reset
-import ./layout { Field, Layout }
+import ./layout { Field, Shell }
 
-view ForgotPassword() at "/forgot-password" in Layout {
+view ForgotPassword() at "/forgot-password" in Shell {
   var is_sent = false
 
   <title>"Forgot your password?"</title>
   <h1>"Forgot your password?"</h1>
   <form
-    class="card"
+    class="card short-form"
     on.submit={
       @is_sent = false
       await Server.reset.send_link(form)
@@ -28,7 +28,7 @@ view ForgotPassword() at "/forgot-password" in Layout {
 }
 
 // The mailed link is /reset#CODE. Opening a second one in the same tab changes only the code.
-view ChoosePassword() at "/reset" in Layout {
+view ChoosePassword() at "/reset" in Shell {
   var is_set = false
 
   <title>"Choose a password"</title>
@@ -41,7 +41,7 @@ view ChoosePassword() at "/reset" in Layout {
     </button>
   } else {
     <form
-      class="card"
+      class="card short-form"
       on.submit={
         await Server.reset.set_password(router.fragment(), form)
         @is_set = true

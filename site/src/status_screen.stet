@@ -1,10 +1,66 @@
-// The public status page.
-import ../../src/status
-import ./layout { Layout }
+// The public status page: the latest word on each open incident, and whether the next is late.
+import icons { Icon }
+import ../../src/status { OpenIncident }
+import ./badges { ImpactBadge }
+import ./clock
+import ./layout { Shell }
+import ./promise { PromiseClock }
+import ./times { Time }
 
-view StatusScreen() at "/" in Layout {
+view StatusScreen() at "/" in Shell {
   live incidents = await Server.status.open_incidents()
 
-  if @incidents.is_empty() { <h1>"No open incidents"</h1> }
-  for listed in @incidents { <h2>{listed.incident.title}</h2> }
+  <Headline incidents={@incidents}/>
+  for listed in @incidents { <IncidentCard listed={listed}/> }
+}
+
+view Headline(incidents: [OpenIncident]) {
+  live late_count = incidents.count(it => clock.now > it.due)
+
+  <div
+    class="headline"
+    class.calm={incidents.is_empty()}
+    class.late={@late_count > 0}
+    role="status"
+  >
+    <span class="emblem">
+      <Icon name={if incidents.is_empty() { icons.check } else { icons.activity }}/>
+    </span>
+    <hgroup>
+      if incidents.is_empty() {
+        <h1>"No open incidents"</h1>
+        <p>"If something breaks, we'll say so here, and say when you'll hear from us next."</p>
+      } else {
+        <h1>"We're working on {incidents.size.with_noun("incident", "incidents")}"</h1>
+        <p>
+          match @late_count {
+            0 => "No update is overdue. This page keeps itself current."
+            1 => "We're late with an update that we promised you."
+            else => "We're late with {@late_count} updates that we promised you."
+          }
+        </p>
+      }
+    </hgroup>
+  </div>
+}
+
+view IncidentCard(listed: OpenIncident) {
+  live post = listed.latest
+
+  <article class="ticket">
+    <div class="stack">
+      <div class="row">
+        <h2><a href="/incidents/{listed.id}">{listed.title}</a></h2>
+        <ImpactBadge impact={@post.impact}/>
+      </div>
+      <p class="post-text">{@post.text}</p>
+      <div class="row">
+        <small class="muted">"{@post.stage.label} · posted " <Time at={@post.at}/></small>
+        <a class="end" href="/incidents/{listed.id}" aria-label="All updates on {listed.title}">
+          "All updates"
+        </a>
+      </div>
+    </div>
+    <PromiseClock made_at={@post.at} due={listed.due}/>
+  </article>
 }
