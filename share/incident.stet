@@ -49,3 +49,14 @@ pub fn Incident.opened_at(self) -> Moment { @posts[0].at }
 pub fn Incident.closed_at(self) -> Moment? {
   if @next_due() is none { @latest().at } else { none }
 }
+
+// From its first post to its latest. This ignores seconds, as the times that are shown do.
+pub fn Incident.minutes_open(self) -> Int {
+  max(0, (@latest().at.round_down(1m) - @opened_at().round_down(1m)) / 1m)
+}
+
+// How bad it is now. Once it's closed, it goes on the record as the worst that it got.
+pub fn Incident.impact(self) -> Impact {
+  if @closed_at() is none { return @latest().impact }
+  @posts.max_by(post => Int(post.impact))?.impact else panic("an incident has a post")
+}

@@ -33,3 +33,10 @@ test "a closed incident owes nothing" {
   incident = incident_with([(0, 30), (10, none)])
   expect incident.next_due() is none and incident.closed_at() == minute(10)
 }
+
+test "an open incident has its latest impact, and a closed one its worst" {
+  (last_promise, expected): (Int?, Impact) = each((40, :degraded), (none, :major_outage))
+  var incident = incident_with([(0, 30), (10, 25), (20, last_promise)])
+  incident.posts[1].impact = :major_outage
+  expect incident.impact() == expected
+}

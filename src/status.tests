@@ -1,4 +1,4 @@
-// What a visitor sees of the incidents that are open.
+// What a visitor sees.
 import test_tabs { becomes_true, css, open_tab, role, wait }
 import server/scenarios
 import ./main { play }
@@ -71,5 +71,54 @@ test "a promise runs late on a page that can't reach the server" {
     wait(3m)
     expect tab.texts(role(:timer)) == ["2 min late"]
     expect tab.has_text(css("body"), "couldn't be brought up to date")
+  })
+}
+
+// ## One incident's page
+
+test "a closed incident shows each promise, how many were kept, and the minutes waited" {
+  play(() => {
+    (ann, _) = invited("ann")
+    id = opened(ann, 10)
+    for (pause, update) in [(4m, promising(20)), (26m, promising(15)), (17m, closing())] {
+      wait(pause)
+      ann.send(Server.posting.publish(id, update))
+    }
+
+    wait(3h)
+    tab = open_tab("/incidents/{id}")
+    expect tab.texts(css(".promise")) == ["Resolved 9:47 AM After 47 min"]
+    expect tab.texts(css(".stats dd")) == ["1 of 3", "10"]
+    expect tab.texts(css(".timeline li")) == [
+      "Resolved 9:47 AM 3 min late for 9:45 AM It's fixed.",
+      "Investigating 9:30 AM · Degraded 7 min late for 9:24 AM We're on it. Next update by 9:45 AM",
+      "Investigating 9:04 AM · Degraded In time for 9:10 AM We're on it. Next update by 9:24 AM",
+      "Investigating 9:00 AM · Degraded We're on it. Next update by 9:10 AM",
+    ]
+
+    parts = tab.bounding_boxes(css(".waits :is(.promised, .beyond)")).map(box => box.width)
+    minutes_drawn = parts.map(width => (width / parts.sum() * 47.0).round())
+    expect minutes_drawn == [4.0, 20.0, 6.0, 15.0, 2.0] and tab.count(css(".waits .beyond")) == 2
+  })
+}
+
+test "the minutes that a visitor has watched mount up are still there after the next post" {
+  play(() => {
+    (ann, _) = invited("ann")
+    id = opened(ann, 2)
+    tab = open_tab("/")
+    tab.click("All updates on Checkout is failing")
+    expect tab.texts(css(".stats dd")) == ["None due yet", "0"]
+    wait(5m)
+    expect tab.texts(css(".stats dd")) == ["0 of 1", "4"]
+    ann.send(Server.posting.publish(id, promising(60)))
+    expect becomes_true(2s, () => tab.count(css(".timeline li")) == 2)
+    expect tab.texts(css(".stats dd")) == ["0 of 1", "4"]
+  })
+}
+
+test "a wrong address says that there's no such incident" {
+  play(() => {
+    expect open_tab("/incidents/nope").is_visible("There's no such incident.")
   })
 }

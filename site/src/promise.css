@@ -8,6 +8,7 @@
   color: var(--ink);
   font-variant-numeric: tabular-nums;
 }
+.promise.closed { --ink: var(--kept) }
 .promise[data-standing=due_soon] { --ink: var(--soon) }
 .promise[data-standing=late] { --ink: #fff; background: light-dark(#b42318, #8f1d14) }
 

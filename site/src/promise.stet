@@ -33,6 +33,15 @@ pub view PromiseClock(made_at: Moment, due: Moment) {
   </div>
 }
 
+// Takes the clock's place once there's nothing left to wait for.
+pub view ClosedStub(at: Moment, minutes_open: Int) {
+  <div class="promise closed">
+    <p class="caption">"Resolved"</p>
+    <p class="due"><Time at={at}/></p>
+    <p class="countdown"><Icon name={icons.check}/>"After {span_text(minutes_open)}"</p>
+  </div>
+}
+
 test "a promise is late only once its time has passed" {
   due = Moment.epoch() + 9h
   expect standing(due, due - 301s) == :on_time and countdown(due, due - 301s) == "Due in 6 min"

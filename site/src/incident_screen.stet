@@ -1,0 +1,37 @@
+// One incident, as the public sees it.
+import ../../share/incident { Incident }
+import ../../src/status
+import ./badges { ImpactBadge }
+import ./layout { Shell }
+import ./promise { ClosedStub, PromiseClock }
+import ./scorecard { Scorecard }
+import ./timeline { Timeline }
+import ./times { Time }
+
+view IncidentScreen(id: Text) at "/incidents/{id}" in Shell {
+  live incident = await Server.status.incident(id)
+
+  <title>{@incident.title}</title>
+  <meta name="description" content={@incident.latest().text}/>
+  <IncidentHeading incident={@incident}/>
+  <Scorecard incident={@incident}/>
+  <section><h2>"Updates"</h2><Timeline posts={@incident.posts}/></section>
+}
+
+pub view IncidentHeading(incident: Incident, children: view()) {
+  <div class="ticket">
+    <div class="stack">
+      <h1>{incident.title}</h1>
+      <div class="row facts">
+        <ImpactBadge impact={incident.impact()}/>
+        <span class="muted">"Opened " <Time at={incident.opened_at()}/></span>
+      </div>
+      children()
+    </div>
+    if incident.next_due() is some(due) {
+      <PromiseClock made_at={incident.latest().at} due={due}/>
+    } else {
+      <ClosedStub at={incident.latest().at} minutes_open={incident.minutes_open()}/>
+    }
+  </div>
+}

@@ -1,0 +1,40 @@
+// An incident's posts, newest first, each with the promise that it answered.
+import ../../share/incident { Post }
+import ../../share/promises { minutes_late }
+import ./times { Time }
+
+// The team's screen passes each post's author.
+pub view Timeline(posts: [Post], authors: [Text] = []) {
+  <ol class="timeline">
+    for i in reverse 0..posts.size key i {
+      <Entry post={posts[i]} author={authors.get(i)}/>
+    }
+  </ol>
+}
+
+view Entry(post: Post, author: Str?) {
+  live minutes = minutes_late(post)
+
+  <li class.was-late={@minutes > 0} class.was-kept={post.was_due is not none and @minutes == 0}>
+    <div class="row">
+      <h3>{post.stage.label}</h3>
+      <span class="muted byline">
+        <Time at={post.at}/>
+        if post.stage != :resolved { " · {post.impact.label}" }
+        if author is some(name) { " · {name}" }
+      </span>
+      if post.was_due is some(due) {
+        <span class="badge end {if @minutes > 0 { "danger" } else { "success" }}">
+          <span>
+            if @minutes > 0 { "{@minutes} min late for " } else { "In time for " }
+            <Time at={due}/>
+          </span>
+        </span>
+      }
+    </div>
+    <p class="post-text">{post.text}</p>
+    if post.next_due is some(due) {
+      <small class="muted">"Next update by " <Time at={due}/></small>
+    }
+  </li>
+}
