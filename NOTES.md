@@ -33,3 +33,4 @@ The brief doesn't settle these. Each says what the app does until the owner deci
 - Each missed promise's wait is rounded up to a whole minute, and an incident's minutes are the sum of those.
 - A promised time is a whole minute. "In 15 minutes", sent at 9:00:40, promises 9:15.
 - A closed incident is listed with the worst impact that any of its posts gave it.
+- Open incidents are listed by the promise that falls due soonest, for visitors too. In a tie, the older incident is first.

@@ -14,6 +14,7 @@ main.flow { max-width: 66rem }
 h1, h2, h3 { overflow-wrap: anywhere }
 .zone { max-width: none; font-size: 0.8rem; text-align: center }
 .post-text { max-width: 68ch; line-height: 1.55; white-space: pre-line; overflow-wrap: anywhere }
+.excerpt { max-width: none; overflow: hidden; white-space: nowrap; text-overflow: ellipsis }
 .missed { color: var(--missed) }
 .short-form { max-width: 26rem }
 

@@ -1,7 +1,7 @@
 // Who may see and do what. Queries and mutations get their rows from these functions, and don't
 // test the user themselves.
 import calls
-import server/backend { Tx }
+import server/backend { Tx, User }
 import ../share/incident { Incident }
 import ./state { State }
 
@@ -9,11 +9,24 @@ import ./state { State }
 
 // The open incidents and their ids, starting with the one whose promise falls due soonest.
 pub fn open_incidents(db: State) -> List<(Text, Incident)> {
+  claim every i in 1..result.size {
+    result[i - 1].1.next_due() is some(sooner)
+      and result[i].1.next_due() is some(later)
+      and sooner <= later
+  }
+
   db.incidents.all_by(it => it.next_due).to_list()
 }
 
 pub fn incident(db: State, id: Str) -> Incident {
   db.incidents.get(id) else fail calls.not_found("There's no such incident.")
+}
+
+// ## What the team may see
+// Everyone with an account is on the team, so having a User is the whole test.
+
+pub fn owner_id(db: State, _: User, id: Str) -> Text {
+  db.owners.get(id) else panic("every incident has an owner")
 }
 
 // ## What the team may do

@@ -15,6 +15,7 @@ test "each route keeps users apart" with scenarios {
     :shared("/_calls/reset/*"),
     :shared("/_calls/status/*"),
     :shared("/_calls/posting/*"),
+    :shared("/_calls/desk/*"),
   ])
 }
 

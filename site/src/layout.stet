@@ -3,6 +3,7 @@ import avatar { Avatar }
 import icons { Icon }
 import locale
 import router
+import tab
 import widgets/menus
 import ../../src/account { Me }
 import ./sign_in { SignInAgain }
@@ -23,12 +24,25 @@ pub view Shell(children: view()) in Layout {
 
   task live { await Server.follow_changes() }
 
+  // That rests while the tab is hidden, but a responder may be watching its title.
+  task refresh_title {
+    run while @me is not none and not tab.visible
+
+    loop {
+      await sleep(30s)
+      Server.refresh()
+    }
+  }
+
   <title>"Next Update By"</title>
   <div class="shell">
     <header>
       <a class="brand" href="/"><Icon name={icons.clock}/>"Next Update By"</a>
       <nav>
         <a href="/" aria-current={current("")}><Icon name={icons.activity}/>"Status"</a>
+        if @me is not none {
+          <a href="/desk" aria-current={current("desk")}><Icon name={icons.siren}/>"Desk"</a>
+        }
         if @me?.is_manager == true {
           <a href="/people" aria-current={current("people")}><Icon name={icons.users}/>"People"</a>
         }
@@ -37,7 +51,7 @@ pub view Shell(children: view()) in Layout {
         if @me is some(me) {
           <AccountMenu me={me}/>
         } else {
-          <a class="button ghost small" href="/account">"Team sign-in"</a>
+          <a class="button ghost small" href="/desk">"Team sign-in"</a>
         }
       </div>
     </header>

@@ -10,7 +10,7 @@ pub fn standing(due: Moment, now: Moment) -> Standing {
   if now > due { :late } else if due - now <= warning_time { :due_soon } else { :on_time }
 }
 
-fn countdown(due: Moment, now: Moment) -> Text {
+pub fn countdown(due: Moment, now: Moment) -> Text {
   if now > due { return "{span_text(minutes_beyond(due, now))} late" }
   if due - now < 1m { return "Due in {(due - now).seconds()} s" }
   "Due in {span_text(minutes_beyond(now, due))}"

@@ -1,0 +1,79 @@
+// The team's list of what they owe, with the most urgent first.
+import avatar { Avatar }
+import widgets/tabs
+import ../../src/desk { QueuedIncident }
+import ./badges { ImpactBadge }
+import ./clock
+import ./layout { Shell }
+import ./promise { PromiseClock, countdown }
+import ./times { Time }
+
+table Scope | label: Str | when_empty: Str {
+  everyone  | "All open" | "Nothing is open, so nobody is waiting to hear from you."
+  mine      | "Mine"     | "You don't own any open incident."
+}
+
+view DeskScreen(edit scope: Scope = :everyone) at "/desk" in Shell {
+  live queue = await Server.desk.queue()
+  live shown = within(@queue, @scope)
+
+  // The countdown is in the title, so that it can be seen from another tab.
+  if @shown.first() is some(first) {
+    <title>"{countdown(first.open.due, clock.now)} · Desk"</title>
+  } else {
+    <title>"Desk"</title>
+  }
+  <header>
+    <hgroup><h1>"Desk"</h1><p>"The promise that falls due soonest is at the top."</p></hgroup>
+  </header>
+  <tabs.Tabs
+    id="scopes"
+    aria-label="Whose incidents"
+    items={Scope.all}
+    selected={@scope}
+    on.select={@scope = value}
+  >
+    view label(choice) { "{choice.label} ({within(@queue, choice).size})" }
+  </tabs.Tabs>
+  <tabs.Panel id="scopes" class="stack">
+    if @shown.is_empty() { <p class="empty">{@scope.when_empty}</p> }
+    for queued in @shown key queued.open.id { <QueueRow queued={queued}/> }
+  </tabs.Panel>
+}
+
+fn within(queue: [QueuedIncident], scope: Scope) -> List<QueuedIncident> {
+  queue.filter(queued => scope == :everyone or queued.is_mine)
+}
+
+view QueueRow(queued: QueuedIncident) {
+  live open = queued.open
+
+  <article class="ticket">
+    <div class="stack">
+      <div class="row">
+        <h2><a href="/desk/incidents/{@open.id}">{@open.title}</a></h2>
+        <ImpactBadge impact={@open.latest.impact}/>
+        if queued.unread_count > 0 {
+          <span class="badge primary">"{queued.unread_count} unread"</span>
+        }
+      </div>
+      <p class="excerpt muted">
+        <Time at={@open.latest.at}/> " · {@open.latest.stage.label}: {@open.latest.text}"
+      </p>
+      <div class="row">
+        <Avatar name={queued.owner.name}/>
+        <span class="owner">
+          {queued.owner.name} if queued.is_mine { " (you)" }
+        </span>
+        <a
+          class="button small end"
+          href="/desk/incidents/{@open.id}"
+          aria-label="Post on {@open.title}"
+        >
+          "Post an update"
+        </a>
+      </div>
+    </div>
+    <PromiseClock made_at={@open.latest.at} due={@open.due}/>
+  </article>
+}
