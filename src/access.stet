@@ -29,6 +29,8 @@ pub fn owner_id(db: State, _: User, id: Str) -> Text {
   db.owners.get(id) else panic("every incident has an owner")
 }
 
+pub fn author_ids(db: State, _: User, id: Str) -> List<Text> { db.authors.all().under(id).values() }
+
 // ## What the team may do
 
 // Any responder may post on any incident, whoever owns it. A visitor or a job has no id.

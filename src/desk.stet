@@ -1,5 +1,6 @@
 // What the team sees, which adds who is doing what to the public story.
 import server/backend { User }
+import ../share/incident { Incident }
 import ./access
 import ./account
 import ./state { State }
@@ -19,6 +20,22 @@ export query queue(user: User, db: State) -> List<QueuedIncident> {
       unread_count: incident.posts.size - access.read_count(db, user.id, id),
     }
   })
+}
+
+pub data Workspace {
+  incident: Incident,
+  authors: List<Text>,  // a name for each post
+  read_count: Int,
+  owner: Colleague,
+}
+
+export query workspace(user: User, db: State, id: Text) -> Workspace {
+  Workspace {
+    incident: access.incident(db, id),
+    authors: access.author_ids(db, user, id).map(author_id => account.name_of(db, author_id)),
+    read_count: access.read_count(db, user.id, id),
+    owner: owner_of(db, user, id),
+  }
 }
 
 fn owner_of(db: State, user: User, incident_id: Str) -> Colleague {

@@ -3,7 +3,7 @@ import server/scenarios
 import ./account { sign_in_by_form }
 import ./main { play }
 import ./people { invited }
-import ./posting { catch_up, opened }
+import ./posting { catch_up, opened, published }
 import ./updates { closing, promising }
 
 with scenarios, test_tabs
@@ -56,5 +56,112 @@ test "a visitor who opens the desk is asked to sign in, and then sees it" {
     tab.click("Team sign-in")
     sign_in_by_form(tab, "ann", "a-password")
     expect tab.is_visible("Nothing is open, so nobody is waiting to hear from you.")
+  })
+}
+
+// ## Writing posts
+
+const text_field = "What do you know so far?"
+
+test "a responder opens an incident, follows it up and closes it" {
+  play(() => {
+    tab = invited("ann").0.open_tab("/desk")
+    tab.click("Open an incident")
+    tab.type("What's wrong?", "Login is down")
+    tab.type(text_field, "Nobody can sign in.")
+    tab.click("Major outage")
+    tab.click("15 min")
+    expect tab.texts(css(".outcome")) == ["Visitors will read: Next update by 9:15 AM"]
+    expect not tab.is_visible("Resolved")
+    tab.click("Publish")
+
+    wait(2m)
+    tab.type(text_field, "A certificate expired.")
+    tab.click("Identified")
+    tab.click("A set time")
+    tab.type("Time of the next update", "2027-03-01T11:20")
+    tab.click("Publish")
+    expect tab.value(text_field) == "" and tab.is_checked("Identified")
+    expect tab.texts(css(".outcome")) == ["Visitors will read: Next update by 9:32 AM"]
+
+    wait(1m)
+    tab.type(text_field, "It's renewed.")
+    tab.click("Resolved")
+    tab.click("Publish and close")
+    tab.click("Cancel")
+    expect tab.count(css(".timeline li")) == 2
+    wait(1s)
+    tab.click("Publish and close")
+    tab.click("Close it")
+    expect not tab.is_visible(text_field)
+    expect tab.texts(css(".timeline li")) == [
+      "Resolved 9:03 AM · ann In time for 11:20 AM It's renewed.",
+      "Identified 9:02 AM · Major outage · ann In time for 9:15 AM A certificate expired. Next update by 11:20 AM",
+      "Investigating 9:00 AM · Major outage · ann Nobody can sign in. Next update by 9:15 AM",
+    ]
+  })
+}
+
+test "a time that has passed is refused, and what was typed stays" {
+  play(() => {
+    (ann, _) = invited("ann")
+    tab = ann.open_tab("/desk/incidents/{opened(ann, 15)}")
+    tab.click("A set time")
+    tab.type("Time of the next update", "2027-03-01T09:01")
+    tab.type(text_field, "Still looking.")
+    wait(90s)
+    tab.click("Publish")
+    expect tab.is_visible("That time has already passed. Promise a later one.")
+    expect tab.value(text_field) == "Still looking."
+  })
+}
+
+test "a colleague's post holds up a draft until it's been read, even after a reload" {
+  play(() => {
+    ((ann, _), (bo, _)) = (invited("ann"), invited("bo"))
+    id = opened(ann, 15)
+    tab = ann.open_tab("/desk/incidents/{id}")
+    tab.type(text_field, "No news yet.")
+    catch_up(bo, id)
+    bo.send(Server.posting.publish(id, promising(30, "It's the cache.")))
+    expect becomes_true(2s, () => tab.is_visible("Read bo's post before you publish."))
+
+    tab.reload()
+    expect tab.is_disabled("Publish")
+      and tab.texts(css(".unread .post-text")) == ["It's the cache."]
+    tab.click("I've read this")
+    wait(1s)
+    tab.click("Publish")
+    expect tab.texts(css(".post-text")) == ["No news yet.", "It's the cache.", "We're on it."]
+  })
+}
+
+test "a post that's overtaken on its way is refused, and its text isn't lost" {
+  play(() => {
+    ((ann, _), (bo, _)) = (invited("ann"), invited("bo"))
+    id = opened(ann, 15)
+    catch_up(bo, id)
+    tab = ann.open_tab("/desk/incidents/{id}")
+    tab.type(text_field, "No news yet.")
+    tab.set_network(:late_request(2s))
+    tab.click("Publish")
+
+    (update, refusal) = each((promising(30), "Read theirs first."), (closing(), "has been closed"))
+    bo.send(Server.posting.publish(id, update))
+    expect becomes_true(5s, () => tab.has_text(css("body"), refusal))
+    expect tab.screen().contains("No news yet.") and published(id).posts.size == 2
+  })
+}
+
+test "a post is published once, whatever the network does" {
+  play(() => {
+    (ann, _) = invited("ann")
+    id = opened(ann, 15)
+    tab = ann.open_tab("/desk/incidents/{id}")
+    tab.type(text_field, "No news yet.")
+    tab.set_network(each(:lost_request(1), :lost_reply(1), :repeat(5s)))
+    tab.click("Publish")
+    wait(45s)
+    expect published(id).posts.size == 2 and tab.value(text_field) == ""
   })
 }

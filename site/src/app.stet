@@ -6,10 +6,12 @@ import ./layout { Shell }
 import ./account_screen
 import ./desk_screen
 import ./incident_screen
+import ./new_incident_screen
 import ./people_screen
 import ./reset_screens
 import ./sign_in { SignInForm }
 import ./status_screen
+import ./workspace_screen
 
 // The page's settings, which an ordinary app leaves as they are.
 const config = site.Config {}

@@ -1,5 +1,6 @@
 // The team's list of what they owe, with the most urgent first.
 import avatar { Avatar }
+import icons { Icon }
 import widgets/tabs
 import ../../src/desk { QueuedIncident }
 import ./badges { ImpactBadge }
@@ -25,6 +26,7 @@ view DeskScreen(edit scope: Scope = :everyone) at "/desk" in Shell {
   }
   <header>
     <hgroup><h1>"Desk"</h1><p>"The promise that falls due soonest is at the top."</p></hgroup>
+    <a class="button primary" href="/desk/new"><Icon name={icons.plus}/>"Open an incident"</a>
   </header>
   <tabs.Tabs
     id="scopes"

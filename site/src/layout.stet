@@ -4,7 +4,9 @@ import icons { Icon }
 import locale
 import router
 import tab
+import widgets/dialog
 import widgets/menus
+import widgets/toasts
 import ../../src/account { Me }
 import ./sign_in { SignInAgain }
 
@@ -14,6 +16,8 @@ view Layout(children: view()) {
 
   // An invisible screen keeps its typing and its scroll position.
   <div class.signed-out={Server.session_ended}>children()</div>
+  <dialog.ConfirmDialog/>
+  <toasts.ToastList/>
 
   // The last title wins, and the screen's may be private.
   if Server.session_ended { <title>"Sign in again"</title> }

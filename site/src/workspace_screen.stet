@@ -1,0 +1,75 @@
+// One incident as the team works on it: what has been said, beside the form for what's next.
+import calls
+import widgets/dialog
+import widgets/toasts
+import ../../src/desk { Workspace }
+import ../../src/posting
+import ./incident_screen { IncidentHeading }
+import ./layout { Shell }
+import ./scorecard { Scorecard }
+import ./timeline { Timeline }
+import ./update_fields { Entries, UpdateFields }
+
+view WorkspaceScreen(id: Text) at "/desk/incidents/{id}" in Shell {
+  live work = await Server.desk.workspace(id)
+  live posts = @work.incident.posts
+  live is_open = @work.incident.closed_at() is none
+  live read_count = if @is_open { @work.read_count } else { @posts.size }
+
+  <title>"{@work.incident.title} · Desk"</title>
+  <IncidentHeading incident={@work.incident}>
+    <div class="row">
+      <span class="owner">"Owned by {@work.owner.name}"</span>
+      <a class="end" href="/incidents/{id}">"Public page"</a>
+    </div>
+  </IncidentHeading>
+  <div class="two-columns">
+    <div class="stack">
+      if @is_open { <Composer id={id} work={@work}/> }
+      <Scorecard incident={@work.incident}/>
+    </div>
+    <div class="stack" tabindex="-1">
+      <h2>"What customers have been told"</h2>
+      if @read_count < @posts.size { <UnreadPosts id={id} work={@work}/> }
+      <Timeline posts={@posts[..@read_count]} authors={@work.authors}/>
+    </div>
+  </div>
+}
+
+view Composer(id: Text, work: Workspace) {
+  live obstacle: Text? = match work.authors[work.read_count..] {
+    [] => none
+    [author] => "Read {author}'s post before you publish."
+    unread => "Read the {unread.size} new posts before you publish."
+  }
+
+  <form class="card" key={id} on.submit={if await publish(id, form) { form.reset() }}>
+    <UpdateFields latest={work.incident.latest()} obstacle={@obstacle}/>
+  </form>
+}
+
+// Returns false if they think better of closing the incident.
+fn publish(id: Text, entries: Entries) -> Bool {
+  if entries.stage == :resolved {
+    detail = "Its record of promises becomes final, and it can't be reopened."
+    if not await dialog.confirm("Close this incident?", detail, accept: "Close it") { return false }
+  }
+
+  await Server.posting.publish(id, entries.update())
+  toasts.show("Published.", kind: :success)
+  true
+}
+
+// The button comes after the posts, so that nobody reaches it without passing them.
+view UnreadPosts(id: Text, work: Workspace) {
+  live decision = calls.deciding_on(Int(work.incident.posts.size))
+
+  <div class="unread stack">
+    <strong role="alert">"New to you"</strong>
+    <Timeline
+      posts={work.incident.posts[work.read_count..]}
+      authors={work.authors[work.read_count..]}
+    />
+    <button on.click={await Server.posting.mark_read(id, @decision.seen)}>"I've read this"</button>
+  </div>
+}
