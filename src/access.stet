@@ -2,8 +2,10 @@
 // test the user themselves.
 import calls
 import server/backend { Tx, User }
+import server/private_rows
 import ../share/incident { Incident }
-import ./state { State }
+import ./roles { Role }
+import ./state { Handover, State }
 
 // ## What anyone may see
 
@@ -31,6 +33,11 @@ pub fn owner_id(db: State, _: User, id: Str) -> Text {
 
 pub fn author_ids(db: State, _: User, id: Str) -> List<Text> { db.authors.all().under(id).values() }
 
+pub fn handovers(db: State, _: User, id: Str) -> List<Handover> {
+  reader = private_rows.read_as(state.the_team)
+  db.handovers.all().under(id).values().filter_map(row => copy row.read(reader))
+}
+
 // ## What the team may do
 
 // Any responder may post on any incident, whoever owns it. A visitor or a job has no id.
@@ -43,3 +50,6 @@ pub fn author_id(tx: Tx) -> Text {
 pub fn read_count(db: State, user_id: Str, id: Str) -> Int {
   db.read_counts.get((id, user_id)) else 0
 }
+
+// This only decides whether the page offers it. `hand_over` takes a Staff, which is the same test.
+pub fn may_hand_over(user: User) -> Bool { user.role >= Role.manager.rank() }

@@ -2,6 +2,7 @@ import server/access_test { Customer }
 import server/scenarios { anonymous }
 import server/two_worlds
 import ./account { signed_in }
+import ./handovers { hand }
 import ./main { play }
 import ./people { invited }
 import ./posting { catch_up, opened }
@@ -16,6 +17,7 @@ test "each route keeps users apart" with scenarios {
     :shared("/_calls/status/*"),
     :shared("/_calls/posting/*"),
     :shared("/_calls/desk/*"),
+    :shared("/_calls/handovers/colleagues"),
   ])
 }
 
@@ -58,10 +60,11 @@ fn set_up_users(name: Str) -> Customer {
   id = opened(user, 30)
   user.send(Server.posting.publish(id, promising(30)))
   catch_up(user, id)
+  hand(manager, id, leaver_id)
   Customer {
     people: [user],
     staff: [copy admin, copy manager],  // They may see every user's data.
-    staff_only: ["/_calls/people/*"],
+    staff_only: ["/_calls/people/*", "/_calls/handovers/hand_over"],
     refused: [(signed_out, only_for_the_team), (manager, only_for_admins)],
     leavers: [(leaver, admin.new_call(Server.people.set_disabled(leaver_id, true)))],
   }

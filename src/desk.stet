@@ -2,43 +2,56 @@
 import server/backend { User }
 import ../share/incident { Incident }
 import ./access
-import ./account
+import ./account { name_of }
 import ./state { State }
 import ./status { OpenIncident }
 
 pub data Colleague { key id: Text, name: Text }
-pub data QueuedIncident { open: OpenIncident, owner: Colleague, is_mine: Bool, unread_count: Int }
+pub data Ownership { owner: Colleague, is_mine: Bool, handover_count: Int, may_hand_over: Bool }
+pub data QueuedIncident { open: OpenIncident, ownership: Ownership, unread_count: Int }
 
 // The open incidents, starting with the one whose promise falls due soonest.
 export query queue(user: User, db: State) -> List<QueuedIncident> {
-  access.open_incidents(db).map(((id, incident)) => {
-    owner = owner_of(db, user, id)
-    QueuedIncident {
-      open: OpenIncident(id, incident),
-      owner,
-      is_mine: owner.id == user.id,
-      unread_count: incident.posts.size - access.read_count(db, user.id, id),
-    }
+  access.open_incidents(db).map(((id, incident)) => QueuedIncident {
+    open: OpenIncident(id, incident),
+    ownership: ownership_of(db, user, id, incident),
+    unread_count: incident.posts.size - access.read_count(db, user.id, id),
   })
 }
+
+pub data PastHandover { at: Moment, manager: Text, from: Text, to: Text, note: Text }
 
 pub data Workspace {
   incident: Incident,
   authors: List<Text>,  // a name for each post
   read_count: Int,
-  owner: Colleague,
+  ownership: Ownership,
+  handovers: List<PastHandover>,
 }
 
 export query workspace(user: User, db: State, id: Text) -> Workspace {
+  incident = access.incident(db, id)
   Workspace {
-    incident: access.incident(db, id),
-    authors: access.author_ids(db, user, id).map(author_id => account.name_of(db, author_id)),
+    incident,
+    authors: access.author_ids(db, user, id).map(author_id => name_of(db, author_id)),
     read_count: access.read_count(db, user.id, id),
-    owner: owner_of(db, user, id),
+    ownership: ownership_of(db, user, id, incident),
+    handovers: access.handovers(db, user, id).map(handover => PastHandover {
+      at: handover.at,
+      manager: name_of(db, handover.manager_id),
+      from: name_of(db, handover.from_id),
+      to: name_of(db, handover.to_id),
+      note: handover.note,
+    }),
   }
 }
 
-fn owner_of(db: State, user: User, incident_id: Str) -> Colleague {
-  id = access.owner_id(db, user, incident_id)
-  Colleague { id, name: account.name_of(db, id) }
+fn ownership_of(db: State, user: User, id: Str, incident: Incident) -> Ownership {
+  owner_id = access.owner_id(db, user, id)
+  Ownership {
+    owner: Colleague { id: owner_id, name: name_of(db, owner_id) },
+    is_mine: owner_id == user.id,
+    handover_count: access.handovers(db, user, id).size,
+    may_hand_over: access.may_hand_over(user) and incident.closed_at() is none,
+  }
 }

@@ -4,6 +4,7 @@ import server/http
 import ./account
 import ./account_mail
 import ./desk
+import ./handovers
 import ./people
 import ./posting
 import ./reset
@@ -21,6 +22,7 @@ pub fn config() -> http.Config {
 pub fn add(edit router: backend.Router) {
   account.add_routes(edit router)
   desk.add_routes(edit router)
+  handovers.add_routes(edit router)
   people.add_routes(edit router)
   posting.add_routes(edit router)
   reset.add_routes(edit router)

@@ -77,6 +77,16 @@ pub fn manager_changes_owner(before: State, after: State, tx: Tx) -> Bool {
   })
 }
 
+pub fn handover_is_recorded(before: State, after: State) -> Bool {
+  is_recorded = after.owners.all_changes(before.owners, (id, old_owner, _) => {
+    if old_owner is none { return true }
+    after.handovers.count_under(id) > before.handovers.count_under(id)
+      and after.incidents.get(id) == before.incidents.get(id)
+  })
+
+  is_recorded and after.handovers.all_old_rows(before.handovers, _ => false)
+}
+
 pub fn manager_names_others(before: State, after: State, tx: Tx) -> Bool {
   is_manager(tx) or after.names.all_changes(before.names, (user_id, _, _) => user_id == tx.user_id)
 }

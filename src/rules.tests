@@ -1,5 +1,6 @@
 // These tests break each rule on purpose. The mutations never do, so nothing else would notice if a
 // rule were weakened or removed.
+import server/private_rows { Private }
 import ../share/incident { Incident, Post, incident_with, minute, post_at }
 
 // Ann's incident "open" has been overdue since minute 30, and her incident "closed" is closed.
@@ -28,6 +29,19 @@ fn force_post(edit db: State, id: Text, author_id: Text, post: Post) {
   db.authors.put((id, posts.size - 1), author_id)
   if posts.size == 1 { db.owners.put(id, author_id) }
   db.incidents.put(id, Incident { title: "Checkout is failing", posts })
+}
+
+fn force_handover(edit db: State) {
+  handover = state.Handover {
+    at: minute(40),
+    manager_id: "meg",
+    from_id: "ann",
+    to_id: "bo",
+    note: "",
+  }
+
+  db.handovers.put(("open", 0), Private(state.the_team, handover))
+  db.owners.put("open", "bo")
 }
 
 fn honest_post() -> Post { post_at(40, 60, was_due: 30) }
@@ -85,13 +99,24 @@ test "whoever opens an incident owns it, until a manager says otherwise" {
   rule = "only a manager can change an incident's owner"
   expect broken_rule(each("ann", "bo"), db => db.owners.put("open", "bo")) == rule
   expect broken_rule("meg", :manager, db => db.owners.remove("open")) == rule
-  expect broken_rule("meg", :manager, db => db.owners.put("open", "bo")) == ""
+  expect broken_rule("meg", :manager, db => force_handover(edit db)) == ""
   passed_on = broken_rule("ann", db => {
     force_post(edit db, "new", "ann", post_at(40, 60))
     db.owners.put("new", "bo")
   })
 
   expect passed_on == "whoever opens an incident owns it"
+}
+
+test "a handover is recorded, and leaves the promise alone" {
+  rule = "a handover is recorded, and leaves the promise alone"
+  expect broken_rule("meg", :manager, db => db.owners.put("open", "bo")) == rule
+  with_fresh_promise = broken_rule("ann", :manager, db => {
+    force_handover(edit db)
+    force_post(edit db, "open", "ann", honest_post())
+  })
+
+  expect with_fresh_promise == rule
 }
 
 test "only a manager can set someone else's name" {

@@ -1,6 +1,7 @@
 // What the server saves. Rows are held in memory, and each change is synced to a log on disk before
 // the reply is sent.
 import server/members
+import server/private_rows { Private }
 import server/saved_state
 import server/store
 import ../share/incident { Incident }
@@ -10,6 +11,13 @@ import ./rules
 // A form shows the message that follows each `where`.
 pub type UserName = Text
   where not it.is_blank() and it.char_count() <= 100, "Enter a name of up to 100 characters."
+
+pub type HandoverNote = Text where it.char_count() <= 2_000, "Keep the note to 2,000 characters."
+
+pub data Handover { at: Moment, manager_id: Text, from_id: Text, to_id: Text, note: HandoverNote }
+
+// The owner of every Private row.
+pub const the_team = "team"
 
 // An incident is in the first of these while it's open, and in the second once it's closed.
 pub data IncidentIndexes { next_due: store.Index<Moment>, closed_at: store.Index<Moment> }
@@ -34,6 +42,9 @@ pub type State {
   // How many of an incident's posts someone has read or written, by its id and theirs. It's saved
   // here and not in the page, so that a reload can't get a draft past a post that came meanwhile.
   pub read_counts: store.Table<(Text, Text), Int> = store.Table(),
+
+  // By the incident's id and the handover's position. A note may be frank, so these are private.
+  pub handovers: store.Table<(Text, Int), Private<Handover>> = store.Table(),
 }
 
 pub State is store.Tables
@@ -60,7 +71,7 @@ pub State is saved_state.Stored {
   // is saved, and each `proved require` shows that no change breaks the rule above it.
   fn rules(before: State, after: State, edit tx: saved_state.Tx) {
     // A new table won't compile until it's listed here, as a reminder to give it a rule.
-    State { incidents: _, names: _, owners: _, authors: _, read_counts: _ } = after
+    State { incidents: _, names: _, owners: _, authors: _, read_counts: _, handovers: _ } = after
 
     kept_intact = tx.keeps_rule(
       "nothing that's published is edited or removed",
@@ -111,6 +122,12 @@ pub State is saved_state.Stored {
       rules.manager_changes_owner(before, after, tx),
     )
     proved require kept_owner
+
+    kept_handover = tx.keeps_rule(
+      "a handover is recorded, and leaves the promise alone",
+      rules.handover_is_recorded(before, after),
+    )
+    proved require kept_handover
 
     tx.guard_rule(
       "only a manager can set someone else's name",

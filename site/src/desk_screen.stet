@@ -1,11 +1,11 @@
 // The team's list of what they owe, with the most urgent first.
-import avatar { Avatar }
 import icons { Icon }
 import widgets/tabs
 import ../../src/desk { QueuedIncident }
 import ./badges { ImpactBadge }
 import ./clock
 import ./layout { Shell }
+import ./ownership { Owner }
 import ./promise { PromiseClock, countdown }
 import ./times { Time }
 
@@ -44,7 +44,7 @@ view DeskScreen(edit scope: Scope = :everyone) at "/desk" in Shell {
 }
 
 fn within(queue: [QueuedIncident], scope: Scope) -> List<QueuedIncident> {
-  queue.filter(queued => scope == :everyone or queued.is_mine)
+  queue.filter(queued => scope == :everyone or queued.ownership.is_mine)
 }
 
 view QueueRow(queued: QueuedIncident) {
@@ -63,10 +63,7 @@ view QueueRow(queued: QueuedIncident) {
         <Time at={@open.latest.at}/> " · {@open.latest.stage.label}: {@open.latest.text}"
       </p>
       <div class="row">
-        <Avatar name={queued.owner.name}/>
-        <span class="owner">
-          {queued.owner.name} if queued.is_mine { " (you)" }
-        </span>
+        <Owner id={@open.id} title={@open.title} ownership={queued.ownership}/>
         <a
           class="button small end"
           href="/desk/incidents/{@open.id}"

@@ -36,7 +36,7 @@ view NewIncidentScreen() at "/desk/new" in Shell {
             <li>
               <div>
                 <a href="/desk/incidents/{queued.open.id}">{queued.open.title}</a>
-                <small>{queued.owner.name}</small>
+                <small>{queued.ownership.owner.name}</small>
               </div>
             </li>
           }

@@ -6,6 +6,7 @@ import ../../src/desk { Workspace }
 import ../../src/posting
 import ./incident_screen { IncidentHeading }
 import ./layout { Shell }
+import ./ownership { HandoverLog, Owner }
 import ./scorecard { Scorecard }
 import ./timeline { Timeline }
 import ./update_fields { Entries, UpdateFields }
@@ -19,7 +20,7 @@ view WorkspaceScreen(id: Text) at "/desk/incidents/{id}" in Shell {
   <title>"{@work.incident.title} · Desk"</title>
   <IncidentHeading incident={@work.incident}>
     <div class="row">
-      <span class="owner">"Owned by {@work.owner.name}"</span>
+      <Owner id={id} title={@work.incident.title} ownership={@work.ownership}/>
       <a class="end" href="/incidents/{id}">"Public page"</a>
     </div>
   </IncidentHeading>
@@ -29,6 +30,7 @@ view WorkspaceScreen(id: Text) at "/desk/incidents/{id}" in Shell {
       <Scorecard incident={@work.incident}/>
     </div>
     <div class="stack" tabindex="-1">
+      if not @work.handovers.is_empty() { <HandoverLog handovers={@work.handovers}/> }
       <h2>"What customers have been told"</h2>
       if @read_count < @posts.size { <UnreadPosts id={id} work={@work}/> }
       <Timeline posts={@posts[..@read_count]} authors={@work.authors}/>
@@ -43,6 +45,7 @@ view Composer(id: Text, work: Workspace) {
     unread => "Read the {unread.size} new posts before you publish."
   }
 
+  // allow(unchecked-edit): it suggests the latest stage and impact, but only ever adds a post.
   <form class="card" key={id} on.submit={if await publish(id, form) { form.reset() }}>
     <UpdateFields latest={work.incident.latest()} obstacle={@obstacle}/>
   </form>

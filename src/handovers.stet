@@ -1,0 +1,55 @@
+// Handing an incident to another responder.
+import calls { Seen }
+import server/backend { Staff, Tx, User }
+import server/members { Member }
+import server/private_rows { Private }
+import ./access
+import ./account
+import ./desk { Colleague }
+import ./state { database, Handover, State }
+
+pub type HandoverNote = state.HandoverNote
+
+// The people who could take an incident.
+export query colleagues(_: User) -> List<Colleague> {
+  database.members()
+    .list().items
+    .filter(can_sign_in)
+    .map(member => Colleague { id: member.id, name: account.name_of(database.state(), member.id) })
+}
+
+pub fn can_sign_in(member: Member) -> Bool { not member.invited and not member.disabled }
+
+// `shown` is how many handovers the manager knew of, so they can't undo another's unawares.
+export mutation hand_over(
+  _: Staff,
+  edit db: State,
+  edit tx: Tx,
+  id: Text,
+  shown: Seen<Int>,
+  to_id: Text,
+  note: HandoverNote,
+) {
+  if access.incident(db, id).next_due() is none {
+    fail calls.invalid("This incident has been closed, so there's nothing to hand over.")
+  }
+
+  count = db.handovers.count_under(id)
+  shown.check_unchanged(
+    count,
+    message: "Another manager has just handed this over. See who has it now.",
+  )
+
+  from_id = db.owners.get(id) else panic("every incident has an owner")
+  if to_id == from_id {
+    fail calls.invalid("They already own this incident.", field: "to_id")
+  }
+
+  if not (tx.members.get(to_id) is some(member) and can_sign_in(member)) {
+    fail calls.invalid("They can't sign in, so choose someone else.", field: "to_id")
+  }
+
+  handover = Handover { at: tx.now, manager_id: tx.user_id, from_id, to_id, note }
+  db.handovers.insert((id, count), Private(state.the_team, handover))
+  db.owners.put(id, to_id)
+}

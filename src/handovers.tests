@@ -1,0 +1,92 @@
+import tasks
+import test_tabs { becomes_true, css, wait }
+import server/scenarios { TestClient, anonymous }
+import ./main { play }
+import ./people { id_of, invited }
+import ./posting { opened, published }
+import ./updates { closing, promising }
+
+with scenarios, test_tabs
+
+// Hands over an incident that hasn't been handed over before.
+pub fn hand(manager: TestClient, id: Str, to_id: Str, note: HandoverNote = "") {
+  manager.send(Server.handovers.hand_over(id, Seen.of(0), to_id, note))
+}
+
+test "a manager hands a late incident over, and it's just as late for its new owner" {
+  play(() => {
+    ((ann, _), (bo, _), (meg, _)) = (invited("ann"), invited("bo"), invited("meg", :manager))
+    (id, _) = (opened(ann, 1, "Login"), opened(bo, 30, "Search"))
+    wait(3m)
+    (megs, bos) = (meg.open_tab("/desk"), bo.open_tab("/desk/incidents/{id}"))
+    megs.click("Hand over Login")
+    expect megs.texts(css("dialog fieldset label")) == ["Admin", "bo · has 1 open", "meg"]
+    megs.click("bo · has 1 open")
+    megs.type("Note for the team", "Ann needs sleep.")
+    megs.click("Hand it over")
+    expect megs.texts(css(".owner")) == ["bo", "bo"]
+
+    expect becomes_true(2s, () => bos.texts(css(".owner")) == ["bo (you)"])
+    expect bos.texts(css(".handovers li")) == ["ann → bo 9:03 AM · by meg Ann needs sleep."]
+    expect bos.texts(css(".promise")) == ["Update was due by 9:01 AM 3 min late"]
+    expect bos.is_disabled("Publish") and not bos.is_visible("Hand over Login")
+  })
+}
+
+test "a responder can neither take an incident nor give one away" {
+  play(() => {
+    ((ann, _), (bo, bo_id)) = (invited("ann"), invited("bo"))
+    id = opened(ann, 15)
+    expect hand(ann, id, bo_id) fails e and e.kind is :forbidden
+    expect hand(bo, id, bo_id) fails e and e.kind is :forbidden
+    expect hand(anonymous(), id, bo_id) fails e and e.kind is :signed_out
+  })
+}
+
+test "only an open incident is handed over, and only to someone else who can sign in" {
+  play(() => {
+    ((ann, ann_id), (_, bo_id), (meg, meg_id)) =
+      (invited("ann"), invited("bo"), invited("meg", :manager))
+    meg.send(Server.people.set_disabled(bo_id, true))
+    meg.send(Server.people.invite("cy", "cy@example.com", :responder))
+    expect meg.send(Server.handovers.colleagues()).map(it => it.name) == ["Admin", "ann", "meg"]
+
+    id = opened(ann, 15)
+    for to_id in [bo_id, id_of(meg, "cy"), "nobody"] {
+      expect hand(meg, id, to_id) fails e and e.message.contains("can't sign in")
+    }
+
+    expect hand(meg, id, ann_id) fails e and e.message.contains("already own")
+    ann.send(Server.posting.publish(id, closing()))
+    expect hand(meg, id, meg_id) fails e and e.message.contains("has been closed")
+    expect not meg.send(Server.desk.workspace(id)).ownership.may_hand_over
+  })
+}
+
+test "of two managers who hand over at once, the second is told" {
+  play(() => {
+    managers = [invited("meg", :manager), invited("max", :manager)]
+    (ann, _) = invited("ann")
+    id = opened(ann, 15)
+    replies = simulate(only: [], () => {
+      tasks.map_index(
+        2,
+        i => managers[i].0.post_call(Server.handovers.hand_over(id, Seen.of(0), managers[i].1, "")),
+      )
+    })
+
+    winner = replies.find_where(reply => reply.status() == 200) else panic("both were refused")
+    expect replies[1 - winner].contains("Another manager has just handed this over.")
+    expect ann.send(Server.desk.workspace(id)).ownership.owner.id == managers[winner].1
+  })
+}
+
+test "the desk points out an incident whose owner has left" {
+  play(() => {
+    ((ann, ann_id), (meg, _)) = (invited("ann"), invited("meg", :manager))
+    (_, tab) = (opened(ann, 15), meg.open_tab("/desk"))
+    expect not tab.is_visible("Can no longer sign in")
+    meg.send(Server.people.set_disabled(ann_id, true))
+    expect becomes_true(3s, () => tab.is_visible("Can no longer sign in"))
+  })
+}
