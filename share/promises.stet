@@ -5,6 +5,9 @@ import ./incident { Incident, Post }
 // A promise is "due soon" for this long before its time.
 pub const warning_time = 5m
 
+// The headline figures cover this many days.
+pub const recent_days = 90
+
 pub data Tally { kept: Int = 0, missed: Int = 0, minutes_late: Int = 0 }
 
 pub fn Tally.promise_count(self) -> Int { @kept + @missed }

@@ -20,6 +20,14 @@ pub fn open_incidents(db: State) -> List<(Text, Incident)> {
   db.incidents.all_by(it => it.next_due).to_list()
 }
 
+pub fn closed_since(db: State, since: Moment) -> List<(Text, Incident)> {
+  db.incidents.all_by(it => it.closed_at).from(since).to_list()
+}
+
+pub fn last_closed(db: State, count: Int) -> List<(Text, Incident)> {
+  db.incidents.all_by(it => it.closed_at).reversed().limit(count).to_list()
+}
+
 pub fn incident(db: State, id: Str) -> Incident {
   db.incidents.get(id) else fail calls.not_found("There's no such incident.")
 }

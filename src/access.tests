@@ -16,6 +16,7 @@ test "each route keeps users apart" with scenarios {
     :shared("/_calls/reset/*"),
     :shared("/_calls/status/*"),
     :shared("/_calls/posting/*"),
+    :shared("/_calls/record/*"),
     :shared("/_calls/desk/*"),
     :shared("/_calls/handovers/colleagues"),
   ])
@@ -42,7 +43,7 @@ test "only a manager can tell what a responder's email address is" with scenario
 // List what a lower role may use after `except`, so that a route that's added later is refused too.
 const only_for_the_team = """
   /_calls/* except /_calls/status/* /_calls/reset/* /_calls/account/sign_in /_calls/sign_out
-  /_calls/account/me
+  /_calls/account/me /_calls/record/*
   """
 
 const only_for_admins = """

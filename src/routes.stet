@@ -7,6 +7,7 @@ import ./desk
 import ./handovers
 import ./people
 import ./posting
+import ./record
 import ./reset
 import ./state { database }
 import ./status
@@ -25,6 +26,7 @@ pub fn add(edit router: backend.Router) {
   handovers.add_routes(edit router)
   people.add_routes(edit router)
   posting.add_routes(edit router)
+  record.add_routes(edit router)
   reset.add_routes(edit router)
   status.add_routes(edit router)
   backend.add_sign_out(edit router, database)

@@ -8,6 +8,7 @@ import ./desk_screen
 import ./incident_screen
 import ./new_incident_screen
 import ./people_screen
+import ./record_screen
 import ./reset_screens
 import ./sign_in { SignInForm }
 import ./status_screen

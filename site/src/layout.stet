@@ -7,6 +7,7 @@ import tab
 import widgets/dialog
 import widgets/menus
 import widgets/toasts
+import widgets/tooltips
 import ../../src/account { Me }
 import ./sign_in { SignInAgain }
 
@@ -18,6 +19,7 @@ view Layout(children: view()) {
   <div class.signed-out={Server.session_ended}>children()</div>
   <dialog.ConfirmDialog/>
   <toasts.ToastList/>
+  <tooltips.Tooltips/>
 
   // The last title wins, and the screen's may be private.
   if Server.session_ended { <title>"Sign in again"</title> }
@@ -44,6 +46,9 @@ pub view Shell(children: view()) in Layout {
       <a class="brand" href="/"><Icon name={icons.clock}/>"Next Update By"</a>
       <nav>
         <a href="/" aria-current={current("")}><Icon name={icons.activity}/>"Status"</a>
+        <a href="/record" aria-current={current("record")}>
+          <Icon name={icons.list_checks}/>"Record"
+        </a>
         if @me is not none {
           <a href="/desk" aria-current={current("desk")}><Icon name={icons.siren}/>"Desk"</a>
         }

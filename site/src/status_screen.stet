@@ -1,17 +1,35 @@
 // The public status page: the latest word on each open incident, and whether the next is late.
 import icons { Icon }
+import locale
+import ../../share/promises { recent_days }
+import ../../src/record { ClosedIncident }
 import ../../src/status { OpenIncident }
 import ./badges { ImpactBadge }
 import ./clock
 import ./layout { Shell }
 import ./promise { PromiseClock }
-import ./times { Time }
+import ./times { Time, span_text }
+import ./track_record { TrackRecord }
 
 view StatusScreen() at "/" in Shell {
   live incidents = await Server.status.open_incidents()
+  live recent = await Server.record.recent()
+  live last_closed = await Server.record.last_closed()
 
   <Headline incidents={@incidents}/>
   for listed in @incidents { <IncidentCard listed={listed}/> }
+  <section>
+    <h2>"How we've kept our word in the last {recent_days} days"</h2>
+    <TrackRecord recent={@recent}/>
+  </section>
+  if not @last_closed.is_empty() {
+    <section>
+      <header><h2>"Recently closed"</h2><a href="/record">"The whole record"</a></header>
+      <ul class="list last-closed">
+        for closed in @last_closed { <ClosedRow closed={closed}/> }
+      </ul>
+    </section>
+  }
 }
 
 view Headline(incidents: [OpenIncident]) {
@@ -63,4 +81,19 @@ view IncidentCard(listed: OpenIncident) {
     </div>
     <PromiseClock made_at={@post.at} due={listed.due}/>
   </article>
+}
+
+view ClosedRow(closed: ClosedIncident) {
+  <li>
+    <div>
+      <a href="/incidents/{closed.id}">{closed.title}</a>
+      <small>
+        "{locale.moment_date(closed.closed_at)} · {closed.impact.label}"
+        " · lasted {span_text(closed.minutes_open)}"
+      </small>
+    </div>
+    <span class="badge {if closed.minutes_late > 0 { "danger" } else { "success" }}">
+      "{closed.kept} of {closed.promise_count} kept · {closed.minutes_late} min late"
+    </span>
+  </li>
 }

@@ -1,0 +1,107 @@
+import test_tabs { becomes_true, css, open_tab, role, wait }
+import server/scenarios { anonymous }
+import ../share/incident { incident_with, minute }
+import ./main { play }
+import ./people { invited }
+import ./posting { opened }
+import ./updates { Update, closing, promising }
+
+with scenarios, test_tabs
+
+// Login keeps its one promise. Mail misses one by 8 minutes and keeps one. Search, which is still
+// open at 9:25, is 6 minutes late.
+fn have_a_bad_morning() {
+  (ann, _) = invited("ann")
+  (mail, login, _) = (opened(ann, 5, "Mail"), opened(ann, 30, "Login"), opened(ann, 20, "Search"))
+  wait(12m)
+  ann.send(Server.posting.publish(login, closing()))
+  ann.send(Server.posting.publish(mail, Update { ..promising(30), impact: :major_outage }))
+  wait(13m)
+  ann.send(Server.posting.publish(mail, closing()))
+}
+
+test "the recent figures count closed incidents, and a promise that's overdue right now" {
+  play(() => {
+    have_a_bad_morning()
+    tab = open_tab(each("/", "/record"))
+    expect tab.texts(css(".track-record dd")) == ["2 of 4", "14", "50%", "3"]
+    marks = [1, 2, 3, 4].map(n => tab.name_of(css(".outcomes a:nth-of-type({n})")))
+    expect marks == [
+      "8 min late: Mail, Mar 1",
+      "6 min late: Search, Mar 1",
+      "Kept: Login, Mar 1",
+      "Kept: Mail, Mar 1",
+    ]
+    expect tab.count(css(".outcomes a.late[aria-label*=late]"))
+      == 2
+      == tab.count(css(".outcomes a.late"))
+  })
+}
+
+test "each closed incident is listed with its promises kept and its minutes late" {
+  play(() => {
+    have_a_bad_morning()
+    tab = open_tab("/")
+    expect tab.texts(css(".last-closed li")) == [
+      "Mail Mar 1, 2027 · Major outage · lasted 25 min 1 of 2 kept · 8 min late",
+      "Login Mar 1, 2027 · Degraded · lasted 12 min 1 of 1 kept · 0 min late",
+    ]
+
+    tab.click("Record")
+    expect tab.texts(css("tbody tr")) == [
+      "Mail Major outage Mar 1, 2027 25 min 1 of 2 8",
+      "Login Degraded Mar 1, 2027 12 min 1 of 1 0",
+    ]
+
+    tab.click(role(:button, "Lasted"))
+    expect becomes_true(1s, () => tab.texts(css(".row-link")) == ["Login", "Mail"])
+  })
+}
+
+test "after 90 days an incident leaves the recent figures, but not the record" {
+  play(() => {
+    (ann, _) = invited("ann")
+    ann.send(Server.posting.publish(opened(ann, 5), closing()))
+    scenarios.move_clock(24h * 90 - 1m)
+    expect anonymous().send(Server.record.recent()).tally == Tally { kept: 1 }
+    scenarios.move_clock(2m)
+    tab = open_tab("/record")
+    expect tab.is_visible("No promise has fallen due in the last 90 days.")
+    expect tab.texts(css(".row-link")) == ["Checkout is failing"]
+  })
+}
+
+test "the marks are the latest 60 promises, though the figures count them all" {
+  incidents =
+    List.filled_by(61, i => ("{i}", incident_with([(i, i + 5), (i + 1, none)]))).reversed()
+  summary = summarize(incidents, minute(100))
+  expect summary.tally.kept == 61 and summary.latest_outcomes.size == 60
+  expect summary.latest_outcomes[0].incident_id == "1"
+}
+
+// Of these three, "a" is the longest, "b" is the latest to post, and "c" is the last to close.
+fn ids_for(query: Query) -> Text {
+  a = Incident { ..incident_with([(0, 10), (5, 20), (15, 60), (62, none)]), title: "Uploads fail" }
+  var b = Incident { ..incident_with([(10, 15), (45, none)]), title: "emails fail" }
+  b.posts[0].impact = :major_outage
+  c = Incident { ..incident_with([(70, 90), (80, none)]), title: "Search is slow" }
+  incidents: List<(Text, Incident)> = [("a", a), ("b", b), ("c", c)]
+  page_of(incidents, query).rows.map(row => row.id).join("")
+}
+
+test "the record can be sorted by each column" {
+  expect ids_for(Query {}) == "cab" and ids_for(Query { sort: "closed_at" }) == "bac"
+  expect ids_for(Query { sort: "title" }) == "bca" and ids_for(Query { sort: "impact" }) == "acb"
+  expect ids_for(Query { sort: "minutes_open" }) == "cba"
+  expect ids_for(Query { sort: "minutes_late" }) == "cab"
+  expect ids_for(Query { sort: "kept" }) == "bac"
+}
+
+test "the record can be searched and filtered" {
+  expect ids_for(Query { search: "FAIL" }) == "ab" and ids_for(Query { search: "fail up" }) == "a"
+  expect ids_for(Query { filter: "impact:degraded" }) == "ca"
+}
+
+test "no query that a stranger makes up breaks the record" (query: Query) {
+  expect ids_for(query).size <= 3
+}
