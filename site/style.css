@@ -10,11 +10,14 @@
   --font-size: 15px;
 }
 
-main.flow { max-width: 66rem }
 h1, h2, h3 { overflow-wrap: anywhere }
 .zone { max-width: none; font-size: 0.8rem; text-align: center }
 .post-text { max-width: 68ch; line-height: 1.55; white-space: pre-line; overflow-wrap: anywhere }
 .excerpt { max-width: none; overflow: hidden; white-space: nowrap; text-overflow: ellipsis }
+.card .stats > div { padding-top: 0; border-top: 0 }
+.list small { white-space: normal }
+.handovers li:first-child { padding-top: 0 }
+.handovers li:last-child { padding-bottom: 0 }
 .missed { color: var(--missed) }
 .short-form { max-width: 26rem }
 
@@ -27,13 +30,13 @@ h1, h2, h3 { overflow-wrap: anywhere }
 /* An open incident, with its promise as the stub. */
 .ticket {
   display: grid;
-  grid-template-columns: minmax(0, 1fr) 15rem;
+  grid-template-columns: minmax(0, 1fr) 17rem;
   overflow: hidden;
   border: 1px solid var(--border);
   border-radius: 0.8rem;
   background: var(--card);
 }
-.ticket > .stack { align-content: space-between; justify-content: space-between; grid-template-columns: minmax(0, 1fr); --gap: 0.7rem; padding: 1.2rem 1.4rem }
+.ticket > .stack { --gap: 0.7rem; align-content: space-between; margin: 0; padding: 1.2rem 1.4rem }
 .ticket h2 { font-size: 1.15rem }
 .ticket h2 a { color: inherit; text-decoration: none }
 .ticket h2 a:hover { text-decoration: underline }

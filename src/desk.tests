@@ -79,6 +79,7 @@ test "a responder opens an incident, follows it up and closes it" {
     tab.type(text_field, "A certificate expired.")
     tab.click("Identified")
     tab.click("A set time")
+    expect tab.value("Time of the next update") == "2027-03-01T13:00"
     tab.type("Time of the next update", "2027-03-01T11:20")
     tab.click("Publish")
     expect tab.value(text_field) == "" and tab.is_checked("Identified")
@@ -95,8 +96,8 @@ test "a responder opens an incident, follows it up and closes it" {
     tab.click("Close it")
     expect not tab.is_visible(text_field)
     expect tab.texts(css(".timeline li")) == [
-      "Resolved 9:03 AM · ann In time for 11:20 AM It's renewed.",
-      "Identified 9:02 AM · Major outage · ann In time for 9:15 AM A certificate expired. Next update by 11:20 AM",
+      "Resolved 9:03 AM · ann It's renewed. Promised by 11:20 AM, kept",
+      "Identified 9:02 AM · Major outage · ann A certificate expired. Promised by 9:15 AM, kept Next update by 11:20 AM",
       "Investigating 9:00 AM · Major outage · ann Nobody can sign in. Next update by 9:15 AM",
     ]
   })
@@ -163,5 +164,28 @@ test "a post is published once, whatever the network does" {
     tab.click("Publish")
     wait(45s)
     expect published(id).posts.size == 2 and tab.value(text_field) == ""
+  })
+}
+
+test "every screen fits a phone, even with a title that has no spaces" {
+  set_time_limit(2m)
+  play(() => {
+    (meg, _) = invited("meg", :manager)
+    meg.send(Server.posting.publish(opened(meg, 15, "w".repeat(120)), closing()))
+    id = meg.send(Server.posting.open("w".repeat(120), promising(2_000, "w".repeat(2_000))))
+    tab = meg.open_tab("/")
+    tab.resize(360, 740)
+    for address in [
+      "/",
+      "/record",
+      "/incidents/{id}",
+      "/desk",
+      "/desk/new",
+      "/desk/incidents/{id}",
+      "/people",
+    ] {
+      tab.visit(address)
+      expect not tab.overflows_horizontally(css("html, .ticket"))
+    }
   })
 }

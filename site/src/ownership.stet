@@ -13,6 +13,7 @@ pub view Owner(id: Text, title: Text, ownership: Ownership) {
   live decision = calls.deciding_on(ownership.handover_count)
   var is_choosing = false
 
+  <span class="muted">"Owner"</span>
   <Avatar name={@owner.name}/>
   <span class="owner">
     {@owner.name} if ownership.is_mine { " (you)" }

@@ -15,6 +15,7 @@
 .promise p { margin: 0 }
 .caption { font-size: 0.75rem; font-weight: 600; letter-spacing: 0.07em; text-transform: uppercase }
 .due { font-size: 2rem; font-weight: 700; letter-spacing: -0.02em; line-height: 1.1 }
+.due :global(.day) { font-size: 0.6em; letter-spacing: 0 }
 .countdown { display: flex; align-items: center; gap: 0.4rem; font-weight: 600 }
 
 .fuse { height: 5px; margin-block: 0.2rem; border-radius: 3px; background: color-mix(in oklab, var(--ink) 18%, transparent) }

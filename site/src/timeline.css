@@ -3,6 +3,7 @@
 li { --ring: var(--muted-foreground); position: relative; display: grid; gap: 0.3rem; max-width: none; margin: 0; padding-block-end: 1.6rem; padding-inline-start: 1.9rem }
 li.was-kept { --ring: var(--kept) }
 li.was-late { --ring: var(--missed) }
+li:last-child { padding-block-end: 0 }
 li p { margin: 0 }
 
 /* Each post is a ring, with a line down to the one before it. */

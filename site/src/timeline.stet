@@ -18,23 +18,25 @@ view Entry(post: Post, author: Str?) {
   <li class.was-late={@minutes > 0} class.was-kept={post.was_due is not none and @minutes == 0}>
     <div class="row">
       <h3>{post.stage.label}</h3>
-      <span class="muted byline">
+      <span class="muted">
         <Time at={post.at}/>
         if post.stage != :resolved { " · {post.impact.label}" }
         if author is some(name) { " · {name}" }
       </span>
+    </div>
+    <p class="post-text">{post.text}</p>
+    <div class="row">
       if post.was_due is some(due) {
-        <span class="badge end {if @minutes > 0 { "danger" } else { "success" }}">
+        <span class="badge {if @minutes > 0 { "danger" } else { "success" }}">
           <span>
-            if @minutes > 0 { "{@minutes} min late for " } else { "In time for " }
-            <Time at={due}/>
+            "Promised by " <Time at={due}/>
+            if @minutes > 0 { ", {@minutes} min late" } else { ", kept" }
           </span>
         </span>
       }
+      if post.next_due is some(due) {
+        <small class="muted">"Next update by " <Time at={due}/></small>
+      }
     </div>
-    <p class="post-text">{post.text}</p>
-    if post.next_due is some(due) {
-      <small class="muted">"Next update by " <Time at={due}/></small>
-    }
   </li>
 }

@@ -1,13 +1,19 @@
 // How times are written.
 import locale
+import messages { DateStyle }
 import ./clock
+
+live today = locale.local_date(clock.now)
 
 // A time in the reader's zone, with its date unless that's today.
 pub view Time(at: Moment) {
-  live is_today = locale.local_date(at) == locale.local_date(clock.now)
+  live day = locale.local_date(at)
+  live date_style: DateStyle = if @day?.year == @today?.year { :month_and_day } else { :medium }
 
   <time datetime="{at}" title={locale.date_time(at, time_style: :medium)}>
-    if not @is_today { "{locale.moment_date(at, :month_and_day)}, " }
+    if @day != @today {
+      <span class="day">"{locale.moment_date(at, @date_style)}, "</span>
+    }
     {locale.moment_time(at)}
   </time>
 }

@@ -3,7 +3,7 @@ footer { align-items: center; justify-content: space-between }
 footer .warning { color: var(--soon); font-weight: 600 }
 
 .chips:not([hidden]) { display: flex; flex-flow: row wrap; gap: 0.4rem; padding: 0; border: 0 }
-.chips label { position: relative; padding: 0.4rem 0.8rem; border: 1px solid var(--input); border-radius: 2rem; font-weight: 500 }
+.chips label { position: relative; display: block; padding: 0.35rem 0.8rem; border: 1px solid var(--input); border-radius: 2rem; font-weight: 500 }
 .chips label:hover { background: var(--muted) }
 .chips label:has(:checked) { border-color: var(--primary); background: var(--primary); color: var(--primary-foreground) }
 .chips label:has(:focus-visible) { outline: 2px solid var(--ring); outline-offset: 2px }

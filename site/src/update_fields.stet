@@ -93,6 +93,9 @@ pub view UpdateFields(latest: Post? = none, obstacle: Str? = none) {
 view PromiseFields() {
   var picked = usual_pace
 
+  // This is a var, so that it doesn't move while they look at it.
+  var suggested_time = (clock.now + 3h).round_up(1h)
+
   <fieldset name="next" class="chips">
     <legend>"When will you post next?"</legend>
     for pace in Pace.all {
@@ -113,7 +116,13 @@ view PromiseFields() {
         "Visitors will read: "
         <strong>"Next update by " <Time at={clock.now + 1m * minutes}/></strong>
       } else {
-        <input type="datetime-local" name="next_at" aria-label="Time of the next update" required/>
+        <input
+          type="datetime-local"
+          name="next_at"
+          value={@suggested_time}
+          aria-label="Time of the next update"
+          required
+        />
       }
     </div>
   </fieldset>

@@ -73,6 +73,8 @@ view UnreadPosts(id: Text, work: Workspace) {
       posts={work.incident.posts[work.read_count..]}
       authors={work.authors[work.read_count..]}
     />
-    <button on.click={await Server.posting.mark_read(id, @decision.seen)}>"I've read this"</button>
+    <button class="primary" on.click={await Server.posting.mark_read(id, @decision.seen)}>
+      "I've read this"
+    </button>
   </div>
 }
