@@ -8,17 +8,12 @@ pub type UserName = state.UserName
 
 pub fn name_of(db: State, user_id: Str) -> Text { db.names.get(user_id) else "" }
 
-pub data Me { id: Text, name: Text, is_manager: Bool, is_admin: Bool }
+pub data Me { id: Text, name: Text, is_manager: Bool }
 
 // This is none for a visitor.
 export query me(user: User?, db: State) -> Me? by anyone {
   member = try user
-  Me {
-    id: member.id,
-    name: name_of(db, member.id),
-    is_manager: member.role >= Role.manager.rank(),
-    is_admin: member.role >= Role.admin.rank(),
-  }
+  Me { id: member.id, name: name_of(db, member.id), is_manager: member.role >= Role.manager.rank() }
 }
 
 export query my_role(user: User) -> Role { roles.with_rank(user.role) }
