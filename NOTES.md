@@ -37,3 +37,4 @@ The brief doesn't settle these. Each says what the app does until the owner deci
 - Only an open incident can be handed over, and only to someone who has joined and isn't disabled. Its new owner still has to read it before posting.
 - Reading means pressing "I've read this" under the new posts. That's remembered for the person, on every device.
 - The headline figures cover all the promises of incidents that are open, or were closed in the last 90 days. The percentage is rounded down.
+- An owner is mailed when an incident is handed to them, and once five minutes before each promise, unless that was made with five minutes or less to go. A disabled owner isn't mailed, and the desk flags their incidents.

@@ -35,9 +35,7 @@ pub fn incident(db: State, id: Str) -> Incident {
 // ## What the team may see
 // Everyone with an account is on the team, so having a User is the whole test.
 
-pub fn owner_id(db: State, _: User, id: Str) -> Text {
-  db.owners.get(id) else panic("every incident has an owner")
-}
+pub fn owner_id(db: State, _: User, id: Str) -> Text { db.owner_of(id) }
 
 pub fn author_ids(db: State, _: User, id: Str) -> List<Text> { db.authors.all().under(id).values() }
 

@@ -5,6 +5,7 @@ import server/members { Member }
 import server/private_rows { Private }
 import ./access
 import ./account
+import ./alerts
 import ./desk { Colleague }
 import ./state { database, Handover, State }
 
@@ -40,7 +41,7 @@ export mutation hand_over(
     message: "Another manager has just handed this over. See who has it now.",
   )
 
-  from_id = db.owners.get(id) else panic("every incident has an owner")
+  from_id = db.owner_of(id)
   if to_id == from_id {
     fail calls.invalid("They already own this incident.", field: "to_id")
   }
@@ -52,4 +53,5 @@ export mutation hand_over(
   handover = Handover { at: tx.now, manager_id: tx.user_id, from_id, to_id, note }
   db.handovers.insert((id, count), Private(state.the_team, handover))
   db.owners.put(id, to_id)
+  alerts.tell_new_owner(edit tx, id)
 }

@@ -3,15 +3,17 @@ import calls { Seen }
 import server/backend { Tx, User }
 import ../share/incident { Incident, Title }
 import ./access
+import ./alerts
 import ./state { State }
 import ./updates { Update }
 
 // Returns the new incident's id.
 export mutation open(_: User, edit db: State, edit tx: Tx, title: Title, update: Update) -> Text {
   id = tx.new_id()
-  db.incidents.insert(id, updates.opened_with(title, update, tx.now))
+  incident = updates.opened_with(title, update, tx.now)
+  db.incidents.insert(id, incident)
   db.owners.insert(id, tx.user_id)
-  sign(edit db, tx, id, 0)
+  follow_up(edit db, tx, id, incident)
   id
 }
 
@@ -24,8 +26,9 @@ export mutation publish(_: User, edit db: State, edit tx: Tx, id: Text, update: 
     fail calls.invalid("A colleague has posted, so yours wasn't published. Read theirs first.")
   }
 
-  db.incidents.put(id, updates.answered_with(incident, update, tx.now))
-  sign(edit db, tx, id, incident.posts.size)
+  answered = updates.answered_with(incident, update, tx.now)
+  db.incidents.put(id, answered)
+  follow_up(edit db, tx, id, answered)
 }
 
 // `shown` is how many posts were on their screen, so this can't cover one that they haven't had.
@@ -35,8 +38,10 @@ export mutation mark_read(_: User, edit db: State, edit tx: Tx, id: Text, shown:
   db.read_counts.put((id, tx.user_id), count)
 }
 
-fn sign(edit db: State, tx: Tx, id: Text, position: Int) {
+// Saves what goes with the post that has just been added to `incident`.
+fn follow_up(edit db: State, tx: Tx, id: Text, incident: Incident) {
   author_id = access.author_id(tx)
-  db.authors.insert((id, position), author_id)
-  db.read_counts.put((id, author_id), position + 1)
+  db.authors.insert((id, incident.posts.size - 1), author_id)
+  db.read_counts.put((id, author_id), incident.posts.size)
+  alerts.set_reminder(edit db, id, incident.next_due(), tx.now)
 }

@@ -3,6 +3,7 @@ import server/backend
 import server/http
 import ./account
 import ./account_mail
+import ./alerts
 import ./desk
 import ./handovers
 import ./people
@@ -30,6 +31,7 @@ pub fn add(edit router: backend.Router) {
   reset.add_routes(edit router)
   status.add_routes(edit router)
   backend.add_sign_out(edit router, database)
+  alerts.add_jobs(edit router)
   router.background(() => account_mail.send_links(database))
 }
 

@@ -5,6 +5,7 @@ import server/private_rows { Private }
 import server/saved_state
 import server/store
 import ../share/incident { Incident }
+import ../share/promises { warning_time }
 import ./roles { Role }
 import ./rules
 
@@ -29,6 +30,12 @@ pub IncidentIndexes is store.Indexes<Text, Incident> {
   }
 }
 
+pub data ReminderIndexes { at: store.Due }
+
+pub ReminderIndexes is store.Indexes<Text, Moment> {
+  fn add_keys(edit self, _id: Text, due: Moment) { @at.add(due - warning_time) }
+}
+
 pub type State {
   pub incidents: store.Table<Text, Incident, store.InMemory, IncidentIndexes> = store.Table(),
 
@@ -45,9 +52,16 @@ pub type State {
 
   // By the incident's id and the handover's position. A note may be frank, so these are private.
   pub handovers: store.Table<(Text, Int), Private<Handover>> = store.Table(),
+
+  // The promise that an incident's owner is still to be reminded of, by incident id.
+  pub reminders: store.Table<Text, Moment, store.InMemory, ReminderIndexes> = store.Table(),
 }
 
 pub State is store.Tables
+
+pub fn State.owner_of(self, id: Str) -> Text {
+  @owners.get(id) else panic("every incident has an owner")
+}
 
 pub const database = saved_state.Database<State>.new()
 
@@ -71,7 +85,15 @@ pub State is saved_state.Stored {
   // is saved, and each `proved require` shows that no change breaks the rule above it.
   fn rules(before: State, after: State, edit tx: saved_state.Tx) {
     // A new table won't compile until it's listed here, as a reminder to give it a rule.
-    State { incidents: _, names: _, owners: _, authors: _, read_counts: _, handovers: _ } = after
+    State {
+      incidents: _,
+      names: _,
+      owners: _,
+      authors: _,
+      read_counts: _,
+      handovers: _,
+      reminders: _,
+    } = after
 
     kept_intact = tx.keeps_rule(
       "nothing that's published is edited or removed",

@@ -1,0 +1,93 @@
+// Mail to an incident's owner, when it's handed to them and shortly before its promise falls due.
+import error
+import json { Json }
+import smtp
+import server/backend { Tx }
+import server/jobs
+import server/mail
+import ../share/promises { minutes_beyond, warning_time }
+import ./handovers { can_sign_in }
+import ./mail_settings
+import ./state { database, State }
+
+// A reminder names its promise, so that it can be dropped if that's answered before it goes out.
+type Reason = handed_over | due_soon(Moment)
+
+data Alert { incident_id: Text, reason: Reason }
+Alert is Json { is_saved = true }
+
+data Alerts {}
+
+Alerts is jobs.Queue {
+  name = "alerts"
+  Value = Alert
+}
+
+pub fn add_jobs(edit router: backend.Router) {
+  router.background(() => jobs.when_due(database, db => db.reminders.times(it => it.at), remind))
+  router.background(() => Alerts {}.run_calls(database, :one_peer, job => send(job.value)))
+}
+
+// Replaces the incident's reminder. Someone who promises a post within minutes doesn't need one.
+pub fn set_reminder(edit db: State, id: Text, next_due: Moment?, now: Moment) {
+  if next_due is some(due) and due - warning_time > now {
+    db.reminders.put(id, due)
+  } else {
+    db.reminders.remove(id)
+  }
+}
+
+fn remind(edit db: State, edit tx: Tx, id: Str) {
+  due = db.reminders.get(id) else panic("a row that's due is there")
+  db.reminders.remove(id)
+  Alerts {}.add(edit tx, id, Alert { incident_id: id, reason: :due_soon(due) })
+}
+
+pub fn tell_new_owner(edit tx: Tx, id: Str) {
+  Alerts {}.add(edit tx, id, Alert { incident_id: id, reason: :handed_over })
+}
+
+// A failed send is tried again later, so this looks up the owner and the promise each time.
+fn send(alert: Alert) {
+  (db, id) = (database.state(), alert.incident_id)
+  incident = db.incidents.get(id) else panic("an incident is never removed")
+  due = incident.next_due() else return
+  if alert.reason is :due_soon(reminded_of) and reminded_of != due { return }
+
+  owner = database.members().get(db.owner_of(id)) else return
+  if not can_sign_in(owner) { return }
+
+  link: Href = "{mail_settings.site_url()}/desk/incidents/{id}"
+  subject = match alert.reason {
+    :handed_over => "An incident has been handed to you"
+    :due_soon(_) => "You owe customers an update"
+  }
+
+  send_mail(
+    owner.name,
+    subject,
+    "{subject}: {incident.title}\n\n{urgency(due, Clock.now())}\n\n{link}\n",
+  )
+}
+
+// This counts minutes, since the server doesn't know the owner's time zone.
+fn urgency(due: Moment, now: Moment) -> Text {
+  if now > due {
+    "The next update is {minutes_beyond(due, now)} min late."
+  } else {
+    "The next update is due in {minutes_beyond(now, due)} min."
+  }
+}
+
+fn send_mail(to: Str, subject: Str, text: Str) {
+  mailer = mail_settings.mailer()
+  address = smtp.Address.parse_international(to) else fail jobs.give_up(error.other("bad address"))
+  message = smtp.Mail {
+    sender: smtp.Mailbox { name: "", address: mailer.sender },
+    to: [smtp.Mailbox { name: "", address }],
+    subject,
+    text,
+  }
+
+  jobs.require_sent(mail.try_send_smtp(mailer.relay, "", message))
+}

@@ -1,0 +1,78 @@
+import server/scenarios { Checkpoint, checkpoint, kill, last_as_reply, start, wait }
+import ./handovers { hand }
+import ./main { play }
+import ./people { invited }
+import ./posting { opened }
+import ./updates { closing, promising }
+
+with scenarios
+
+fn mail_count(since: Checkpoint, name: Str) -> Int {
+  since.outgoing_calls("MAIL {name}@example.com").size
+}
+
+fn last_mail(since: Checkpoint, name: Str) -> Text {
+  copy last_as_reply(since.outgoing_calls("MAIL {name}@example.com")).body
+}
+
+test "the owner is reminded once, five minutes ahead, even after a restart" {
+  play(() => {
+    (ann, _) = invited("ann")
+    (id, since) = (opened(ann, 8, "Login"), checkpoint())
+    kill()
+    start([])
+    wait(170s)
+    expect mail_count(since, "ann") == 0
+    wait(9m)
+    expect mail_count(since, "ann") == 1
+    expect last_mail(since, "ann").lines().filter(line => not line.is_blank()) == [
+      "You owe customers an update: Login",
+      "The next update is due in 5 min.",
+      "https://app.example/desk/incidents/{id}",
+    ]
+  })
+}
+
+test "there's no reminder of a promise that's been answered, or was only just made" {
+  play(() => {
+    (ann, _) = invited("ann")
+    (id, since) = (opened(ann, 8), checkpoint())
+    ann.send(Server.posting.publish(id, each(promising(60), promising(4), closing())))
+    wait(9m)
+    expect mail_count(since, "ann") == 0
+  })
+}
+
+test "a new owner is told of the handover, and gets the reminders" {
+  play(() => {
+    ((ann, _), (_, bo_id), (meg, _)) = (invited("ann"), invited("bo"), invited("meg", :manager))
+    (id, since) = (opened(ann, 60, "Login"), checkpoint())
+    hand(meg, id, bo_id)
+    wait(10s)
+    expect last_mail(since, "bo").starts_with("An incident has been handed to you: Login")
+    ann.send(Server.posting.publish(id, promising(8)))
+    wait(4m)
+    expect mail_count(since, "bo") == 2 and mail_count(since, "ann") == 0
+  })
+}
+
+test "a reminder that an outage has held up says how late the update is by now" {
+  play(() => {
+    (_, since) = (opened(invited("ann").0, 8), checkpoint())
+    kill()
+    wait(10m)
+    start([])
+    wait(10s)
+    expect last_mail(since, "ann").contains("The next update is 3 min late.")
+  })
+}
+
+test "someone who has left gets no reminder" {
+  play(() => {
+    ((ann, ann_id), (meg, _)) = (invited("ann"), invited("meg", :manager))
+    (_, since) = (opened(ann, 8), checkpoint())
+    meg.send(Server.people.set_disabled(ann_id, true))
+    wait(4m)
+    expect mail_count(since, "ann") == 0
+  })
+}
