@@ -17,6 +17,7 @@ test "each route keeps users apart" with scenarios {
     :shared("/_calls/status/*"),
     :shared("/_calls/posting/*"),
     :shared("/_calls/record/*"),
+    :shared("/_calls/service/name"),
     :shared("/_calls/desk/*"),
     :shared("/_calls/handovers/colleagues"),
   ])
@@ -43,7 +44,7 @@ test "only a manager can tell what a responder's email address is" with scenario
 // List what a lower role may use after `except`, so that a route that's added later is refused too.
 const only_for_the_team = """
   /_calls/* except /_calls/status/* /_calls/reset/* /_calls/account/sign_in /_calls/sign_out
-  /_calls/account/me /_calls/record/*
+  /_calls/account/me /_calls/record/* /_calls/service/name
   """
 
 const only_for_admins = """
@@ -65,7 +66,7 @@ fn set_up_users(name: Str) -> Customer {
   Customer {
     people: [user],
     staff: [copy admin, copy manager],  // They may see every user's data.
-    staff_only: ["/_calls/people/*", "/_calls/handovers/hand_over"],
+    staff_only: ["/_calls/people/*", "/_calls/handovers/hand_over", "/_calls/service/rename"],
     refused: [(signed_out, only_for_the_team), (manager, only_for_admins)],
     leavers: [(leaver, admin.new_call(Server.people.set_disabled(leaver_id, true)))],
   }

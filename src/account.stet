@@ -1,22 +1,31 @@
 // Signing in, and a user's own account. Nobody joins by themselves, since every account can
 // publish.
+import calls { Edit }
 import server/backend { Password, Session, User }
 import ./roles { Role }
 import ./state { database, State }
 
 pub type UserName = state.UserName
 
-pub fn name_of(db: State, user_id: Str) -> Text { db.names.get(user_id) else "" }
+pub fn name_of(db: State, user_id: Str) -> UserName {
+  db.names.get(user_id) else panic("an account is saved with its name")
+}
 
-pub data Me { id: Text, name: Text, is_manager: Bool }
+pub data Me { name: UserName, is_manager: Bool }
 
 // This is none for a visitor.
 export query me(user: User?, db: State) -> Me? by anyone {
   member = try user
-  Me { id: member.id, name: name_of(db, member.id), is_manager: member.role >= Role.manager.rank() }
+  Me { name: name_of(db, member.id), is_manager: member.role >= Role.manager.rank() }
 }
 
 export query my_role(user: User) -> Role { roles.with_rank(user.role) }
+
+export mutation rename(user: User, edit db: State, change: Edit<UserName>) -> UserName {
+  name = change.over(name_of(db, user.id))
+  db.names.put(user.id, name)
+  name
+}
 
 export mutation sign_in(edit session: Session, email: Text, password: Password) by anyone {
   safe to repeat

@@ -48,3 +48,12 @@ test "nobody gets in without the link that was mailed to them" with scenarios {
     expect anonymous().send(Server.account.sign_in("bo@example.com", "a-password")) fails _
   })
 }
+
+test "the first admin gives themselves a name" with scenarios, test_tabs {
+  play(() => {
+    tab = signed_in("admin").open_tab("/account")
+    tab.type("Your name", "Ada")
+    tab.click("Change your name")
+    expect tab.has_text("Your account", "Ada")
+  })
+}

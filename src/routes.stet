@@ -10,6 +10,7 @@ import ./people
 import ./posting
 import ./record
 import ./reset
+import ./service
 import ./state { database }
 import ./status
 
@@ -29,6 +30,7 @@ pub fn add(edit router: backend.Router) {
   posting.add_routes(edit router)
   record.add_routes(edit router)
   reset.add_routes(edit router)
+  service.add_routes(edit router)
   status.add_routes(edit router)
   backend.add_sign_out(edit router, database)
   alerts.add_jobs(edit router)

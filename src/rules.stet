@@ -91,4 +91,8 @@ pub fn manager_names_others(before: State, after: State, tx: Tx) -> Bool {
   is_manager(tx) or after.names.all_changes(before.names, (user_id, _, _) => user_id == tx.user_id)
 }
 
+pub fn manager_names_service(before: State, after: State, tx: Tx) -> Bool {
+  is_manager(tx) or after.service_name == before.service_name
+}
+
 fn is_manager(tx: Tx) -> Bool { tx.role >= Role.manager.rank() }

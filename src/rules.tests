@@ -124,3 +124,8 @@ test "only a manager can set someone else's name" {
   expect broken_rule("bo", db => db.names.put("ann", "Ann")) != ""
   expect broken_rule("meg", :manager, db => db.names.put("ann", "Ann")) == ""
 }
+
+test "only a manager can rename the service" {
+  expect broken_rule("ann", db => db.service_name = "Ann's")
+    == "only a manager can rename the service"
+}

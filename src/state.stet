@@ -13,6 +13,9 @@ import ./rules
 pub type UserName = Text
   where not it.is_blank() and it.char_count() <= 100, "Enter a name of up to 100 characters."
 
+pub type ServiceName = Text
+  where not it.is_blank() and it.char_count() <= 40, "Enter a name of up to 40 characters."
+
 pub type HandoverNote = Text where it.char_count() <= 2_000, "Keep the note to 2,000 characters."
 
 pub data Handover { at: Moment, manager_id: Text, from_id: Text, to_id: Text, note: HandoverNote }
@@ -37,6 +40,7 @@ pub ReminderIndexes is store.Indexes<Text, Moment> {
 }
 
 pub type State {
+  pub service_name: ServiceName = "Next Update By",
   pub incidents: store.Table<Text, Incident, store.InMemory, IncidentIndexes> = store.Table(),
 
   // The rest is only for the team.
@@ -86,6 +90,7 @@ pub State is saved_state.Stored {
   fn rules(before: State, after: State, edit tx: saved_state.Tx) {
     // A new table won't compile until it's listed here, as a reminder to give it a rule.
     State {
+      service_name: _,
       incidents: _,
       names: _,
       owners: _,
@@ -151,6 +156,10 @@ pub State is saved_state.Stored {
     )
     proved require kept_handover
 
+    tx.guard_rule(
+      "only a manager can rename the service",
+      rules.manager_names_service(before, after, tx),
+    )
     tx.guard_rule(
       "only a manager can set someone else's name",
       rules.manager_names_others(before, after, tx),

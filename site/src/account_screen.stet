@@ -1,20 +1,69 @@
-// A user's own account.
-import ../../src/account
+// A user's own account, and for a manager, the service's name.
+import editing { Draft }
+import widgets/toasts
+import ../../src/account { UserName }
+import ../../src/service { ServiceName }
 import ./layout { Field, Shell }
 
 view AccountScreen() at "/account" in Shell {
   live role = await Server.account.my_role()
-  var is_changed = false
+  live me = await Server.account.me()
+  live service_name = await Server.service.name()
 
-  <title>"Your account"</title>
-  <hgroup><h1>"Your account"</h1><p>"Your role is {@role.name}."</p></hgroup>
+  <title>"Settings"</title>
+  <hgroup><h1>"Settings"</h1><p>"Your role is {@role.name}."</p></hgroup>
+  <div class="two-columns">
+    <div class="stack">
+      if @me is some(me) {
+        <NameForm name={me.name}/>
+        if me.is_manager { <ServiceForm name={@service_name}/> }
+      }
+    </div>
+    <PasswordForm/>
+  </div>
+}
+
+view NameForm(name: UserName) {
+  var draft = Draft.of(name)
+
   <form
-    class="card short-form"
+    class="card"
+    edits={edit @draft}
+    key={1}
     on.submit={
-      @is_changed = false
+      await Server.account.rename(form)
+      toasts.show("Your name has been changed.", kind: :success)
+    }
+  >
+    <Field label="Your name" value={edit @draft} required autocomplete="name"/>
+    <button>"Change your name"</button>
+  </form>
+}
+
+view ServiceForm(name: ServiceName) {
+  var draft = Draft.of(name)
+
+  <form
+    class="card"
+    edits={edit @draft}
+    key={1}
+    on.submit={
+      await Server.service.rename(form)
+      toasts.show("Visitors now see the new name.", kind: :success)
+    }
+  >
+    <Field label="The service's name" value={edit @draft} required autocomplete="off"/>
+    <button>"Rename the service"</button>
+  </form>
+}
+
+view PasswordForm() {
+  <form
+    class="card"
+    on.submit={
       await Server.account.change_password(form)
       form.reset()
-      @is_changed = true
+      toasts.show("Your password has been changed.", kind: :success)
     }
   >
     <Field
@@ -31,9 +80,6 @@ view AccountScreen() at "/account" in Shell {
       required
       autocomplete="new-password"
     />
-    <button class="primary">"Change password"</button>
-    <p role="status">
-      if @is_changed { "Your password has been changed." }
-    </p>
+    <button>"Change password"</button>
   </form>
 }

@@ -9,6 +9,7 @@ import widgets/menus
 import widgets/toasts
 import widgets/tooltips
 import ../../src/account { Me }
+import ../../src/service
 import ./sign_in { SignInAgain }
 
 // Goes around everything.
@@ -27,6 +28,7 @@ view Layout(children: view()) {
 
 pub view Shell(children: view()) in Layout {
   live me = await Server.account.me()
+  live service_name = await Server.service.name()
 
   task live { await Server.follow_changes() }
 
@@ -40,10 +42,10 @@ pub view Shell(children: view()) in Layout {
     }
   }
 
-  <title>"Next Update By"</title>
+  <title>"{@service_name} status"</title>
   <div class="shell">
     <header>
-      <a class="brand" href="/"><Icon name={icons.clock}/>"Next Update By"</a>
+      <a class="brand" href="/"><Icon name={icons.clock}/>{@service_name}</a>
       <nav>
         <a href="/" aria-current={current("")}><Icon name={icons.activity}/>"Status"</a>
         <a href="/record" aria-current={current("record")}>
@@ -80,7 +82,7 @@ view AccountMenu(me: Me) {
     view label() {
       <Avatar name={me.name}/> <span class="wide-only">{me.name}</span>
     }
-    <menus.MenuLink href="/account">"Change your password"</menus.MenuLink>
+    <menus.MenuLink href="/account">"Settings"</menus.MenuLink>
     <menus.MenuItem on.click={Server.sign_out("/")}>"Sign out"</menus.MenuItem>
   </menus.Menu>
 }
