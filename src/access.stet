@@ -11,6 +11,13 @@ import ./state { Handover, State }
 
 // The open incidents and their ids, starting with the one whose promise falls due soonest.
 pub fn open_incidents(db: State) -> List<(Text, Incident)> {
+  claim every row in result { row.1.next_due() is not none }
+  claim every id: Text {
+    if db.incidents.row(id) is some(saved) and saved.next_due() is not none {
+      any row in result { row.0 == id }
+    }
+  }
+
   claim every i in 1..result.size {
     result[i - 1].1.next_due() is some(sooner)
       and result[i].1.next_due() is some(later)

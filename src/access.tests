@@ -1,5 +1,6 @@
+import calls { Edit, Seen }
 import server/access_test { Customer }
-import server/scenarios { anonymous }
+import server/scenarios { TestClient, anonymous }
 import server/two_worlds
 import ./account { signed_in }
 import ./handovers { hand }
@@ -7,6 +8,7 @@ import ./main { play }
 import ./people { invited }
 import ./posting { catch_up, opened }
 import ./updates { promising }
+import ./service
 
 // The whole team works on the same incidents, so those routes are listed as shared. This finds each
 // export by itself, and fails if a visitor or a lower role can use one that isn't listed for them.
@@ -28,7 +30,7 @@ test "each route keeps users apart" with scenarios {
 test "only a manager can tell what a responder's email address is" with scenarios {
   set_time_limit(5m)
   two_worlds.run(play, worlds => {
-    (admin, (bo, _)) = (signed_in("admin"), invited("bo"))
+    (admin, (bo, bo_id)) = (signed_in("admin"), invited("bo"))
     _ = worlds.secretly_either(
       owner: admin,
       outsiders: [bo, anonymous()],
@@ -38,7 +40,31 @@ test "only a manager can tell what a responder's email address is" with scenario
     id = opened(bo, 30)
     catch_up(bo, id)
     bo.send(Server.posting.publish(id, promising(30)))
+    try_managing([bo, anonymous()], id, bo_id)
   })
+}
+
+test "a visitor can't tell who has read an incident, who owns it, or what a handover said"
+    with scenarios {
+  set_time_limit(5m)
+  two_worlds.run(play, worlds => {
+    ((meg, _), (bo, bo_id)) = (invited("meg", :manager), invited("bo"))
+    id = opened(meg, 30)
+    _ = worlds.secretly(owner: meg, outsiders: [anonymous()], () => {
+      catch_up(bo, id)
+      meg.post_call(Server.handovers.hand_over(id, Seen.of(0), bo_id, "It was my fault."))
+    })
+
+    try_managing([anonymous()], id, bo_id)
+  })
+}
+
+// The test can't make up arguments for these calls by itself.
+fn try_managing(outsiders: [TestClient], id: Str, to_id: Str) {
+  for outsider in outsiders {
+    expect hand(outsider, id, to_id) fails _
+    expect outsider.send(Server.service.rename(Edit.of("Next Update By", "Mine"))) fails _
+  }
 }
 
 // List what a lower role may use after `except`, so that a route that's added later is refused too.
