@@ -4,7 +4,7 @@ import ./account { sign_in_by_form }
 import ./main { play }
 import ./people { invited }
 import ./posting { catch_up, opened, published }
-import ./updates { closing, promising }
+import ./updates { Update, closing, promising }
 
 with scenarios, test_tabs
 
@@ -134,6 +134,31 @@ test "a colleague's post holds up a draft until it's been read, even after a rel
     wait(1s)
     tab.click("Publish")
     expect tab.texts(css(".post-text")) == ["No news yet.", "It's the cache.", "We're on it."]
+  })
+}
+
+test "a draft takes up a colleague's stage and impact, so it doesn't quietly undo them" {
+  play(() => {
+    ((ann, _), (bo, _)) = (invited("ann"), invited("bo"))
+    id = opened(bo, 15)
+    tab = ann.open_tab("/desk/incidents/{id}")
+    tab.type(text_field, "More soon.")
+    bo.send(Server.posting.publish(id, Update {
+      ..promising(30),
+      stage: :identified,
+      impact: :major_outage,
+    }))
+
+    wait(2s)
+
+    // The first press is stopped, since she may have been reaching for it before Bo's post came.
+    tab.click("I've read this")
+    expect tab.is_visible("Read the 2 new posts before you publish.")
+    wait(1s)
+    tab.click("I've read this")
+    expect tab.is_enabled("Publish")
+      and tab.is_checked("Identified")
+      and tab.is_checked("Major outage")
   })
 }
 

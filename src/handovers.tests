@@ -90,3 +90,21 @@ test "the desk points out an incident whose owner has left" {
     expect becomes_true(3s, () => tab.is_visible("Can no longer sign in"))
   })
 }
+
+test "a manager who is overtaken while choosing is stopped once, and can then go on" {
+  play(() => {
+    ((ann, _), (meg, _), (mo, mo_id)) =
+      (invited("ann"), invited("meg", :manager), invited("mo", :manager))
+    (id, tab) = (opened(ann, 15, "Login"), meg.open_tab("/desk"))
+    tab.click("Hand over Login")
+    tab.click("Admin")
+    hand(mo, id, mo_id)
+    wait(3s)
+    tab.click("Hand it over")
+    expect tab.has_text(css("dialog"), "has changed since")
+      and tab.has_text(css("dialog"), "mo has it now.")
+    wait(1s)
+    tab.click("Hand it over")
+    expect tab.texts(css(".owner")) == ["Admin"]
+  })
+}

@@ -34,6 +34,15 @@ pub fn answered_with(incident: Incident, update: Update, now: Moment) -> Inciden
     tally(result, now).kept == tally(incident, now).kept + (if now <= due { 1 } else { 0 })
   }
 
+  // It either closes the incident or names a future time, as the responder chose.
+  claim if succeeds {
+    if result.next_due() is some(due) {
+      due > now and update.stage != :resolved
+    } else {
+      update.stage == :resolved
+    }
+  }
+
   // However late an incident is, it can still be closed.
   claim if incident.next_due() is not none and update.stage == :resolved and update.next is none {
     succeeds
