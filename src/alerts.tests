@@ -1,4 +1,4 @@
-import server/scenarios { Checkpoint, checkpoint, kill, last_as_reply, start, wait }
+import server/scenarios { Behavior, Checkpoint, checkpoint, kill, last_as_reply, start, wait }
 import ./handovers { hand }
 import ./main { play }
 import ./people { invited }
@@ -74,5 +74,21 @@ test "someone who has left gets no reminder" {
     meg.send(Server.people.set_disabled(ann_id, true))
     wait(4m)
     expect mail_count(since, "ann") == 0
+  })
+}
+
+test "a reminder that the mail relay has held up is sent only if it's still owed" {
+  play(() => {
+    (ann, _) = invited("ann")
+    id = opened(ann, 6)
+    scenarios.set_peer_behavior("smtp", Behavior { response: :down })
+    wait(2m)
+    is_answered = each(true, false)
+    if is_answered { ann.send(Server.posting.publish(id, promising(60))) }
+
+    since = checkpoint()
+    scenarios.set_peer_behavior("smtp", Behavior {}, optional: true)
+    wait(10m)
+    expect mail_count(since, "ann") == (if is_answered { 0 } else { 1 })
   })
 }

@@ -130,6 +130,7 @@ test "a colleague's post holds up a draft until it's been read, even after a rel
     tab.reload()
     expect tab.is_disabled("Publish")
       and tab.texts(css(".unread .post-text")) == ["It's the cache."]
+    expect tab.has_text(css(".unread"), "Degraded · bo")
     tab.click("I've read this")
     wait(1s)
     tab.click("Publish")

@@ -58,6 +58,19 @@ test "each closed incident is listed with its promises kept and its minutes late
   })
 }
 
+test "the status page lists the last four incidents to close" {
+  play(() => {
+    (ann, _) = invited("ann")
+    ids = ["A", "B", "C", "D", "E"].map(title => opened(ann, 30, title))
+    for i in [2, 0, 4, 1, 3] {
+      wait(1s)
+      ann.send(Server.posting.publish(ids[i], closing()))
+    }
+
+    expect open_tab("/").texts(css(".last-closed a")) == ["D", "B", "E", "A"]
+  })
+}
+
 test "after 90 days an incident leaves the recent figures, but not the record" {
   play(() => {
     (ann, _) = invited("ann")

@@ -21,7 +21,9 @@ test "a visitor watches a promise run late, be answered, and end" {
     expect tab.texts(css(".promise")) == ["Next update by 9:04 AM Due in 4 min"]
     expect tab.has_text(css(".headline"), "No update is overdue.")
 
-    wait(6m)
+    wait(181s)
+    expect tab.attribute(css(".fuse div"), "style") == "width: 75%;"
+    wait(179s)
     expect tab.texts(css(".promise")) == ["Update was due by 9:04 AM 3 min late"]
     expect tab.is_visible("We're late with an update that we promised you.")
 
@@ -110,10 +112,24 @@ test "the minutes that a visitor has watched mount up are still there after the 
     tab.click("All updates on Checkout is failing")
     expect tab.texts(css(".stats dd")) == ["None due yet", "0"]
     wait(5m)
-    expect tab.texts(css(".stats dd")) == ["0 of 1", "4"]
+    expect tab.texts(css(".stats dd")) == ["0 of 1", "4"] and tab.count(css(".waits .beyond")) == 1
     ann.send(Server.posting.publish(id, promising(60)))
     expect becomes_true(2s, () => tab.count(css(".timeline li")) == 2)
     expect tab.texts(css(".stats dd")) == ["0 of 1", "4"]
+  })
+}
+
+test "times are in the visitor's zone, and an earlier year's say which" {
+  play(() => {
+    (ann, _) = invited("ann")
+    id = opened(ann, 5)
+    ann.send(Server.posting.publish(id, closing()))
+    scenarios.move_clock(24h * 366)
+    tab = test_tabs.open_blank_tab()
+    tab.set_time_zone("Asia/Tokyo")
+    tab.visit("/incidents/{id}")
+    expect tab.texts(css(".due")) == ["Mar 1, 2027, 6:00 PM"]
+    expect tab.is_visible("Times are in Asia/Tokyo.")
   })
 }
 
