@@ -11,10 +11,11 @@
 }
 
 h1, h2, h3 { overflow-wrap: anywhere }
+.brand { min-width: 0 }
 .zone { max-width: none; font-size: 0.8rem; text-align: center }
 .post-text { max-width: 68ch; line-height: 1.55; white-space: pre-line; overflow-wrap: anywhere }
 .excerpt { max-width: none; overflow: hidden; white-space: nowrap; text-overflow: ellipsis }
-.card .stats > div { padding-top: 0; border-top: 0 }
+.card .stats > div { display: grid; align-content: space-between; padding-top: 0; border-top: 0 }
 .list small { white-space: normal }
 .handovers li:first-child { padding-top: 0 }
 .handovers li:last-child { padding-bottom: 0 }

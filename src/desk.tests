@@ -1,3 +1,4 @@
+import calls { Edit }
 import test_tabs { becomes_true, css, open_tab, wait }
 import server/scenarios
 import ./account { sign_in_by_form }
@@ -5,6 +6,7 @@ import ./main { play }
 import ./people { invited }
 import ./posting { catch_up, opened, published }
 import ./updates { Update, closing, promising }
+import ./service
 
 with scenarios, test_tabs
 
@@ -199,6 +201,7 @@ test "every screen fits a phone, even with a title that has no spaces" {
     (meg, _) = invited("meg", :manager)
     meg.send(Server.posting.publish(opened(meg, 15, "w".repeat(120)), closing()))
     id = meg.send(Server.posting.open("w".repeat(120), promising(2_000, "w".repeat(2_000))))
+    _ = meg.send(Server.service.rename(Edit.of("Next Update By", "w".repeat(40))))
     tab = meg.open_tab("/")
     tab.resize(360, 740)
     for address in [

@@ -45,7 +45,9 @@ pub view Shell(children: view()) in Layout {
   <title>"{@service_name} status"</title>
   <div class="shell">
     <header>
-      <a class="brand" href="/"><Icon name={icons.clock}/>{@service_name}</a>
+      <a class="brand" href="/">
+        <Icon name={icons.clock}/><span class="excerpt">{@service_name}</span>
+      </a>
       <nav>
         <a href="/" aria-current={current("")}><Icon name={icons.activity}/>"Status"</a>
         <a href="/record" aria-current={current("record")}>

@@ -23,7 +23,14 @@ view NewIncidentScreen() at "/desk/new" in Shell {
   </hgroup>
   <div class="two-columns">
     <form class="card" key={1} on.submit={await open(form)}>
-      <Field label="What's wrong?" name="title" required autofocus autocomplete="off"/>
+      <Field
+        label="What's wrong?"
+        name="title"
+        placeholder="A headline, such as “Checkout is failing”"
+        required
+        autofocus
+        autocomplete="off"
+      />
       <UpdateFields/>
     </form>
 

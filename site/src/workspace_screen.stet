@@ -25,10 +25,7 @@ view WorkspaceScreen(id: Text) at "/desk/incidents/{id}" in Shell {
     </div>
   </IncidentHeading>
   <div class="two-columns">
-    <div class="stack">
-      if @is_open { <Composer id={id} work={@work}/> }
-      <Scorecard incident={@work.incident}/>
-    </div>
+    if @is_open { <Composer id={id} work={@work}/> } else { <Scorecard incident={@work.incident}/> }
     <div class="stack" tabindex="-1">
       if not @work.handovers.is_empty() { <HandoverLog handovers={@work.handovers}/> }
       <h2>"What customers have been told"</h2>
@@ -36,6 +33,9 @@ view WorkspaceScreen(id: Text) at "/desk/incidents/{id}" in Shell {
       <Timeline posts={@posts[..@read_count]} authors={@work.authors}/>
     </div>
   </div>
+
+  // This comes last so that, on a phone, it isn't between the form and the posts to read.
+  if @is_open { <Scorecard incident={@work.incident}/> }
 }
 
 view Composer(id: Text, work: Workspace) {
