@@ -14,8 +14,8 @@ The brief doesn't settle these. Each says what the app does until the owner deci
 ### Who may see and do what
 - A **visitor** needs no account. They see every incident, every post and the record of promises, and can change nothing.
 - A visitor never learns who is on the team, who wrote or has read a post, who owns an incident, or what a handover said.
-- A **responder** sees all of that but others' reading, opens incidents, and posts on any open one.
-- A **manager** is a responder who can also hand an incident over, and invite or disable responders.
+- A **responder** sees authors, owners and handovers, opens incidents, and posts on any open one.
+- A **manager** is a responder who can also hand an incident over, name the service, and invite or disable responders.
 - An **admin** is a manager who also gives out roles. Nobody joins without an invitation.
 
 ### Promises
@@ -28,6 +28,8 @@ The brief doesn't settle these. Each says what the app does until the owner deci
 - Whoever opens an incident owns it, until a manager hands it to someone else. A handover never moves the promise.
 
 ## Other rules that a user would notice
+- A title has up to 120 characters, and a post or a handover's note up to 2,000.
+- An early post keeps the outstanding promise and replaces it, even with a later time.
 - A promise is kept if the next post, even a closing one, comes at or before its time.
 - A promise counts as missed as soon as its time has passed, whether or not anyone has posted since.
 - Each missed promise's wait is rounded up to a whole minute, and an incident's minutes are the sum of those.

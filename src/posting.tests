@@ -29,7 +29,7 @@ test "a late post stays on the record, whatever follows it" {
     ann.send(Server.posting.publish(id, promising(120)))
     ann.send(Server.posting.publish(id, closing()))
 
-    // A scene starts a few seconds past the minute, so a seventh minute had begun.
+    // A scene starts just past the minute, so a seventh minute had begun.
     expect tally(published(id), Clock.now()) == Tally { kept: 1, missed: 1, minutes_late: 7 }
     expect anonymous().send(Server.status.open_incidents()).is_empty()
     expect ann.send(Server.posting.publish(id, promising(5))) fails e
