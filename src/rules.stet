@@ -26,6 +26,14 @@ pub fn post_answers_promise(before: State, after: State, now: Moment) -> Bool {
   })
 }
 
+// A promise that's far off would make an incident look on time for as long as anyone liked.
+pub fn promise_is_near(before: State, after: State, now: Moment) -> Bool {
+  after.incidents.all_changes(before.incidents, (_, _, new_row) => {
+    due = new_row?.next_due() else return true
+    due == due.round_down(1m) and now < due <= now + 24h * 7
+  })
+}
+
 pub fn incident_is_open(before: State, after: State) -> Bool {
   after.incidents.all_changes(before.incidents, (_, old_row, new_row) => {
     if old_row is some(was) { was.next_due() is not none } else { new_row?.next_due() is not none }

@@ -65,6 +65,15 @@ test "a post can't be backdated, or answer a promise of its own choosing" {
     == "a new post answers the outstanding promise, now"
 }
 
+test "a promise is for a whole minute in the next 7 days" {
+  rule = "a promise is for a whole minute in the next 7 days"
+  (due, expected) = each((minute(10_120), ""), (minute(10_121), rule), (minute(60) + 1s, rule))
+  post = Post { ..honest_post(), next_due: due }
+  expect broken_rule("ann", db => force_post(edit db, "open", "ann", post)) == expected
+  first_post = Post { ..post, was_due: none }
+  expect broken_rule("ann", db => force_post(edit db, "new", "ann", first_post)) == expected
+}
+
 test "an incident begins open, and nothing follows its close" {
   (id, post) = each(("closed", post_at(40, 60)), ("new", post_at(40, none)))
   expect broken_rule("ann", db => force_post(edit db, id, "ann", post))

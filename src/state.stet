@@ -112,6 +112,12 @@ pub State is saved_state.Stored {
     )
     proved require kept_answer
 
+    kept_near = tx.keeps_rule(
+      "a promise is for a whole minute in the next 7 days",
+      rules.promise_is_near(before, after, tx.now),
+    )
+    proved require kept_near
+
     kept_open = tx.keeps_rule(
       "an incident begins open, and nothing follows its close",
       rules.incident_is_open(before, after),

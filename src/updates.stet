@@ -1,5 +1,6 @@
 // Turns what a responder has written into a post, or says why it can't be one.
 import calls
+import server/saved_state { ChangeTime }
 import ../share/incident { Impact, Incident, Post, PostText, Stage, Title }
 import ../share/promises { tally }
 
@@ -11,8 +12,14 @@ pub data Update { text: PostText, stage: Stage, impact: Impact, next: Deadline? 
 
 const longest_promise = 24h * 7
 
-pub fn opened_with(title: Title, update: Update, now: Moment) -> Incident {
+pub fn opened_with(title: Title, update: Update, now: ChangeTime) -> Incident {
   claim if succeeds { result.next_due() is some(due) and due > now }
+
+  // Just the fair promises open an incident, which is then as it was written.
+  claim succeeds == (is_fair(update, now) and update.stage != :resolved)
+  claim if succeeds {
+    result.title == title and result.posts.size == 1 and is_as_written(result.posts[0], update, now)
+  }
 
   if update.stage == :resolved {
     fail calls.invalid("An incident's first post has to promise another, so it can't close it.")
@@ -21,7 +28,7 @@ pub fn opened_with(title: Title, update: Update, now: Moment) -> Incident {
   Incident { title, posts: [new_post(update, none, now)] }
 }
 
-pub fn answered_with(incident: Incident, update: Update, now: Moment) -> Incident {
+pub fn answered_with(incident: Incident, update: Update, now: ChangeTime) -> Incident {
   // Whatever a post says or promises, the lateness that customers have seen stays on the record.
   claim if succeeds {
     tally(result, now).minutes_late == tally(incident, now).minutes_late
@@ -46,6 +53,13 @@ pub fn answered_with(incident: Incident, update: Update, now: Moment) -> Inciden
   // However late an incident is, it can still be closed.
   claim if incident.next_due() is not none and update.stage == :resolved and update.next is none {
     succeeds
+  }
+
+  // An open incident takes just the fair updates, and each becomes its last post, as it was
+  // written.
+  claim succeeds == (is_fair(update, now) and incident.next_due() is not none)
+  claim if succeeds {
+    result.posts.last() is some(post) and is_as_written(post, update, now)
   }
 
   was_due = incident.next_due() else fail calls.invalid(
@@ -87,4 +101,38 @@ fn promised_time(deadline: Deadline, now: Moment) -> Moment {
   }
 
   due
+}
+
+// ## What the claims mean
+// These are written from NOTES.md, and share no helper or limit with the code above. Their times
+// are microseconds since 1970.
+
+const one_minute = 60_000_000
+
+// It closes the incident, or promises a minute that's still to come and at most 7 days off.
+pub spec fn is_fair(update: Update, now: Moment) -> Bool {
+  deadline = update.next else return update.stage == :resolved
+  update.stage != :resolved
+    and 0 < minute_asked(deadline, now) - now.micros() <= 7 * 24 * 60 * one_minute
+}
+
+pub spec fn is_as_written(post: Post, update: Update, now: Moment) -> Bool {
+  promises_as_asked = if update.next is some(deadline) {
+    post.next_due is some(due) and due.micros() == minute_asked(deadline, now)
+  } else {
+    post.next_due is none
+  }
+
+  promises_as_asked
+    and post.at == now
+    and post.text == update.text
+    and post.stage == update.stage
+    and post.impact == update.impact
+}
+
+spec fn minute_asked(deadline: Deadline, now: Moment) -> Int {
+  match deadline {
+    :in_minutes(count) => (now.micros().floor_div(one_minute) + count) * one_minute
+    :at(time) => time.micros().floor_div(one_minute) * one_minute
+  }
 }
