@@ -24,7 +24,14 @@ pub fn open_incidents(db: State) -> List<(Text, Incident)> {
       and sooner <= later
   }
 
-  db.incidents.all_by(it => it.next_due).to_list()
+  claim every (id, incident) in result { db.incidents.row(id) == incident }
+  claim result.all_distinct(row => row.0)
+
+  // The index already gives each row once, with ties in the order of their ids, but the store's
+  // claims don't show that. The Map and the sort let it be proved.
+  var rows = db.incidents.all_by(it => it.next_due).to_map().into_list()
+  rows.sort_by(((id, incident)) => (incident.next_due() else panic("it's open"), id[..]))
+  rows
 }
 
 pub fn closed_since(db: State, since: Moment) -> List<(Text, Incident)> {

@@ -12,6 +12,16 @@ pub data QueuedIncident { open: OpenIncident, ownership: Ownership, unread_count
 
 // The open incidents, starting with the one whose promise falls due soonest.
 export query queue(user: User, db: State) -> List<QueuedIncident> {
+  claim succeeds and status.is_the_open_list(db, result.map(row => row.open))
+
+  // Each row has that incident's owner, and how many of its posts this user hasn't read.
+  claim succeeds and every row in result {
+    db.owners.row(row.open.id) == row.ownership.owner.id
+      and row.ownership.is_mine == (row.ownership.owner.id == user.id)
+      and db.incidents.row(row.open.id) is some(saved)
+      and row.unread_count == saved.posts.size - (db.read_counts.row((row.open.id, user.id)) else 0)
+  }
+
   access.open_incidents(db).map(((id, incident)) => QueuedIncident {
     open: OpenIncident(id, incident),
     ownership: ownership_of(db, user, id, incident),

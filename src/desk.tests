@@ -1,6 +1,6 @@
 import calls { Edit }
 import test_tabs { becomes_true, css, open_tab, wait }
-import server/scenarios
+import server/scenarios { anonymous }
 import ./account { sign_in_by_form }
 import ./main { play }
 import ./people { invited }
@@ -23,6 +23,24 @@ test "the desk is in the order that promises fall due, and follows each new one"
     ann.send(Server.posting.publish(login, promising(45)))
     ann.send(Server.posting.publish(mail, closing()))
     expect becomes_true(2s, () => tab.texts(css("article h2")) == ["Search", "Exports", "Login"])
+  })
+}
+
+test "in a tie the older incident is first, whichever made its promise first" {
+  play(() => {
+    (ann, _) = invited("ann")
+    var ids = ["C", "A"].map(title => opened(ann, 10, title))
+    scenarios.kill()
+    scenarios.start([])
+    ids += ["D", "B"].map(title => opened(ann, 5, title))
+    tied = Update { ..promising(1), next: :at(Clock.now() + 1h) }
+    for i in [3, 1, 0, 2] {
+      wait(1s)
+      ann.send(Server.posting.publish(ids[i], tied))
+    }
+
+    expect ann.send(Server.desk.queue()).map(row => row.open.id) == ids
+    expect anonymous().send(Server.status.open_incidents()).map(row => row.id) == ids
   })
 }
 
