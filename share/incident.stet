@@ -44,6 +44,13 @@ pub fn Incident.latest(self) -> read Post { @posts[@posts.size - 1] }
 // The promise that's outstanding. Only a closed incident has none.
 pub fn Incident.next_due(self) -> Moment? { @latest().next_due }
 
+// Whether each post answers the promise of the one before it. `State.invariants` sees to that.
+pub fn Incident.is_unbroken(self) -> Bool {
+  answered = @posts.map(post => post.was_due)
+  promised = @posts.map(post => post.next_due)
+  answered[0] is none and answered[1..] == promised[..@posts.size - 1]
+}
+
 pub fn Incident.opened_at(self) -> Moment { @posts[0].at }
 
 pub fn Incident.closed_at(self) -> Moment? {

@@ -14,6 +14,13 @@ pub fn Tally.promise_count(self) -> Int { @kept + @missed }
 
 // This is rounded down, so that it's only 100 if nothing was missed.
 pub fn Tally.percent_kept(self) -> Int? {
+  claim (result is none) == (@kept + @missed <= 0)
+  claim if result is some(percent) and @kept >= 0 {
+    percent * (@kept + @missed) <= 100 * @kept < (percent + 1) * (@kept + @missed)
+  }
+
+  claim if @missed > 0 { result != 100 }
+
   if @promise_count() > 0 { @kept * 100 / @promise_count() } else { none }
 }
 
@@ -46,12 +53,49 @@ fn missed_promise(post: Post) -> Bool { post.was_due is some(due) and post.at > 
 
 // An overdue promise counts at once, since otherwise staying silent would keep the record clean.
 pub fn tally(incident: Incident, now: Moment) -> Tally {
+  // Each post makes a promise that the next one answers, and these figures add up how those went.
+  spec positions = range_list(0, incident.posts.size)
+  claim if incident.is_unbroken() {
+    result.kept == positions.count(i => was_kept(incident.posts, i))
+      and result.missed == positions.count(i => minutes_waited(incident.posts, i, now) > 0)
+      and result.minutes_late == positions.sum(i => minutes_waited(incident.posts, i, now))
+  }
+
+  proof answers_add_up(incident, incident.posts.size - 1, now)
   overdue = minutes_beyond(incident.next_due(), now)
   Tally {
     kept: incident.posts.count(kept_promise),
     missed: incident.posts.count(missed_promise) + (if overdue > 0 { 1 } else { 0 }),
     minutes_late: incident.posts.sum(minutes_late) + overdue,
   }
+}
+
+// These two say how the promise in post `i` went, from NOTES.md. They go by when the next post
+// really came, and share neither `was_due` nor a helper with `tally`.
+spec fn was_kept(posts: [Post], i: Int) -> Bool {
+  posts.get(i)?.next_due is some(due) and posts.get(i + 1) is some(answer) and answer.at <= due
+}
+
+spec fn minutes_waited(posts: [Post], i: Int, now: Moment) -> Int {
+  due = posts.get(i)?.next_due else return 0
+  end = posts.get(i + 1)?.at else now
+  if end > due { (end.micros() - due.micros() + 59_999_999) / 60_000_000 } else { 0 }
+}
+
+// The first `count` promises are answered by the posts up to that position.
+proof fn answers_add_up(incident: Incident, count: Int, now: Moment) {
+  require 0 <= count < incident.posts.size
+
+  spec posts = incident.posts
+  spec answers = posts[..count + 1]
+  spec positions = range_list(0, count)
+  claim if incident.is_unbroken() {
+    answers.count(kept_promise) == positions.count(i => was_kept(posts, i))
+      and answers.count(missed_promise) == positions.count(i => minutes_waited(posts, i, now) > 0)
+      and answers.sum(minutes_late) == positions.sum(i => minutes_waited(posts, i, now))
+  }
+
+  if count > 0 { answers_add_up(incident, count - 1, now) }
 }
 
 // Nobody can improve their record by waiting.

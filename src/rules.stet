@@ -40,6 +40,14 @@ pub fn incident_is_open(before: State, after: State) -> Bool {
   })
 }
 
+// To a start, every row is new, so each has to be unbroken. A change then only has to keep it so.
+pub fn incidents_are_unbroken(before: State, after: State) -> Bool {
+  after.incidents.all_changes(before.incidents, (_, old_row, new_row) => {
+    incident = new_row else return true
+    incident.is_unbroken() or (old_row is some(was) and not was.is_unbroken())
+  })
+}
+
 // This follows from the rules above. It's here in case one of those is ever loosened.
 pub fn lateness_stays(before: State, after: State, now: Moment) -> Bool {
   after.incidents.all_changes(before.incidents, (_, old_row, new_row) => {

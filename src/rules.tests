@@ -65,6 +65,27 @@ test "a post can't be backdated, or answer a promise of its own choosing" {
     == "a new post answers the outstanding promise, now"
 }
 
+test "a start refuses an incident whose posts don't each answer the one before" {
+  (position, was_due, is_allowed): (Int, Int?, Bool) =
+    each((1, 30, true), (1, 45, false), (1, none, false), (2, 30, false), (0, 5, false))
+  var incident = incident_with([(0, 30), (40, 60), (50, none)])
+  incident.posts[position].was_due = was_due.map(minute)
+  empty = State {}
+  var restored = copy empty
+  restored.incidents.insert("old", incident)
+  expect incidents_are_unbroken(empty, restored) == is_allowed
+}
+
+// The rules above this one refuse these changes first, so it has to be asked by itself.
+test "lateness is never erased" {
+  (times, is_allowed): (List<(Int, Int?)>, Bool) =
+    each(([(0, 30), (40, 60)], true), ([(0, 30), (35, 60)], false), ([(0, 50)], false))
+  before = sample_state()
+  var after = copy before
+  after.incidents.put("open", incident_with(times))
+  expect lateness_stays(before, after, minute(40)) == is_allowed
+}
+
 test "a promise is for a whole minute in the next 7 days" {
   rule = "a promise is for a whole minute in the next 7 days"
   (due, expected) = each((minute(10_120), ""), (minute(10_121), rule), (minute(60) + 1s, rule))

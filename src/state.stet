@@ -171,4 +171,13 @@ pub State is saved_state.Stored {
       rules.manager_names_others(before, after, tx),
     )
   }
+
+  // This also runs when a new release starts, on rows that the rules above may never have seen.
+  fn invariants(before: State, after: State, edit checks: saved_state.Checks) {
+    kept_unbroken = checks.keeps_rule(
+      "each post answers the promise of the one before it",
+      rules.incidents_are_unbroken(before, after),
+    )
+    proved require kept_unbroken
+  }
 }
