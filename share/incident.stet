@@ -59,11 +59,18 @@ pub fn Incident.closed_at(self) -> Moment? {
 
 // From its first post to its latest. This ignores seconds, as the times that are shown do.
 pub fn Incident.minutes_open(self) -> Int {
-  max(0, (@latest().at.round_down(1m) - @opened_at().round_down(1m)) / 1m)
+  max(0, @latest().at.seconds().floor_div(60) - @opened_at().seconds().floor_div(60))
 }
 
 // How bad it is now. Once it's closed, it goes on the record as the worst that it got.
 pub fn Incident.impact(self) -> Impact {
+  claim any post in @posts { post.impact == result }
+  claim if @latest().stage == :resolved {
+    every post in @posts { Int(post.impact) <= Int(result) }
+  } else {
+    result == @latest().impact
+  }
+
   if @closed_at() is none { return @latest().impact }
   @posts.max_by(post => Int(post.impact))?.impact else panic("an incident has a post")
 }

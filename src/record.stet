@@ -58,6 +58,8 @@ pub data ClosedIncident {
 pub ClosedIncident is fields.Fields
 
 fn ClosedIncident.new(id: Str, incident: Incident) -> ClosedIncident {
+  claim result.id == id and describes(result, incident)
+
   closed_at = incident.latest().at
   record = tally(incident, closed_at)
   ClosedIncident {
@@ -73,23 +75,50 @@ fn ClosedIncident.new(id: Str, incident: Incident) -> ClosedIncident {
 }
 
 export query last_closed(db: State) -> List<ClosedIncident> by anyone {
+  claim succeeds and every row in result { is_as_saved(db, row) }
+
+  // A closed incident is only left out for four that closed no earlier.
+  claim succeeds and every id: Text {
+    if db.incidents.row(id)?.closed_at() is some(closed_at)
+        and not (any row in result { row.id == id }) {
+      result.size == 4 and every row in result { row.closed_at >= closed_at }
+    }
+  }
+
   access.last_closed(db, 4).map(((id, incident)) => ClosedIncident(id, incident))
 }
 
 // One page of every incident that has ever been closed.
 export query closed(db: State, query: Query) -> ServerPage<ClosedIncident> by anyone {
+  claim succeeds and every row in result.rows { is_as_saved(db, row) }
+
   page_of(access.closed_since(db, Moment.epoch()), query)
 }
 
 fn page_of(incidents: [(Text, Incident)], query: Query) -> ServerPage<ClosedIncident> {
-  (words, impacts) = (query.search_words(), query.filter_values("impact"))
+  claim every row in result.rows {
+    any (id, incident) in incidents { row.id == id and describes(row, incident) }
+  }
+
   var rows = incidents.map(((id, incident)) => ClosedIncident(id, incident))
+  keep_matches(edit rows, query.search_words(), query.filter_values("impact"))
+  sort(edit rows, query.order("-closed_at"))
+  query.page_of(rows)
+}
+
+fn keep_matches(edit rows: List<ClosedIncident>, words: [Text], impacts: [Text]) {
+  claim every row in rows { (old rows).has(row) }
+  claim if words.is_empty() and impacts.is_empty() { rows == old rows }
+
   rows.retain(row => words.all(word => text_search.contains(row.title, word)))
   rows.retain(row => impacts.is_empty() or impacts.has(row.impact.name))
+}
 
-  order = query.order("-closed_at")
+fn sort(edit rows: List<ClosedIncident>, order: data_table.Sort) {
+  claim is_permutation(rows, old rows)
+
   match order.field {
-    "title" => text_order.sort_by(edit rows, row => row.title)
+    "title" => rows.sort_by(row => text_order.sort_key(row.title))
     "impact" => rows.sort_by(row => Int(row.impact))
     "minutes_open" => rows.sort_by(row => row.minutes_open)
     "minutes_late" => rows.sort_by(row => row.minutes_late)
@@ -100,5 +129,29 @@ fn page_of(incidents: [(Text, Incident)], query: Query) -> ServerPage<ClosedInci
   }
 
   if order.is_descending { rows.reverse() }
-  query.page_of(rows)
 }
+
+// ## What the claims mean
+// These rest on `tally`, whose own claim says what its figures are.
+
+// The row is for a saved incident that's closed, and each figure is the one that its posts give.
+spec fn is_as_saved(db: State, row: ClosedIncident) -> Bool {
+  db.incidents.row(row.id) is some(saved)
+    and saved.closed_at() is not none
+    and describes(row, saved)
+}
+
+spec fn describes(row: ClosedIncident, incident: Incident) -> Bool {
+  opaque
+  (first, last) = (incident.posts[0], incident.posts[incident.posts.size - 1])
+  score = tally(incident, last.at)
+  row.title == incident.title
+    and row.closed_at == last.at
+    and row.minutes_open == max(0, minute_of(last.at) - minute_of(first.at))
+    and row.kept == score.kept
+    and row.promise_count == score.kept + score.missed
+    and row.minutes_late == score.minutes_late
+    and row.impact == incident.impact()
+}
+
+spec fn minute_of(time: Moment) -> Int { time.micros().floor_div(60_000_000) }
