@@ -4,6 +4,7 @@ import calls
 import server/backend { Tx, User }
 import server/private_rows
 import ../share/incident { Incident }
+import ./lemmas
 import ./roles { Role }
 import ./state { Handover, State }
 
@@ -26,16 +27,26 @@ pub fn open_incidents(db: State) -> List<(Text, Incident)> {
 
   claim every (id, incident) in result { db.incidents.row(id) == incident }
   claim result.all_distinct(row => row.0)
+  claim is_permutation(result, db.incidents.entries().filter(row => row.1.next_due() is not none))
 
   // The index already gives each row once, with ties in the order of their ids, but the store's
   // claims don't show that. The Map and the sort let it be proved.
   var rows = db.incidents.all_by(it => it.next_due).to_map().into_list()
   rows.sort_by(((id, incident)) => (incident.next_due() else panic("it's open"), id[..]))
+  proof lemmas.has_each_once(rows, db, incident => incident.next_due() is not none)
   rows
 }
 
 pub fn closed_since(db: State, since: Moment) -> List<(Text, Incident)> {
-  db.incidents.all_by(it => it.closed_at).from(since).to_list()
+  claim is_permutation(result, db.incidents.entries().filter(row => is_closed_since(row.1, since)))
+
+  rows = db.incidents.all_by(it => it.closed_at).from(since).to_map().into_list()
+  proof lemmas.has_each_once(rows, db, incident => is_closed_since(incident, since))
+  rows
+}
+
+pub spec fn is_closed_since(incident: Incident, since: Moment) -> Bool {
+  incident.closed_at() is some(closed_at) and closed_at >= since
 }
 
 pub fn last_closed(db: State, count: Int) -> List<(Text, Incident)> {

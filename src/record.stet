@@ -7,6 +7,7 @@ import server/backend { Now }
 import ../share/incident { Impact, Incident }
 import ../share/promises { Tally, minutes_beyond, minutes_late, recent_days, tally }
 import ./access
+import ./lemmas
 import ./state { State }
 
 // A promise that has been kept or missed.
@@ -18,10 +19,33 @@ const outcomes_shown = 60
 
 // Open incidents count too, so that leaving a bad one open doesn't flatter the figures.
 export query recent(db: State, now: Now) -> Recent by anyone {
-  summarize(access.closed_since(db, now - 24h * recent_days) + access.open_incidents(db), now)
+  spec counted = db.incidents.entries().filter(row => is_recent(row.1, now))
+  claim succeeds and result.incident_count == counted.size
+  claim succeeds and result.tally.kept == counted.sum(row => tally(row.1, now).kept)
+  claim succeeds and result.tally.missed == counted.sum(row => tally(row.1, now).missed)
+  claim succeeds and result.tally.minutes_late == counted.sum(row => tally(row.1, now).minutes_late)
+
+  since = now - 24h * recent_days
+  incidents = access.closed_since(db, since) + access.open_incidents(db)
+  proof lemmas.splits_in_two(
+    db.incidents.entries(),
+    row => is_recent(row.1, now),
+    row => access.is_closed_since(row.1, since),
+    row => row.1.next_due() is not none,
+  )
+  prove is_permutation(incidents, counted)
+  proof permutation_sum(incidents, counted, row => tally(row.1, now).kept)
+  proof permutation_sum(incidents, counted, row => tally(row.1, now).missed)
+  proof permutation_sum(incidents, counted, row => tally(row.1, now).minutes_late)
+  summarize(incidents, now)
 }
 
 fn summarize(incidents: [(Text, Incident)], now: Moment) -> Recent {
+  claim result.incident_count == incidents.size
+  claim result.tally.kept == incidents.sum(row => tally(row.1, now).kept)
+  claim result.tally.missed == incidents.sum(row => tally(row.1, now).missed)
+  claim result.tally.minutes_late == incidents.sum(row => tally(row.1, now).minutes_late)
+
   outcomes =
     incidents.flat_map(((id, incident)) => outcomes_of(id, incident, now)).sorted_by(it => it.due)
   Recent {
@@ -92,12 +116,23 @@ export query last_closed(db: State) -> List<ClosedIncident> by anyone {
 export query closed(db: State, query: Query) -> ServerPage<ClosedIncident> by anyone {
   claim succeeds and every row in result.rows { is_as_saved(db, row) }
 
+  // With no search or filter, it counts them all.
+  claim succeeds
+    and if query.search_words().is_empty() and query.filter_values("impact").is_empty() {
+      result.total
+        == db.incidents.entries().count(row => access.is_closed_since(row.1, Moment.epoch()))
+    }
+
   page_of(access.closed_since(db, Moment.epoch()), query)
 }
 
 fn page_of(incidents: [(Text, Incident)], query: Query) -> ServerPage<ClosedIncident> {
   claim every row in result.rows {
     any (id, incident) in incidents { row.id == id and describes(row, incident) }
+  }
+
+  claim if query.search_words().is_empty() and query.filter_values("impact").is_empty() {
+    result.total == incidents.size
   }
 
   var rows = incidents.map(((id, incident)) => ClosedIncident(id, incident))
@@ -133,6 +168,12 @@ fn sort(edit rows: List<ClosedIncident>, order: data_table.Sort) {
 
 // ## What the claims mean
 // These rest on `tally`, whose own claim says what its figures are.
+
+// It's open, or was closed in the last 90 days.
+spec fn is_recent(incident: Incident, now: Moment) -> Bool {
+  last = incident.posts[incident.posts.size - 1]
+  last.stage != :resolved or now.micros() - last.at.micros() <= 90 * 24 * 60 * 60_000_000
+}
 
 // The row is for a saved incident that's closed, and each figure is the one that its posts give.
 spec fn is_as_saved(db: State, row: ClosedIncident) -> Bool {

@@ -92,6 +92,48 @@ test "the marks are the latest 60 promises, though the figures count them all" {
   expect summary.latest_outcomes[0].incident_id == "1"
 }
 
+test "the marks agree with the figures above them" (
+  histories: List<List<(u8, u8)>>,
+  minutes_on: u8,
+) {
+  var incidents = List<(Text, Incident)>(), latest = 0
+  for i, steps in histories.first_items(6) {
+    var times = List<(Int, Int?)>(), clock = 0
+    for (allowed, taken) in steps.first_items(9) {
+      times.push((clock, clock + Int(allowed) + 1))
+      clock += taken
+    }
+
+    // Every other one is left open, with a promise for the next minute.
+    times.push((clock, if i % 2 == 0 or times.is_empty() { clock + 1 } else { none }))
+    incidents.push(("{i}", incident_with(times)))
+    latest = max(latest, clock)
+  }
+
+  summary = summarize(incidents, minute(latest + minutes_on))
+  marks = summary.latest_outcomes
+  expect marks.is_sorted_by(mark => mark.due)
+  expect summary.tally == Tally {
+    kept: marks.count(mark => mark.minutes_late == 0),
+    missed: marks.count(mark => mark.minutes_late > 0),
+    minutes_late: marks.sum(mark => mark.minutes_late),
+  }
+}
+
+test "the record's pages have each closed incident once, even when the sort has ties" {
+  var db = State {}
+  db.incidents.insert("open", incident_with([(0, 5)]))
+  ids = List.filled_by(60, i => i.zero_pad(2))
+  for i, id in ids {
+    db.incidents.insert(id, incident_with([(0, 5), (i % 9, none)]))
+  }
+
+  column = each("", "title", "impact", "-minutes_open", "minutes_late", "-kept")
+  pages = [1, 2, 3].map(page => closed(db, Query { sort: column, page, page_size: 25 }))
+  expect pages.map(page => page.rows.size) == [25, 25, 10]
+  expect pages.flat_map(page => page.rows.map(row => row.id)).sorted() == ids
+}
+
 // Of these three, "a" is the longest, "b" is the latest to post, and "c" is the last to close.
 fn ids_for(query: Query) -> Text {
   a = Incident { ..incident_with([(0, 10), (5, 20), (15, 60), (62, none)]), title: "Uploads fail" }
