@@ -31,6 +31,29 @@ export mutation hand_over(
   to_id: Text,
   note: HandoverNote,
 ) {
+  // It's accepted just when the incident is open, and goes to someone else who can sign in.
+  claim succeeds
+    == (db.incidents.row(id)?.next_due() is not none
+      and shown.value == (old db).handovers.count_under(id)
+      and (old db).owners.row(id) != to_id
+      and (old tx).members.get(to_id) is some(new_owner)
+      and not new_owner.invited
+      and not new_owner.disabled)
+
+  // It goes to the person who was chosen, with the note as it was written, and no other is moved.
+  claim if succeeds {
+    db.owners.row(id) == to_id
+      and db.owners.differs_only_at((old db).owners, id)
+      and (old db).owners.row(id) is some(old_owner)
+      and db.handovers.row((id, shown.value)) == Private(state.the_team, Handover {
+        at: tx.now,
+        manager_id: tx.user_id,
+        from_id: old_owner,
+        to_id,
+        note,
+      })
+  }
+
   if access.incident(db, id).next_due() is none {
     fail calls.invalid("This incident has been closed, so there's nothing to hand over.")
   }

@@ -3,7 +3,7 @@ import test_tabs { becomes_true, css, wait }
 import server/scenarios { TestClient, anonymous }
 import ./main { play }
 import ./people { id_of, invited }
-import ./posting { opened, published }
+import ./posting { catch_up, opened, published }
 import ./updates { closing, promising }
 
 with scenarios, test_tabs
@@ -30,6 +30,24 @@ test "a manager hands a late incident over, and it's just as late for its new ow
     expect bos.texts(css(".handovers li")) == ["ann → bo 9:03 AM · by meg Ann needs sleep."]
     expect bos.texts(css(".promise")) == ["Update was due by 9:01 AM 3 min late"]
     expect bos.is_disabled("Publish") and not bos.is_visible("Hand over Login")
+  })
+}
+
+test "the team reads an incident's own handovers and authors, in order" {
+  play(() => {
+    ((ann, ann_id), (meg, meg_id), (mo, mo_id)) =
+      (invited("ann"), invited("meg", :manager), invited("mo", :manager))
+    (id, other_id) = (opened(ann, 15), opened(mo, 15))
+    hand(meg, id, mo_id, "First")
+    hand(mo, other_id, meg_id, "Elsewhere")
+    mo.send(Server.handovers.hand_over(id, Seen.of(1), ann_id, "Second"))
+    catch_up(meg, id)
+    meg.send(Server.posting.publish(id, closing()))
+
+    shown = ann.send(Server.desk.workspace(id))
+    expect shown.authors == ["ann", "meg"] and shown.ownership.handover_count == 2
+    expect shown.handovers.map(it => "{it.manager}: {it.from} to {it.to}. {it.note}")
+      == ["meg: ann to mo. First", "mo: mo to ann. Second"]
   })
 }
 

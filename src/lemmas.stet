@@ -1,4 +1,4 @@
-// Facts about lists, for the proofs that no incident is counted twice or left out. None of this runs.
+// Facts about lists, for the proofs that no incident is counted twice or left out.
 import ../share/incident { Incident }
 import ./state { State }
 

@@ -18,8 +18,9 @@ import ./privacy  // so that its claim is proved
 import ./routes
 import ./state { database }
 
-// Only this function can look inside a handover, and it takes someone who is signed in.
-claim never uses private_rows.read_as except [access.handovers]
+// Only these can look inside a handover. One takes someone who is signed in, and the other only
+// says whether a change may be saved.
+claim never uses private_rows.read_as except [access.handovers, state.State.rules]
 
 fn main() {
   system.private_file_modes()  // so that this machine's other users can't read what it saves

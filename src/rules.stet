@@ -1,5 +1,6 @@
 // What each of the rules in `State.rules` means. Each compares the saved data before a change with
 // the data after it. A row is none before it's added, and after it's removed.
+import server/private_rows { Reader }
 import server/saved_state { Tx }
 import ../share/promises { tally }
 import ./roles { Role }
@@ -101,6 +102,28 @@ pub fn handover_is_recorded(before: State, after: State) -> Bool {
   })
 
   is_recorded and after.handovers.all_old_rows(before.handovers, _ => false)
+}
+
+// Each new entry is its incident's next, and says who really handed it from whom to whom, and when.
+// With the rule above, that makes just one entry for each change of owner.
+pub fn handover_log_is_true(before: State, after: State, tx: Tx, reader: Reader) -> Bool {
+  after.handovers.all_changes(before.handovers, (key, _, new_row) => {
+    (id, position) = key
+    stored = new_row else return false
+    entry = stored.read(reader) else return false
+    position == before.handovers.count_under(id)
+      and entry.at == tx.now
+      and entry.manager_id == tx.user_id
+      and before.owners.get(id) == entry.from_id
+      and after.owners.get(id) == entry.to_id
+      and entry.from_id != entry.to_id
+  })
+}
+
+pub fn handed_incident_is_open(before: State, after: State) -> Bool {
+  after.owners.all_changes(before.owners, (id, old_owner, _) => {
+    old_owner is none or before.incidents.get(id)?.next_due() is not none
+  })
 }
 
 pub fn manager_names_others(before: State, after: State, tx: Tx) -> Bool {

@@ -2,6 +2,7 @@
 // rule were weakened or removed.
 import server/private_rows { Private }
 import ../share/incident { Incident, Post, incident_with, minute, post_at }
+import ./state { Handover }
 
 // Ann's incident "open" has been overdue since minute 30, and her incident "closed" is closed.
 fn sample_state() -> State {
@@ -10,6 +11,7 @@ fn sample_state() -> State {
   db.incidents.insert("closed", incident_with([(0, 5), (9, none)]))
   db.authors.insert(("open", 0), "ann")
   db.owners.insert("open", "ann")
+  db.owners.insert("closed", "ann")
   db.read_counts.insert(("open", "ann"), 1)
   db
 }
@@ -31,17 +33,17 @@ fn force_post(edit db: State, id: Text, author_id: Text, post: Post) {
   db.incidents.put(id, Incident { title: "Checkout is failing", posts })
 }
 
-fn force_handover(edit db: State) {
-  handover = state.Handover {
-    at: minute(40),
-    manager_id: "meg",
-    from_id: "ann",
-    to_id: "bo",
-    note: "",
-  }
+fn force_handover(edit db: State, entry: Handover = honest_entry, id: Text = "open") {
+  db.handovers.put((id, 0), Private(state.the_team, entry))
+  db.owners.put(id, "bo")
+}
 
-  db.handovers.put(("open", 0), Private(state.the_team, handover))
-  db.owners.put("open", "bo")
+const honest_entry = Handover {
+  at: minute(40),
+  manager_id: "meg",
+  from_id: "ann",
+  to_id: "bo",
+  note: "",
 }
 
 fn honest_post() -> Post { post_at(40, 60, was_due: 30) }
@@ -147,6 +149,39 @@ test "a handover is recorded, and leaves the promise alone" {
   })
 
   expect with_fresh_promise == rule
+}
+
+const true_entry_rule = "a handover's entry says what really happened"
+
+test "a handover's entry can't have the wrong manager, owners or time" {
+  entry = each(
+    Handover { ..honest_entry, manager_id: "max" },
+    Handover { ..honest_entry, from_id: "cy" },
+    Handover { ..honest_entry, to_id: "cy" },
+    Handover { ..honest_entry, from_id: "bo", to_id: "ann" },
+    Handover { ..honest_entry, at: minute(29) },
+  )
+  expect broken_rule("meg", :manager, db => force_handover(edit db, entry)) == true_entry_rule
+}
+
+test "there's no entry for a handover that didn't happen" {
+  entry = Private(state.the_team, Handover { ..honest_entry, to_id: each("ann", "bo") })
+  expect broken_rule("meg", :manager, db => db.handovers.put(("open", 0), entry)) == true_entry_rule
+}
+
+test "a handover isn't logged twice, or where the team can't read it" {
+  (position, readers) = each((1, state.the_team), (0, "meg"))
+  mislogged = broken_rule("meg", :manager, db => {
+    force_handover(edit db)
+    db.handovers.put(("open", position), Private(readers, honest_entry))
+  })
+
+  expect mislogged == true_entry_rule
+}
+
+test "only an open incident is handed over" {
+  expect broken_rule("meg", :admin, db => force_handover(edit db, id: "closed"))
+    == "only an open incident is handed over"
 }
 
 test "only a manager can set someone else's name" {

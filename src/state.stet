@@ -162,6 +162,18 @@ pub State is saved_state.Stored {
     )
     proved require kept_handover
 
+    kept_log = tx.keeps_rule(
+      "a handover's entry says what really happened",
+      rules.handover_log_is_true(before, after, tx, private_rows.read_as(the_team)),
+    )
+    proved require kept_log
+
+    kept_closed_owner = tx.keeps_rule(
+      "only an open incident is handed over",
+      rules.handed_incident_is_open(before, after),
+    )
+    proved require kept_closed_owner
+
     tx.guard_rule(
       "only a manager can rename the service",
       rules.manager_names_service(before, after, tx),
