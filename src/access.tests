@@ -1,14 +1,16 @@
 import calls { Edit, Seen }
 import server/access_test { Customer }
-import server/scenarios { TestClient, anonymous }
+import server/scenarios { Reply, TestClient, anonymous }
 import server/two_worlds
 import ./account { signed_in }
 import ./handovers { hand }
 import ./main { play }
 import ./people { invited }
 import ./posting { catch_up, opened }
-import ./updates { promising }
+import ./privacy { PublicQuery }
+import ./updates { closing, promising }
 import ./service
+import ./reset
 
 // The whole team works on the same incidents, so those routes are listed as shared. This finds each
 // export by itself, and fails if a visitor or a lower role can use one that isn't listed for them.
@@ -59,6 +61,51 @@ test "a visitor can't tell who has read an incident, who owns it, or what a hand
   })
 }
 
+type Deed = opening | posting | closing
+
+test "a visitor can't tell who opened an incident, posted on it or closed it" with scenarios {
+  set_time_limit(5m)
+  deed = each(Deed.all)
+  two_worlds.run(play, worlds => {
+    ((ann, _), (bo, bo_id)) = (invited("ann"), invited("bo"))
+    id = opened(ann, 30)
+    catch_up(bo, id)
+    _ = worlds.secretly_either(
+      owner: ann,
+      outsiders: [anonymous()],
+      () => carry_out(deed, ann, id),
+      () => carry_out(deed, bo, id),
+    )
+    try_managing([anonymous()], id, bo_id)
+  })
+}
+
+fn carry_out(deed: Deed, responder: TestClient, id: Str) -> Reply {
+  match deed {
+    :opening => responder.post_call(Server.posting.open("Search is slow", promising(20)))
+    :posting => responder.post_call(Server.posting.publish(id, promising(20)))
+    :closing => responder.post_call(Server.posting.publish(id, closing()))
+  }
+}
+
+test "a visitor can't tell whether someone is on the team, even by trying their address"
+    with scenarios {
+  set_time_limit(5m)
+
+  // The test would sign the visitor in with Ann's real password, so the scene makes a guess
+  // instead.
+  two_worlds.run(play, except: ["POST /_calls/account/sign_in"], worlds => {
+    (admin, (bo, bo_id), visitor) = (signed_in("admin"), invited("bo"), anonymous())
+    _ = worlds.secretly(owner: admin, outsiders: [visitor], () => {
+      invited("ann").0.post_call(Server.account.me())
+    })
+
+    _ = visitor.post_call(Server.account.sign_in("ann@example.com", "a-wrong-guess"))
+    _ = visitor.post_call(Server.reset.send_link("ann@example.com"))
+    try_managing([visitor], opened(bo, 30), bo_id)
+  })
+}
+
 // The test can't make up arguments for these calls by itself.
 fn try_managing(outsiders: [TestClient], id: Str, to_id: Str) {
   for outsider in outsiders {
@@ -68,9 +115,10 @@ fn try_managing(outsiders: [TestClient], id: Str, to_id: Str) {
 }
 
 // List what a lower role may use after `except`, so that a route that's added later is refused too.
+// A public query goes in privacy.stet, and not here.
 const only_for_the_team = """
-  /_calls/* except /_calls/status/* /_calls/reset/* /_calls/account/sign_in /_calls/sign_out
-  /_calls/account/me /_calls/record/* /_calls/service/name
+  /_calls/* except /_calls/reset/send_link /_calls/reset/set_password /_calls/account/sign_in
+  /_calls/sign_out {PublicQuery.all.map(it => "/_calls/{it.route}").join(" ")}
   """
 
 const only_for_admins = """

@@ -10,11 +10,25 @@ import ./service
 import ./state { State }
 import ./status
 
+// Every query that a visitor may call. access.tests fails if one that isn't here answers a visitor,
+// and a new row doesn't compile until `reply_to` has it, so the proof can't miss a query.
+pub table PublicQuery | route: Str {
+  open | "status/open_incidents"
+  incident | "status/incident"
+  time | "status/time"
+  recent | "record/recent"
+  last_closed | "record/last_closed"
+  closed | "record/closed"
+  service_name | "service/name"
+  me | "account/me"
+}
+
 // If two States have the same incidents and service name, then a visitor gets the same answers from
 // both, whatever their names, owners, authors, reading and handovers.
 pub fn visitors_learn_nothing_of_the_team(
   db: State,
   edit other: State,
+  asked: PublicQuery,
   id: Text,
   query: Query,
   now: Now,
@@ -23,30 +37,31 @@ pub fn visitors_learn_nothing_of_the_team(
 
   other.incidents = copy db.incidents
   other.service_name = db.service_name
-  (one, another) = (ask_everything(db, id, query, now), ask_everything(other, id, query, now))
+  one = answer(() => reply_to(asked, db, id, query, now))
+  another = answer(() => reply_to(asked, other, id, query, now))
   proof_only(identical(one, another))
 }
 
-// Add a field here for each new query that says `by anyone` and reads the State.
-data Answers {
-  open: Answer<List<status.OpenIncident>>,
-  incident: Answer<Incident>,
-  recent: Answer<record.Recent>,
-  last_closed: Answer<List<record.ClosedIncident>>,
-  closed: Answer<data_table.ServerPage<record.ClosedIncident>>,
-  service_name: Answer<service.ServiceName>,
-  me: Answer<account.Me?>,
-}
+type Reply =
+  | open(List<status.OpenIncident>)
+  | incident(Incident)
+  | time(Moment)
+  | recent(record.Recent)
+  | last_closed(List<record.ClosedIncident>)
+  | closed(data_table.ServerPage<record.ClosedIncident>)
+  | service_name(service.ServiceName)
+  | me(account.Me?)
 
-fn ask_everything(db: State, id: Text, query: Query, now: Now) -> Answers {
-  Answers {
-    open: answer(() => status.open_incidents(db)),
-    incident: answer(() => status.incident(db, id)),
-    recent: answer(() => record.recent(db, now)),
-    last_closed: answer(() => record.last_closed(db)),
-    closed: answer(() => record.closed(db, query)),
-    service_name: answer(() => service.name(db)),
-    me: answer(() => account.me(none, db)),
+fn reply_to(asked: PublicQuery, db: State, id: Text, query: Query, now: Now) -> Reply {
+  match asked {
+    :open => :open(status.open_incidents(db))
+    :incident => :incident(status.incident(db, id))
+    :time => :time(status.time(now))
+    :recent => :recent(record.recent(db, now))
+    :last_closed => :last_closed(record.last_closed(db))
+    :closed => :closed(record.closed(db, query))
+    :service_name => :service_name(service.name(db))
+    :me => :me(account.me(none, db))
   }
 }
 
