@@ -2,13 +2,14 @@ import calls { Edit, Seen }
 import server/access_test { Customer }
 import server/scenarios { Reply, TestClient, anonymous }
 import server/two_worlds
+import ../share/incident { Impact, Stage }
 import ./account { signed_in }
 import ./handovers { hand }
 import ./main { play }
 import ./people { invited }
 import ./posting { catch_up, opened }
 import ./privacy { PublicQuery }
-import ./updates { closing, promising }
+import ./updates { Update, closing, promising }
 import ./service
 import ./reset
 
@@ -135,13 +136,29 @@ fn set_up_users(name: Str) -> Customer {
     (invited("manager-{name}", :manager), invited("left-{name}", :manager))
   id = opened(user, 30)
   user.send(Server.posting.publish(id, promising(30)))
+  for (stage, impact) in [(Stage.identified, Impact.partial_outage), (:monitoring, :major_outage)] {
+    update = Update { ..promising(30), stage, impact }
+    user.send(
+      Server.posting.publish(user.send(Server.posting.open("Mail is slow", update)), update)
+    )
+  }
+
   catch_up(user, id)
   hand(manager, id, leaver_id)
+
+  // `leavers` may go on using whatever is `:shared`, so one who has left is listed as refused too.
+  (disabled, disabled_id) = invited("disabled-{name}", :admin)
+  hand(disabled, opened(disabled, 30), leaver_id, "Over to you.")
+  admin.send(Server.people.set_disabled(disabled_id, true))
   Customer {
     people: [user],
     staff: [copy admin, copy manager],  // They may see every user's data.
     staff_only: ["/_calls/people/*", "/_calls/handovers/hand_over", "/_calls/service/rename"],
-    refused: [(signed_out, only_for_the_team), (manager, only_for_admins)],
+    refused: [
+      (signed_out, only_for_the_team),
+      (disabled, only_for_the_team),
+      (manager, only_for_admins),
+    ],
     leavers: [(leaver, admin.new_call(Server.people.set_disabled(leaver_id, true)))],
   }
 }

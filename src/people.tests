@@ -1,8 +1,12 @@
-import test_tabs { open_tab }
-import server/scenarios { TestClient, anonymous, checkpoint }
+import calls { Seen }
+import test_tabs { becomes_true, open_tab, wait }
+import server/scenarios { TestClient, anonymous, checkpoint, kill, start }
 import ./account { mailed_code, signed_in }
+import ./desk
+import ./handovers { hand }
 import ./main { play }
 import ./people
+import ./posting { opened }
 import ./reset
 import ./roles { Role }
 
@@ -59,5 +63,70 @@ test "an admin can disable another, even the first, but not themselves" with sce
     ann.send(Server.people.set_disabled(id_of(ann, "admin"), true))
     expect first.send(Server.people.list()) fails e and e.kind is :signed_out
     expect ann.send(Server.people.set_disabled(ann_id, true)) fails e and e.kind is :forbidden
+  })
+}
+
+// ## Someone who has left
+
+test "someone who is disabled can't read authors or notes by an id that they know" with scenarios {
+  play(() => {
+    (admin, (ann, ann_id), (_, bo_id)) =
+      (signed_in("admin"), invited("ann", each(Role.all)), invited("bo"))
+    (was_hers, is_hers) = (opened(ann, 15), opened(admin, 15))
+    hand(admin, was_hers, bo_id, "A frank note.")
+    hand(admin, is_hers, ann_id, "A frank note.")
+    reading = Server.desk.workspace(each(was_hers, is_hers))
+
+    // With this key, a repeat might be given the reply that was stored for the first call.
+    repeater = ann.with_header("idempotency-key", "the-same-read")
+    expect repeater.send(reading).handovers.map(it => it.note) == ["A frank note."]
+
+    admin.send(Server.people.set_disabled(ann_id, true))
+    for restarts in [false, true] {
+      if restarts {
+        kill()
+        start([])
+      }
+
+      expect ann.send(reading) fails e and e.kind is :signed_out
+      expect repeater.send(reading) fails e and e.kind is :signed_out
+      expect ann.send(Server.desk.queue()) fails e and e.kind is :signed_out
+      expect ann.send(Server.account.me()) is none
+    }
+
+    expect admin.send(Server.desk.workspace(was_hers)).authors == ["ann"]
+  })
+}
+
+test "someone who is disabled can't get back in by their password or a mailed link" with scenarios {
+  play(() => {
+    ((_, ann_id), since) = (invited("ann"), checkpoint())
+    anonymous().send(Server.reset.send_link("ann@example.com"))
+    code = mailed_code("ann", since)
+    signed_in("admin").send(Server.people.set_disabled(ann_id, true))
+
+    expect anonymous().send(Server.reset.set_password(code, "another-password")) fails _
+    for password in ["a-password", "another-password"] {
+      expect anonymous().send(Server.account.sign_in("ann@example.com", password)) fails _
+    }
+  })
+}
+
+test "a page that was left open shows no more of the team once its user is disabled"
+    with scenarios, test_tabs {
+  play(() => {
+    ((ann, ann_id), (_, bo_id), (meg, meg_id)) =
+      (invited("ann"), invited("bo"), invited("meg", :manager))
+    id = opened(ann, 15)
+    tab = ann.open_tab("/desk/incidents/{id}")
+    hand(meg, id, bo_id, "An earlier note.")
+    expect becomes_true(2s, () => tab.screen().contains("An earlier note."))
+
+    meg.send(Server.people.set_disabled(ann_id, true))
+    meg.send(Server.handovers.hand_over(id, Seen.of(1), meg_id, "A later note."))
+    wait(5s)
+    expect not tab.screen().contains("A later note.")
+    tab.reload()
+    expect tab.is_visible("Password") and not tab.screen().contains(" note.")
   })
 }

@@ -13,14 +13,14 @@ import ./status
 // Every query that a visitor may call. access.tests fails if one that isn't here answers a visitor,
 // and a new row doesn't compile until `reply_to` has it, so the proof can't miss a query.
 pub table PublicQuery | route: Str {
-  open | "status/open_incidents"
-  incident | "status/incident"
-  time | "status/time"
-  recent | "record/recent"
-  last_closed | "record/last_closed"
-  closed | "record/closed"
-  service_name | "service/name"
-  me | "account/me"
+  open                | "status/open_incidents"
+  incident            | "status/incident"
+  time                | "status/time"
+  recent              | "record/recent"
+  last_closed         | "record/last_closed"
+  closed              | "record/closed"
+  service_name        | "service/name"
+  me                  | "account/me"
 }
 
 // If two States have the same incidents and service name, then a visitor gets the same answers from
