@@ -57,6 +57,24 @@ test "a manager can't give a role, or change their equals or an admin" with scen
   })
 }
 
+test "an invitation can't be used to rename or demote someone, or to undo an admin's decision"
+    with scenarios {
+  play(() => {
+    (admin, (meg, _), _, (_, bo_id)) =
+      (signed_in("admin"), invited("meg", :manager), invited("ann"), invited("bo", :manager))
+    admin.send(Server.people.set_disabled(bo_id, true))
+    admin.send(Server.people.invite("cy", "cy@example.com", :manager))
+    everyone = admin.send(Server.people.list())
+    for name in ["admin", "ann", "bo", "cy"] {
+      expect meg.send(Server.people.invite("Renamed", "{name}@example.com", :responder)) fails _
+      expect meg.send(Server.people.withdraw(id_of(meg, name))) fails _
+    }
+
+    expect meg.send(Server.people.set_disabled(bo_id, false)) fails e and e.kind is :forbidden
+    expect admin.send(Server.people.list()) == everyone
+  })
+}
+
 test "an admin can disable another, even the first, but not themselves" with scenarios {
   play(() => {
     ((ann, ann_id), first) = (invited("ann", :admin), signed_in("admin"))

@@ -174,14 +174,17 @@ pub State is saved_state.Stored {
     )
     proved require kept_closed_owner
 
-    tx.guard_rule(
+    kept_service_name = tx.keeps_rule(
       "only a manager can rename the service",
       rules.manager_names_service(before, after, tx),
     )
-    tx.guard_rule(
+    proved require kept_service_name
+
+    kept_names = tx.keeps_rule(
       "only a manager can set someone else's name",
       rules.manager_names_others(before, after, tx),
     )
+    proved require kept_names
   }
 
   // This also runs when a new release starts, on rows that the rules above may never have seen.
