@@ -1,12 +1,13 @@
 import calls { Edit, Seen }
 import server/access_test { Customer }
+import server/request_search
 import server/scenarios { Reply, TestClient, anonymous }
 import server/two_worlds
 import ../share/incident { Impact, Stage }
 import ./account { signed_in }
 import ./handovers { hand }
 import ./main { play }
-import ./people { invited }
+import ./people { id_of, invited }
 import ./posting { catch_up, opened }
 import ./privacy { PublicQuery }
 import ./updates { Update, closing, promising }
@@ -28,7 +29,26 @@ test "each route keeps users apart" with scenarios {
   ])
 }
 
-// The test above lets a `:shared` route send anything. This one plays a scene twice, changing only
+// The proofs say nothing of a call that panics, so this looks for one.
+test "no request makes the server panic" (seed: request_search.Seed) with scenarios {
+  set_time_limit(5m)
+  request_search.run(play, seed, set_up_search, requests: 200)
+}
+
+// The search replays these calls as other people, in other orders and with other values.
+fn set_up_search(name: Str) -> Customer {
+  (admin, (user, user_id)) = (signed_in("admin"), invited(name))
+  id = opened(admin, 30)
+  hand(admin, id, user_id)
+  catch_up(user, id)
+  user.send(Server.posting.publish(id, promising(30)))
+  admin.send(Server.people.invite(name, "typo-{name}@example.com", :responder))
+  admin.send(Server.people.withdraw(id_of(admin, "typo-{name}")))
+  _ = admin.send(Server.service.rename(Edit.of(admin.send(Server.service.name()), name)))
+  Customer { people: [user], staff: [admin] }
+}
+
+// The first test lets a `:shared` route send anything. This one plays a scene twice, changing only
 // a secret, and fails if any route then sends an outsider something different.
 test "only a manager can tell what a responder's email address is" with scenarios {
   set_time_limit(5m)

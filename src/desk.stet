@@ -40,6 +40,15 @@ pub data Workspace {
 }
 
 export query workspace(user: User, db: State, id: Text) -> Workspace {
+  // The page shows the posts after `read_count` as the ones to read before publishing.
+  claim if succeeds {
+    db.incidents.row(id) == result.incident
+      and result.read_count == (db.read_counts.row((id, user.id)) else 0)
+      and db.owners.row(id) == result.ownership.owner.id
+  } else {
+    db.incidents.row(id) is none
+  }
+
   incident = access.incident(db, id)
   Workspace {
     incident,

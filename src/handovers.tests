@@ -99,6 +99,28 @@ test "of two managers who hand over at once, the second is told" {
   })
 }
 
+test "a handover that races the closing post is either logged before it, or refused" {
+  play(() => {
+    ((ann, ann_id), (meg, meg_id)) = (invited("ann"), invited("meg", :manager))
+    id = opened(ann, 15)
+    racing = [
+      meg.new_call(Server.handovers.hand_over(id, Seen.of(0), meg_id, "")),
+      ann.new_call(Server.posting.publish(id, closing())),
+    ]
+    replies = simulate(only: [], () => tasks.map_index(2, i => racing[i].send()))
+
+    shown = ann.send(Server.desk.workspace(id))
+    closed_at = shown.incident.closed_at() else panic("the closing post was refused")
+    if replies[0].status() == 200 {
+      expect shown.ownership.owner.id == meg_id
+      expect shown.handovers is [entry] and entry.at <= closed_at
+    } else {
+      expect replies[0].contains("has been closed")
+      expect shown.ownership.owner.id == ann_id and shown.handovers.is_empty()
+    }
+  })
+}
+
 test "the desk points out an incident whose owner has left" {
   play(() => {
     ((ann, ann_id), (meg, _)) = (invited("ann"), invited("meg", :manager))
