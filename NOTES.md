@@ -17,6 +17,8 @@ The brief doesn't settle these. Each says what the app does until the owner deci
 - A **responder** sees authors, owners and handovers, opens incidents, and posts on any open one.
 - A **manager** is a responder who can also hand an incident over, name the service, and invite or disable responders.
 - An **admin** is a manager who also gives out roles. Nobody joins without an invitation.
+- Someone who has been disabled is a visitor from then on, even to the incidents that they owned or posted on.
+- Only a manager or an admin sets someone else's name.
 
 ### Promises
 - Every post either closes the incident or names a future time for the next one.
@@ -26,6 +28,8 @@ The brief doesn't settle these. Each says what the app does until the owner deci
 - Nothing that has been published is ever edited or removed.
 - Nobody publishes on an incident until they've read every post that colleagues have made on it.
 - Whoever opens an incident owns it, until a manager hands it to someone else. A handover never moves the promise.
+- Each handover is logged for good, with who handed the incident from whom to whom, and when.
+- The figures that visitors see are those of the saved posts, with no incident counted twice.
 
 ## Other rules that a user would notice
 - A title has up to 120 characters, and a post or a handover's note up to 2,000.

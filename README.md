@@ -16,25 +16,44 @@ Open http://127.0.0.1:8081 and choose "Team sign-in". Name your service under Se
 
 ## What's proved
 
-These are proved of every mutation and job, and are also checked at every save (src/state.stet and src/rules.stet):
+**Of every mutation and job,** even one that's added later. These are also checked at every save (src/state.stet and src/rules.stet).
 - Nothing that's published is edited or removed, and nothing follows an incident's close.
 - A new post carries the server's time and answers the promise that was outstanding. It never lowers the incident's missed promises or minutes late.
+- A post either closes its incident, or promises a whole minute in the next 7 days.
 - A post is signed by the signed-in person who made it, and they had written or marked as read every post before it. Nobody marks posts for someone else, or in advance.
-- Whoever opens an incident owns it, and only a manager or an admin changes that. A handover adds to a log that's never edited, and leaves the promise alone.
+- Whoever opens an incident owns it. Only a manager or an admin changes that, only while it's open, and without moving its promise.
+- Each handover adds one entry to a log that's never edited, with its real manager, old owner, new owner and time. The log gets no other entries.
+- Only a manager or an admin renames the service, or sets someone else's name.
 
-These are proved of single functions:
-- A post either closes its incident or names a future time, and earns a kept promise just when it's in time (src/updates.stet).
-- A wait is rounded up to whole minutes. Silence never improves an incident's score, and a closed incident's never changes (share/promises.stet).
-- The list behind the desk has every open incident, with the soonest promise first (src/access.stet).
-- What today's public queries tell a visitor doesn't depend on the team's names, or on owners, authors, reading or handovers (src/privacy.stet).
+**Of the mutations that the page calls** (src/posting.stet, src/updates.stet and src/handovers.stet).
+- A responder can open an incident with any promise for a later minute in the next 7 days. Once they've read an open one, they can always close it or make such a promise. Nothing else is accepted.
+- A post is saved as it was written, for the minute that was asked, and earns a kept promise just when it's in time.
+- "I've read this" is accepted just when the page had as many posts as are saved.
+- A manager's handover is accepted just when the incident is open, they knew of its latest handover, and it goes to someone else who has joined and isn't disabled. It's saved with that person and that note.
 
-The proofs trust Stet's store and the server's clock. They can't tell whether someone who pressed "I've read this" did.
+**Of the queries that the page calls** (src/desk.stet, src/status.stet, src/record.stet and share/promises.stet).
+- The desk and the status page get each open incident once, with its saved title, latest post and promise. The soonest promise is first, and in a tie, the lower id. The desk also gets the saved owner, and how many posts the user hasn't read.
+- An incident's page gets the incident as it's saved.
+- An incident's score is what comes of setting each promise beside the time of the next post, or the present if there's none yet, with each wait rounded up to whole minutes. Silence never improves it, and a closed incident's never changes.
+- A closed incident's row has the title, closing time, length, worst impact and score of its saved posts. The status page leaves one out only for four that closed no earlier, and with no search or filter, the record's count is of all those closed since 1970.
+- The headline adds up the score of each incident that's open or was closed in the last 90 days, once. Its percentage is rounded down, and is never 100 if a promise was missed.
+- What the public queries tell a visitor, even in a refusal, doesn't depend on the team's names, or on owners, authors, reading or handovers (src/privacy.stet).
+
+### Where the proofs stop
+
+- They trust Stet's store, its sign-in and the server's clock. If the clock is set back, a post can look less late than it was.
+- They end at what the server saves or returns, and say nothing of a call that panics. They can't tell whether someone who pressed "I've read this" did.
+- The score is right if each post answers the promise of the one before it. That's proved of every change. For rows that another release saved it's checked at run time, when the server starts, and no other rule in src/rules.stet is checked on those.
+- The privacy proof covers the queries in its table, and not how long they take. That no other query answers a visitor is only tested, by a test that finds every route by itself.
 
 ## What's only tested
 
-- That an incident's score adds up correctly, which is compared with a minute-by-minute model, and the record's totals, sorting and search.
-- That a fair post or handover is accepted and saved as it was written, and that a refusal says why.
-- That the team's own queries refuse visitors, and everything about accounts and mail.
+- That the lower id belongs to the older incident.
+- The record's order, search and paging, and the marks under the headline.
+- That the team is shown the right names, authors and handovers, and that a refusal says why.
+- That the team's routes refuse visitors and people who've been disabled, even by an id that they know, and that the managers' routes refuse responders.
+- That signing in or asking for a link doesn't tell a visitor who is on the team, and everything else about accounts and mail.
+- That no generated request makes the server panic.
 - Every screen: its figures, lists and drawings, and what happens with a stale page, two people at once, a lost reply or a restart.
 - A history of 1,000 incidents in the built server (test/large_history.py).
 

@@ -40,6 +40,7 @@ pub fn open_incidents(db: State) -> List<(Text, Incident)> {
 pub fn closed_since(db: State, since: Moment) -> List<(Text, Incident)> {
   claim is_permutation(result, db.incidents.entries().filter(row => is_closed_since(row.1, since)))
 
+  // As above, the Map lets it be proved that no row comes twice.
   rows = db.incidents.all_by(it => it.closed_at).from(since).to_map().into_list()
   proof lemmas.has_each_once(rows, db, incident => is_closed_since(incident, since))
   rows

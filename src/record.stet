@@ -27,6 +27,8 @@ export query recent(db: State, now: Now) -> Recent by anyone {
 
   since = now - 24h * recent_days
   incidents = access.closed_since(db, since) + access.open_incidents(db)
+
+  // Between them, the two lists have just the counted incidents, and order doesn't change a sum.
   proof lemmas.splits_in_two(
     db.incidents.entries(),
     row => is_recent(row.1, now),
