@@ -25,6 +25,14 @@ pub fn open_incidents(db: State) -> List<(Text, Incident)> {
       and sooner <= later
   }
 
+  claim every j in 0..result.size {
+    every i in 0..j {
+      result[i].1.next_due() is some(sooner)
+        and result[j].1.next_due() is some(later)
+        and (sooner, result[i].0) < (later, result[j].0)
+    }
+  }
+
   claim every (id, incident) in result { db.incidents.row(id) == incident }
   claim result.all_distinct(row => row.0)
   claim is_permutation(result, db.incidents.entries().filter(row => row.1.next_due() is not none))

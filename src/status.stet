@@ -7,6 +7,8 @@ import ./state { State }
 pub data OpenIncident { key id: Text, title: Text, latest: Post, due: Moment }
 
 pub fn OpenIncident.new(id: Str, incident: Incident) -> OpenIncident {
+  claim result.id == id and incident.next_due() == result.due
+
   due = incident.next_due() else panic("an open incident has a promise")
   OpenIncident { id, title: incident.title, latest: incident.latest(), due }
 }
