@@ -55,16 +55,6 @@ test "the headline counts only the updates that are late" {
   })
 }
 
-test "lateness goes by the server's clock, and not the visitor's" {
-  play(() => {
-    _ = opened(invited("ann").0, 15)
-    tab = open_tab("/")
-    scenarios.move_clock(20m)
-    tab.reload()
-    expect becomes_true(2s, () => tab.texts(role(:timer)) == ["6 min late"])
-  })
-}
-
 test "a promise runs late on a page that can't reach the server" {
   play(() => {
     _ = opened(invited("ann").0, 2)

@@ -1,0 +1,53 @@
+// In a scene, the server and every tab share one clock, and `move_clock` moves them together. So
+// these tests have a fake server, whose clock can differ from the device's.
+import json
+import test_server { TestRequest, TestResponse, text_response }
+import test_tabs { BrowserTab, open_tab, role, wait }
+import ../../share/incident { Incident, Post }
+
+with test_tabs, Server = FakeServer {}
+
+// It has one incident, whose next update is `due`.
+shared type FakeServer { due: Moment = Moment.epoch(), ahead_by: Duration = 0s }
+
+FakeServer is Server {
+  fn handle(edit self, request: TestRequest) -> TestResponse? {
+    match request.path {
+      "/_calls/status/time" => json_response(json.encode(Clock.now() + @ahead_by))
+      "/_calls/status/incident" => json_response(json.encode(incident_due_at(@due)))
+      "/_calls/service/name" => json_response(`"Acme"`)
+      "/_calls/account/me" => json_response("null")
+      else => text_response(404, "")
+    }
+  }
+}
+
+fn json_response(body: Str) -> TestResponse {
+  TestResponse { status: 200, body, headers: [("content-type", "application/json")] }
+}
+
+fn incident_due_at(due: Moment) -> Incident {
+  post = Post {
+    at: due - 30m,
+    text: "We're on it.",
+    stage: :investigating,
+    impact: :degraded,
+    was_due: none,
+    next_due: due,
+  }
+
+  Incident { title: "Checkout is failing", posts: [post] }
+}
+
+// Opens the page when the update is 5 minutes and 10 seconds late by the server's clock.
+fn open_late_incident(server_ahead_by: Duration) -> BrowserTab {
+  Server.ahead_by = server_ahead_by
+  Server.due = Clock.now() + server_ahead_by - 310s
+  open_tab("/incidents/late")
+}
+
+test "lateness goes by the server's clock, and not the visitor's" {
+  tab = open_late_incident(each(20m, -20m))
+  wait(1s)
+  expect tab.texts(role(:timer)) == ["6 min late"]
+}
