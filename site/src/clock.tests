@@ -7,13 +7,21 @@ import ../../share/incident { Incident, Post }
 
 with test_tabs, Server = FakeServer {}
 
-// It has one incident, whose next update is `due`.
-shared type FakeServer { due: Moment = Moment.epoch(), ahead_by: Duration = 0s }
+shared type FakeServer {
+  due: Moment = Moment.epoch(),  // its one incident's promise
+  ahead_by: Duration = 0s,
+
+  // These are what happens when the page asks for the time.
+  is_busy: Bool = false,
+  reply_delay: Duration = 0s,
+}
 
 FakeServer is Server {
   fn handle(edit self, request: TestRequest) -> TestResponse? {
+    server_time = Clock.now() + @ahead_by
     match request.path {
-      "/_calls/status/time" => json_response(json.encode(Clock.now() + @ahead_by))
+      "/_calls/status/time" if @is_busy => text_response(503, "")
+      "/_calls/status/time" => json_response(json.encode(server_time)).after(@reply_delay)
       "/_calls/status/incident" => json_response(json.encode(incident_due_at(@due)))
       "/_calls/service/name" => json_response(`"Acme"`)
       "/_calls/account/me" => json_response("null")
@@ -50,4 +58,21 @@ test "lateness goes by the server's clock, and not the visitor's" {
   tab = open_late_incident(each(20m, -20m))
   wait(1s)
   expect tab.texts(role(:timer)) == ["6 min late"]
+}
+
+test "a page that couldn't get the time soon asks again" {
+  Server.is_busy = true
+  tab = open_late_incident(20m)
+  wait(5s)
+  Server.is_busy = false
+  wait(10s)
+  expect tab.texts(role(:timer)) == ["6 min late"]
+}
+
+test "a slow reply doesn't set back a clock that's right" {
+  Server.reply_delay = 20s
+  Server.due = Clock.now() + 25s
+  tab = open_tab("/incidents/soon")
+  wait(30s)
+  expect tab.texts(role(:timer)) == ["1 min late"]
 }
