@@ -76,3 +76,29 @@ test "a slow reply doesn't set back a clock that's right" {
   wait(30s)
   expect tab.texts(role(:timer)) == ["1 min late"]
 }
+
+type Seconds = Int where 0 <= it <= 40
+type Trouble = busy | slow(Seconds)
+
+test "once it has had a good connection, the page keeps the server's time through any trouble" (
+  minutes_ahead: i8,
+  busy_at_first: Seconds,
+  later: Trouble,
+) {
+  Server.is_busy = true
+  tab = open_late_incident(1m * minutes_ahead)
+  wait(1s * busy_at_first)
+  Server.is_busy = false
+  wait(52s - 1s * busy_at_first)
+
+  match later {
+    :busy => Server.is_busy = true
+    :slow(seconds) => Server.reply_delay = 1s * seconds
+  }
+
+  // The seventh late minute began two seconds ago, and the eighth has to begin on time.
+  for (pause, minutes) in [(0s, 7), (56s, 7), (4s, 8)] {
+    wait(pause)
+    expect tab.texts(role(:timer)) == ["{minutes} min late"]
+  }
+}
