@@ -21,13 +21,19 @@ task tick {
 
 task synchronize {
   loop {
-    await measure_offset()
-    await sleep(1m)
+    is_measured = await measure_offset()
+    await sleep(if is_measured { 1m } else { 5s })
   }
 }
 
-fn measure_offset() {
-  // In an outage the last measurement will do, and the page already says that it's out of date.
-  server_time = await Server.status.time() catch _ { return }
-  @offset = server_time - Clock.now()
+// Returns false if the server didn't answer.
+fn measure_offset() -> Bool {
+  asked_at = Clock.now()
+  server_time = await Server.status.time() catch _ { return false }
+  answered_at = Clock.now()
+
+  // The server may have read its clock at any time between those two. If that fits the offset,
+  // then changing it would only set the page back by however long the reply took.
+  if not (asked_at <= server_time - @offset <= answered_at) { @offset = server_time - answered_at }
+  true
 }
