@@ -33,6 +33,7 @@ The brief doesn't settle these. Each says what the app does until the owner deci
 
 ## Other rules that a user would notice
 - A title has up to 120 characters, and a post or a handover's note up to 2,000.
+- A search of the record is refused if it's over 1,000 bytes, and so is a filter or a sort.
 - An early post keeps the outstanding promise and replaces it, even with a later time.
 - A promise is kept if the next post, even a closing one, comes at or before its time.
 - A promise counts as missed as soon as its time has passed, whether or not anyone has posted since.

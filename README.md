@@ -56,6 +56,7 @@ Open http://127.0.0.1:8081 and choose "Team sign-in". Name your service under Se
 - That no generated request makes the server panic.
 - Every screen: its figures, lists and drawings, and what happens with a stale page, two people at once, a lost reply or a restart.
 - A history of 1,000 incidents in the built server (test/large_history.py).
+- That the longest text which a visitor can send to a query doesn't keep the server busy (test/long_requests.py).
 
 ## Reading the code
 

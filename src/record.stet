@@ -1,4 +1,5 @@
 // The public record of promises.
+import calls
 import fields
 import text_search
 import extra/data_table { Query, ServerPage }
@@ -114,16 +115,28 @@ export query last_closed(db: State) -> List<ClosedIncident> by anyone {
   access.last_closed(db, 4).map(((id, incident)) => ClosedIncident(id, incident))
 }
 
+// data_table takes quadratic time to read a search, a filter or a sort, and anyone can send one.
+// This is over twice the size of the longest title.
+const max_query_part_bytes = 1_000
+
 // One page of every incident that has ever been closed.
 export query closed(db: State, query: Query) -> ServerPage<ClosedIncident> by anyone {
-  claim succeeds and every row in result.rows { is_as_saved(db, row) }
+  claim succeeds == (max(query.search.size, max(query.filter.size, query.sort.size)) <= 1_000)
+  claim if succeeds {
+    every row in result.rows { is_as_saved(db, row) }
+  }
 
   // With no search or filter, it counts them all.
-  claim succeeds
-    and if query.search_words().is_empty() and query.filter_values("impact").is_empty() {
-      result.total
-        == db.incidents.entries().count(row => access.is_closed_since(row.1, Moment.epoch()))
-    }
+  claim if succeeds
+      and query.search_words().is_empty()
+      and query.filter_values("impact").is_empty() {
+    result.total
+      == db.incidents.entries().count(row => access.is_closed_since(row.1, Moment.epoch()))
+  }
+
+  if [query.search.size, query.filter.size, query.sort.size].any(it => it > max_query_part_bytes) {
+    fail calls.invalid("That search is too long.")
+  }
 
   page_of(access.closed_since(db, Moment.epoch()), query)
 }

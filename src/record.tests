@@ -160,3 +160,21 @@ test "the record can be searched and filtered" {
 test "no query that a stranger makes up breaks the record" (query: Query) {
   expect ids_for(query).size <= 3
 }
+
+test "the longest title can be searched for, and a search that's far longer is refused" {
+  play(() => {
+    ((ann, _), title) = (invited("ann"), "🔥".repeat(120))
+    for id in [opened(ann, 5, title), opened(ann, 5)] {
+      ann.send(Server.posting.publish(id, closing()))
+    }
+
+    tab = open_tab("/record")
+    search = css("input[type=search]")
+    tab.paste(search, "x".repeat(1_001))
+    expect becomes_true(2s, () => tab.screen().contains("That search is too long."))
+
+    tab.click("Record")
+    tab.paste(search, title)
+    expect becomes_true(2s, () => tab.texts(css(".row-link")) == [title])
+  })
+}
