@@ -12,7 +12,12 @@ ADMIN = {"email": "admin@example.com", "password": "a-password"}
 
 @contextmanager
 def server():
-    settings = {"DATA": "data", "ADMIN_EMAIL": ADMIN["email"], "ADMIN_PASSWORD": ADMIN["password"]}
+    settings = {
+        "DATA": "data",
+        "SMTP": "log",
+        "ADMIN_EMAIL": ADMIN["email"],
+        "ADMIN_PASSWORD": ADMIN["password"],
+    }
     with open("server.log", "a") as log:
         process = subprocess.Popen([os.environ["PROGRAM"]], env=os.environ | settings, stderr=log)
     try:
