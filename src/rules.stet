@@ -130,6 +130,12 @@ pub fn manager_names_others(before: State, after: State, tx: Tx) -> Bool {
   is_manager(tx) or after.names.all_changes(before.names, (user_id, _, _) => user_id == tx.user_id)
 }
 
+// `account.name_of` counts on this, for an id in a post, a handover or a list of members that was
+// read a moment ago.
+pub fn names_stay(before: State, after: State) -> Bool {
+  after.names.all_changes(before.names, (_, _, name) => name is not none)
+}
+
 pub fn manager_names_service(before: State, after: State, tx: Tx) -> Bool {
   is_manager(tx) or after.service_name == before.service_name
 }

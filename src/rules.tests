@@ -9,6 +9,7 @@ fn sample_state() -> State {
   var db = State {}
   db.incidents.insert("open", incident_with([(0, 30)]))
   db.incidents.insert("closed", incident_with([(0, 5), (9, none)]))
+  db.names.insert("ann", "Annie")
   db.authors.insert(("open", 0), "ann")
   db.owners.insert("open", "ann")
   db.owners.insert("closed", "ann")
@@ -188,6 +189,11 @@ test "only a manager can set someone else's name" {
   expect broken_rule("ann", db => db.names.put("ann", "Ann")) == ""
   expect broken_rule("bo", db => db.names.put("ann", "Ann")) != ""
   expect broken_rule("meg", :manager, db => db.names.put("ann", "Ann")) == ""
+}
+
+test "nobody loses their name" {
+  expect broken_rule(each("ann", "meg"), :admin, db => db.names.remove("ann"))
+    == "nobody loses their name"
 }
 
 test "only a manager can rename the service" {

@@ -185,6 +185,9 @@ pub State is saved_state.Stored {
       rules.manager_names_others(before, after, tx),
     )
     proved require kept_names
+
+    kept_named = tx.keeps_rule("nobody loses their name", rules.names_stay(before, after))
+    proved require kept_named
   }
 
   // This also runs when a new release starts, on rows that the rules above may never have seen.
