@@ -18,7 +18,7 @@ The brief doesn't settle these. Each says what the app does until the owner deci
 - A **manager** is a responder who can also hand an incident over, name the service, and invite or disable responders.
 - An **admin** is a manager who also gives out roles. Nobody joins without an invitation.
 - Someone who has been disabled is a visitor from then on, even to the incidents that they owned or posted on.
-- Only a manager or an admin sets someone else's name.
+- Only a manager or an admin sets someone else's name. No name is ever removed, so a withdrawn invitation's stays saved, though it isn't shown.
 
 ### Promises
 - Every post either closes the incident or names a future time for the next one.

@@ -23,7 +23,7 @@ Open http://127.0.0.1:8081 and choose "Team sign-in". Name your service under Se
 - A post is signed by the signed-in person who made it, and they had written or marked as read every post before it. Nobody marks posts for someone else, or in advance.
 - Whoever opens an incident owns it. Only a manager or an admin changes that, only while it's open, and without moving its promise.
 - Each handover adds one entry to a log that's never edited, with its real manager, old owner, new owner and time. The log gets no other entries.
-- Only a manager or an admin renames the service, or sets someone else's name.
+- Only a manager or an admin renames the service, or sets someone else's name. No name is ever removed.
 
 **Of the mutations that the page calls** (src/posting.stet, src/updates.stet and src/handovers.stet).
 - A responder can open an incident with any promise for a later minute in the next 7 days. Once they've read an open one, they can always close it or make such a promise. Nothing else is accepted.
