@@ -123,6 +123,20 @@ test "a responder opens an incident, follows it up and closes it" {
   })
 }
 
+test "an impact that's hidden by choosing Resolved doesn't go on the record" {
+  play(() => {
+    (ann, _) = invited("ann")
+    tab = ann.open_tab("/desk/incidents/{opened(ann, 15)}")
+    tab.type(text_field, "It was only a blip.")
+    tab.click("Major outage")
+    tab.click("Resolved")
+    expect not tab.is_visible("Major outage")
+    tab.click("Publish and close")
+    tab.click("Close it")
+    expect open_tab("/record").texts(css("tbody .badge")) == ["Degraded"]
+  })
+}
+
 test "a time that has passed is refused, and what was typed stays" {
   play(() => {
     (ann, _) = invited("ann")
