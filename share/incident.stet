@@ -64,9 +64,10 @@ pub fn Incident.minutes_open(self) -> Int {
 
 // How bad it is now. Once it's closed, it goes on the record as the worst that it got.
 pub fn Incident.impact(self) -> Impact {
-  claim any post in @posts { post.impact == result }
+  // A closing post's impact isn't shown, to its author or to visitors, so it mustn't count.
+  claim any post in @posts { post.stage != :resolved and post.impact == result }
   claim if @latest().stage == :resolved {
-    every post in @posts { Int(post.impact) <= Int(result) }
+    every post in @posts { post.stage == :resolved or Int(post.impact) <= Int(result) }
   } else {
     result == @latest().impact
   }
