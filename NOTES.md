@@ -39,7 +39,7 @@ The brief doesn't settle these. Each says what the app does until the owner deci
 - A promise counts as missed as soon as its time has passed, whether or not anyone has posted since.
 - Each missed promise's wait is rounded up to a whole minute, and an incident's minutes are the sum of those.
 - A promised time is a whole minute. "In 15 minutes", sent at 9:00:40, promises 9:15.
-- A closed incident is listed with the worst impact that any of its posts gave it.
+- A closed incident is listed with the worst impact that any of its posts gave it while it was open. The closing post gives none.
 - Open incidents are listed by the promise that falls due soonest, for visitors too. In a tie, the older incident is first.
 - Only an open incident can be handed over, and only to someone who has joined and isn't disabled. Its new owner still has to read it before posting.
 - Reading means pressing "I've read this" under the new posts. That's remembered for the person, on every device.

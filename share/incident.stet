@@ -73,5 +73,6 @@ pub fn Incident.impact(self) -> Impact {
   }
 
   if @closed_at() is none { return @latest().impact }
-  @posts.max_by(post => Int(post.impact))?.impact else panic("an incident has a post")
+  while_open = @posts.filter(post => post.stage != :resolved)
+  while_open.max_by(post => Int(post.impact))?.impact else panic("an incident begins open")
 }
