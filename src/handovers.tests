@@ -148,3 +148,19 @@ test "a manager who is overtaken while choosing is stopped once, and can then go
     expect tab.texts(css(".owner")) == ["Admin"]
   })
 }
+
+test "a stray click beside the dialog doesn't lose a handover's note" {
+  play(() => {
+    ((ann, _), (meg, _)) = (invited("ann"), invited("meg", :manager))
+    (_, tab) = (opened(ann, 15, "Login"), meg.open_tab("/desk"))
+    tab.click("Hand over Login")
+    tab.type("Note for the team", "Ann needs sleep.")
+    tab.point_at(css("dialog"), -20.0, 20.0)
+    tab.pointer_down()
+    tab.pointer_up()
+    expect tab.screen().contains("Ann needs sleep.")
+
+    tab.click("Cancel")
+    expect not tab.is_visible("Note for the team")
+  })
+}
