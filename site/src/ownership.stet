@@ -42,7 +42,8 @@ view HandoverDialog(id: Text, title: Text, ownership: Ownership, shown: Seen<Int
   live queue = Server.desk.queue()
   live others = (@colleagues else []).filter(it => it.id != ownership.owner.id)
 
-  <dialog.Dialog aria-label="Hand over this incident" on.close={on.close()}>
+  // A plain Dialog would close at a click outside it, and lose the note.
+  <dialog.AlertDialog aria-label="Hand over this incident" on.close={on.close()}>
     <form
       on.submit={
         await Server.handovers.hand_over(id, shown, form)
@@ -80,7 +81,7 @@ view HandoverDialog(id: Text, title: Text, ownership: Ownership, shown: Seen<Int
         <button class="primary" disabled={@others.is_empty()}>"Hand it over"</button>
       </footer>
     </form>
-  </dialog.Dialog>
+  </dialog.AlertDialog>
 }
 
 pub view HandoverLog(handovers: [PastHandover]) {
