@@ -151,6 +151,17 @@ test "a time that has passed is refused, and what was typed stays" {
   })
 }
 
+test "a page that has been open for hours still suggests a time that's to come" {
+  play(() => {
+    (ann, _) = invited("ann")
+    tab = ann.open_tab("/desk/incidents/{opened(ann, 15)}")
+    scenarios.move_clock(5h)
+    wait(2s)
+    tab.click("A set time")
+    expect tab.value("Time of the next update") == "2027-03-01T18:00"
+  })
+}
+
 test "a colleague's post holds up a draft until it's been read, even after a reload" {
   play(() => {
     ((ann, _), (bo, _)) = (invited("ann"), invited("bo"))
