@@ -162,6 +162,30 @@ test "a page that has been open for hours still suggests a time that's to come" 
   })
 }
 
+test "each promise that the form offers is counted from now, however old the page is" {
+  play(() => {
+    (ann, _) = invited("ann")
+    id = opened(ann, 15)
+    (tab, pause) = (ann.open_tab("/desk/incidents/{id}"), each(1h, 4h, 48h))
+    offers = [
+      ("A set time", 4h),
+      ("15 min", 15m),
+      ("30 min", 30m),
+      ("1 hour", 1h),
+      ("2 hours", 2h),
+      ("A set time", 4h),
+    ]
+    for (offer, allowed) in offers {
+      scenarios.move_clock(pause)
+      wait(2s)
+      tab.type(text_field, "Still looking.")
+      tab.click(offer)
+      tab.click("Publish")
+      expect published(id).next_due() == Clock.now().round_down(1m) + allowed
+    }
+  })
+}
+
 test "a colleague's post holds up a draft until it's been read, even after a reload" {
   play(() => {
     ((ann, _), (bo, _)) = (invited("ann"), invited("bo"))
