@@ -186,6 +186,19 @@ test "each promise that the form offers is counted from now, however old the pag
   })
 }
 
+test "a time that was typed comes back after a reload, in place of the suggestion" {
+  play(() => {
+    (ann, _) = invited("ann")
+    tab = ann.open_tab("/desk/incidents/{opened(ann, 15)}")
+    tab.type(text_field, "Still looking.")
+    tab.click("A set time")
+    tab.type("Time of the next update", "2027-03-01T11:20")
+    tab.reload()
+    expect tab.value(text_field) == "Still looking."
+    expect tab.value("Time of the next update") == "2027-03-01T11:20"
+  })
+}
+
 test "a colleague's post holds up a draft until it's been read, even after a reload" {
   play(() => {
     ((ann, _), (bo, _)) = (invited("ann"), invited("bo"))

@@ -93,9 +93,6 @@ pub view UpdateFields(latest: Post? = none, obstacle: Str? = none) {
 view PromiseFields() {
   var picked = usual_pace
 
-  // This is a var, so that it doesn't move while they look at it.
-  var suggested_time = (clock.now + 3h).round_up(1h)
-
   <fieldset name="next" class="chips">
     <legend>"When will you post next?"</legend>
     for pace in Pace.all {
@@ -116,14 +113,21 @@ view PromiseFields() {
         "Visitors will read: "
         <strong>"Next update by " <Time at={clock.now + 1m * minutes}/></strong>
       } else {
-        <input
-          type="datetime-local"
-          name="next_at"
-          value={@suggested_time}
-          aria-label="Time of the next update"
-          required
-        />
+        <SetTimeField/>
       }
     </div>
   </fieldset>
+}
+
+view SetTimeField() {
+  // This is a var, so that it's worked out as the field appears, and then holds still.
+  var suggested_time = (clock.now + 3h).round_up(1h)
+
+  <input
+    type="datetime-local"
+    name="next_at"
+    value={@suggested_time}
+    aria-label="Time of the next update"
+    required
+  />
 }
