@@ -29,6 +29,7 @@ Open http://127.0.0.1:8081 and choose "Team sign-in". Name your service under Se
 - A responder can open an incident with any promise for a later minute in the next 7 days. Once they've read an open one, they can always close it or make such a promise. Nothing else is accepted.
 - A post is saved as it was written, for the minute that was asked, and earns a kept promise just when it's in time.
 - "I've read this" is accepted just when the page had as many posts as are saved.
+- That and a post mark only their own incident as read, and a handover marks none. A mutation that's added later needs such a claim too, or it could mark posts for its caller unasked.
 - A manager's handover is accepted just when the incident is open, they knew of its latest handover, and it goes to someone else who has joined and isn't disabled. It's saved with that person and that note.
 
 **Of the queries that the page calls** (src/desk.stet, src/status.stet, src/record.stet and share/promises.stet).

@@ -54,6 +54,9 @@ export mutation hand_over(
       })
   }
 
+  // It excuses nobody from reading.
+  claim identical(db.read_counts, (old db).read_counts)
+
   if access.incident(db, id).next_due() is none {
     fail calls.invalid("This incident has been closed, so there's nothing to hand over.")
   }

@@ -16,6 +16,7 @@ export mutation open(_: User, edit db: State, edit tx: Tx, title: Title, update:
       and saved.posts.size == 1
       and is_as_written(saved.posts[0], update, tx.now)
       and has_read_all(db, tx.user_id, result)
+      and db.read_counts.differs_only_at((old db).read_counts, (result, tx.user_id))
   }
 
   id = tx.new_id()
@@ -43,8 +44,9 @@ export mutation publish(_: User, edit db: State, edit tx: Tx, id: Text, update: 
       and db.incidents.differs_only_at((old db).incidents, id)
   }
 
-  // Nobody is held up by a post of their own.
+  // Nobody is held up by a post of their own, or excused by it from reading another incident.
   claim if succeeds { has_read_all(db, tx.user_id, id) }
+  claim db.read_counts.differs_only_at((old db).read_counts, (id, tx.user_id))
 
   incident = access.incident(db, id)
   is_behind = access.read_count(db, tx.user_id, id) != incident.posts.size
@@ -63,6 +65,7 @@ export mutation publish(_: User, edit db: State, edit tx: Tx, id: Text, update: 
 export mutation mark_read(_: User, edit db: State, edit tx: Tx, id: Text, shown: Seen<Int>) {
   claim succeeds == (db.incidents.row(id) is some(saved) and saved.posts.size == shown.value)
   claim if succeeds { has_read_all(db, tx.user_id, id) }
+  claim db.read_counts.differs_only_at((old db).read_counts, (id, tx.user_id))
 
   count = access.incident(db, id).posts.size
   shown.check_unchanged(count, message: "Another post has just come in. Read that one too.")
