@@ -3,6 +3,11 @@
 ## Open questions
 The brief doesn't settle these. Each says what the app does until the owner decides otherwise.
 
+- **What should happen if the server's clock is set back?** Decide this before a release, since it can erase lateness, which the brief forbids. The app believes the new time, so a promise that was 11 minutes late can go on the record as kept, by a post that's dated before the one that it answers. It could instead remember the latest time that it has seen, and refuse posts until then. But putting right a clock that was an hour fast would then silence the team for an hour.
+- **Does a promise count as kept if it's replaced at once?** Yes, so 20 quick posts turn one missed promise into "95% on time", and can each put the next update off further. The minutes late stay. It could instead be left out of the count if it stood for under a few minutes.
+- **Should disabling someone end the invitations that they sent?** It doesn't, so an admin who is leaving can invite a second address of their own, and come back as an admin. Whoever disables them has to look under People. Those invitations could be withdrawn automatically.
+- **Should the team's history keep the names that people had then?** It shows their present ones, and anyone can take any name, even a colleague's. So a responder can make their posts look like someone else's, though the saved ids stay true. Names could be unique, or be shown with an address.
+- **Should a post's time show its seconds?** They decide whether it was late, but only show under a mouse. The verdict and the minutes late are shown to everyone.
 - **Is there any grace?** No. "By 9:30" means 9:30:00, and a post one second later is a minute late.
 - **May only an incident's owner post on it?** No, any responder may, since the brief has colleagues posting over each other. The owner is who answers for the next promise.
 - **Can a closed incident be reopened, or a typo be corrected?** No. A correction is another post, and a relapse is another incident.
@@ -17,14 +22,14 @@ The brief doesn't settle these. Each says what the app does until the owner deci
 - A **responder** sees authors, owners and handovers, opens incidents, and posts on any open one.
 - A **manager** is a responder who can also hand an incident over, name the service, and invite or disable responders.
 - An **admin** is a manager who also gives out roles. Nobody joins without an invitation.
-- Someone who has been disabled is a visitor from then on, even to the incidents that they owned or posted on.
+- Someone who has been disabled is a visitor from then on, even to the incidents that they owned or posted on. A read that they had already begun can still be answered, for a few seconds.
 - Only a manager or an admin sets someone else's name. No name is ever removed, so a withdrawn invitation's stays saved, though it isn't shown.
 
 ### Promises
 - Every post either closes the incident or names a future time for the next one.
 - An incident's first post makes a promise, and nothing follows the post that closes it.
 - A new post answers the promise that was outstanding, and carries the time at which the server saved it.
-- A new post never erases lateness that has been run up.
+- A new post never erases lateness that has been run up, unless the server's clock is set back.
 - Nothing that has been published is ever edited or removed.
 - Nobody publishes on an incident until they've read every post that colleagues have made on it.
 - Whoever opens an incident owns it, until a manager hands it to someone else. A handover never moves the promise.
@@ -44,4 +49,6 @@ The brief doesn't settle these. Each says what the app does until the owner deci
 - Only an open incident can be handed over, and only to someone who has joined and isn't disabled. Its new owner still has to read it before posting.
 - Reading means pressing "I've read this" under the new posts. That's remembered for the person, on every device.
 - The headline figures cover all the promises of incidents that are open, or were closed in the last 90 days. The percentage is rounded down.
-- An owner is mailed when an incident is handed to them, and once five minutes before each promise, unless that was made with five minutes or less to go. A disabled owner isn't mailed, and the desk flags their incidents.
+- The marks under the headline are the last 60 promises by the time that was promised, so one that was kept early can have a date that's still to come.
+- The page checks the server's time every minute. It goes by the device's clock until its first answer, and if that clock is changed, it's out by as much until the next.
+- An owner is mailed when an incident is handed to them, and once five minutes before each promise, unless that was made with five minutes or less to go. A disabled owner isn't mailed, and the desk flags their incidents. Mail that's held up goes to whoever owns the incident by then, so they may hear of it twice.

@@ -42,7 +42,7 @@ Open http://127.0.0.1:8081 and choose "Team sign-in". Name your service under Se
 
 ### Where the proofs stop
 
-- They trust Stet's store, its sign-in and the server's clock. If the clock is set back, a post can look less late than it was.
+- They trust Stet's store, its sign-in and the server's clock. If the clock is set back, a post can look less late than it was, and a missed promise can be recorded as kept (NOTES.md).
 - They end at what the server saves or returns, and say nothing of a call that panics. They can't tell whether someone who pressed "I've read this" did.
 - The score is right if each post answers the promise of the one before it. That's proved of every change. For rows that another release saved it's checked at run time, when the server starts, and no other rule in src/rules.stet is checked on those.
 - The privacy proof covers the queries in its table, and not how long they take. That no other query answers a visitor is only tested, by a test that finds every route by itself.
@@ -50,14 +50,16 @@ Open http://127.0.0.1:8081 and choose "Team sign-in". Name your service under Se
 ## What's only tested
 
 - That the lower id belongs to the older incident.
-- The record's order, search and paging, and the marks under the headline.
+- The record's order, search and paging, that the status page's four are different and in order, and the marks under the headline.
 - That the team is shown the right names, authors and handovers, and that a refusal says why.
 - That the team's routes refuse visitors and people who've been disabled, even by an id that they know, and that the managers' routes refuse responders.
 - That signing in or asking for a link doesn't tell a visitor who is on the team, and everything else about accounts and mail.
 - That no generated request makes the server panic.
 - Every screen: its figures, lists and drawings, and what happens with a stale page, two people at once, a lost reply or a restart.
+- That the page keeps the server's time on a device whose clock is wrong, or over a bad connection.
 - A history of 1,000 incidents in the built server (test/large_history.py).
 - That the longest text which a visitor can send to a query doesn't keep the server busy (test/long_requests.py).
+- Listing the people while invitations are sent and withdrawn, on several cores (test/busy_managers.py).
 
 ## Reading the code
 
