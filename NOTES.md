@@ -4,33 +4,27 @@
 The brief doesn't settle these. Each says what the app does until the owner decides otherwise.
 
 - **What should happen if the server's clock is set back?** Decide this before a release, since it can erase lateness, which the brief forbids. The app believes the new time, so a promise that was 11 minutes late can go on the record as kept, by a post that's dated before the one that it answers. It could instead remember the latest time that it has seen, and refuse posts until then. But putting right a clock that was an hour fast would then silence the team for an hour.
-- **Does a promise count as kept if it's replaced at once?** Yes, so 20 quick posts turn one missed promise into "95% on time", and can each put the next update off further. The minutes late stay. It could instead be left out of the count if it stood for under a few minutes.
 - **Should disabling someone end the invitations that they sent?** It doesn't, so an admin who is leaving can invite a second address of their own, and come back as an admin. Whoever disables them has to look under People. Those invitations could be withdrawn automatically.
 - **Should the team's history keep the names that people had then?** It shows their present ones, and anyone can take any name, even a colleague's. So a responder can make their posts look like someone else's, though the saved ids stay true. Names could be unique, or be shown with an address.
 - **Should a post's time show its seconds?** They decide whether it was late, but only show under a mouse. The verdict and the minutes late are shown to everyone.
-- **Is there any grace?** No. "By 9:30" means 9:30:00, and a post one second later is a minute late.
-- **May only an incident's owner post on it?** No, any responder may, since the brief has colleagues posting over each other. The owner is who answers for the next promise.
-- **Can a closed incident be reopened, or a typo be corrected?** No. A correction is another post, and a relapse is another incident.
-- **How far off may a promise be?** Seven days, so that a mistyped date can't make an incident look on time for a year.
-- **Should visitors see who is responding?** They don't. The service speaks with one voice.
 
 ## Rules that always hold
 
 ### Who may see and do what
 - A **visitor** needs no account. They see every incident, every post and the record of promises, and can change nothing.
 - A visitor never learns who is on the team, who wrote or has read a post, who owns an incident, or what a handover said.
-- A **responder** sees authors, owners and handovers, opens incidents, and posts on any open one.
+- A **responder** sees authors, owners and handovers, opens incidents, and posts on any open one, whoever owns it. The owner is who answers for the next promise.
 - A **manager** is a responder who can also hand an incident over, name the service, and invite or disable responders.
 - An **admin** is a manager who also gives out roles. Nobody joins without an invitation.
 - Someone who has been disabled is a visitor from then on, even to the incidents that they owned or posted on. A read that they had already begun can still be answered, for a few seconds.
 - Only a manager or an admin sets someone else's name. No name is ever removed, so a withdrawn invitation's stays saved, though it isn't shown.
 
 ### Promises
-- Every post either closes the incident or names a future time for the next one.
+- Every post either closes the incident or names a future time for the next one, which is seven days off at most.
 - An incident's first post makes a promise, and nothing follows the post that closes it.
 - A new post answers the promise that was outstanding, and carries the time at which the server saved it.
 - A new post never erases lateness that has been run up, unless the server's clock is set back.
-- Nothing that has been published is ever edited or removed.
+- Nothing that has been published is ever edited or removed, and no incident is reopened. A correction is another post, and a relapse is another incident.
 - Nobody publishes on an incident until they've read every post that colleagues have made on it.
 - Whoever opens an incident owns it, until a manager hands it to someone else. A handover never moves the promise.
 - Each handover is logged for good, with who handed the incident from whom to whom, and when.
@@ -39,8 +33,8 @@ The brief doesn't settle these. Each says what the app does until the owner deci
 ## Other rules that a user would notice
 - A title has up to 120 characters, and a post or a handover's note up to 2,000.
 - A search of the record is refused if it's over 1,000 bytes, and so is a filter or a sort.
-- An early post keeps the outstanding promise and replaces it, even with a later time.
-- A promise is kept if the next post, even a closing one, comes at or before its time.
+- An early post keeps the outstanding promise and replaces it, even with a later time. Every promise counts, however soon it's replaced, so that speaking early costs nothing.
+- A promise is kept if the next post, even a closing one, comes at or before its time. There's no grace: "By 9:30" means 9:30:00, and a post one second later is a minute late.
 - A promise counts as missed as soon as its time has passed, whether or not anyone has posted since.
 - Each missed promise's wait is rounded up to a whole minute, and an incident's minutes are the sum of those.
 - A promised time is a whole minute. "In 15 minutes", sent at 9:00:40, promises 9:15.
