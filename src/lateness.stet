@@ -1,0 +1,1 @@
+// Lateness that stays on the record, whatever the server's clock does.

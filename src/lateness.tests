@@ -1,0 +1,92 @@
+import test_tabs { css, open_tab, role, wait }
+import server/scenarios { anonymous, checkpoint, kill, last_as_reply, move_clock, start }
+import ./handovers { hand }
+import ./main { play }
+import ./people { invited }
+import ./posting { opened }
+import ./record
+import ./updates { closing, promising }
+
+test "lateness that nobody watched outlasts a clock that's set back, a restart and a post"
+    with scenarios, test_tabs {
+  play(() => {
+    (ann, _) = invited("ann")
+    id = opened(ann, 15)
+    wait(25m)
+    wait(30s)
+    move_clock(-1h)
+    kill()
+    start([])
+
+    (status, desk) = (open_tab("/"), ann.open_tab("/desk"))
+    for tab in [status, desk] {
+      expect tab.texts(css(".promise")) == ["Update was due by 9:15 AM 11 min late"]
+      expect tab.attribute(css(".fuse div"), "style") == "width: 100%;"
+    }
+
+    expect desk.title() == "11 min late · Desk"
+    expect status.is_visible("We're late with an update that we promised you.")
+    expect status.texts(css(".track-record dd")) == ["0 of 1", "11", "0%", "1"]
+    expect status.name_of(css(".outcomes a")) == "11 min late: Checkout is failing, Mar 1"
+
+    status.visit("/incidents/{id}")
+    desk.visit("/desk/incidents/{id}")
+    for tab in [status, desk] {
+      expect tab.texts(role(:timer)) == ["11 min late"]
+      expect tab.texts(css(".stats dd")) == ["0 of 1", "11"]
+        and tab.count(css(".waits .beyond")) == 1
+    }
+
+    wait(20s)
+    desk.type("What do you know so far?", "Sorry.")
+    desk.click("15 min")
+    desk.click("Publish")
+    wait(2s)
+    for tab in [status, desk] {
+      expect tab.texts(css(".timeline .badge")) == ["Promised by 9:15 AM, 11 min late"]
+      expect tab.texts(css(".promise")) == ["Next update by 8:40 AM Due in 15 min"]
+      expect tab.count(css(".waits .beyond")) == 1
+    }
+
+    wait(250s)
+    ann.send(Server.posting.publish(id, closing()))
+    status.reload()
+    expect status.texts(css(".due")) == ["8:30 AM"]
+    expect status.texts(css(".stats dd")) == ["1 of 2", "11"]
+    status.visit("/")
+    expect status.texts(css(".last-closed .badge")) == ["1 of 2 kept · 11 min late"]
+  })
+}
+
+test "a promise is late by the greater of what's on the record and what the clock gives"
+    with scenarios, test_tabs {
+  play(() => {
+    (ann, _) = invited("ann")
+    (login, mail) = (opened(ann, 15, "Login"), opened(ann, 15, "Mail"))
+    wait(25m)
+    wait(30s)
+    move_clock(-5m)
+    for (pause, id) in [(2m, login), (5m, mail)] {
+      wait(pause)
+      ann.send(Server.posting.publish(id, closing()))
+    }
+
+    closed = anonymous().send(Server.record.last_closed())
+    expect closed.map(it => "{it.title}: {it.kept} of {it.promise_count}, {it.minutes_late}")
+      == ["Mail: 0 of 1, 13", "Login: 0 of 1, 11"]
+  })
+}
+
+test "a mail says how late an update is, even once the clock has been set back"
+    with scenarios, test_tabs {
+  play(() => {
+    ((meg, _), (_, bo_id)) = (invited("meg", :manager), invited("bo"))
+    (id, since) = (opened(meg, 1), checkpoint())
+    wait(150s)
+    move_clock(-1h)
+    hand(meg, id, bo_id)
+    wait(10s)
+    mail = last_as_reply(since.outgoing_calls("MAIL bo@example.com"))
+    expect mail.body.contains("The next update is 2 min late.")
+  })
+}
