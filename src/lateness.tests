@@ -1,9 +1,10 @@
 import test_tabs { css, open_tab, role, wait }
 import server/scenarios { anonymous, checkpoint, kill, last_as_reply, move_clock, start }
+import ../share/promises { Tally, tally }
 import ./handovers { hand }
 import ./main { play }
 import ./people { invited }
-import ./posting { opened }
+import ./posting { opened, published }
 import ./record
 import ./updates { closing, promising }
 
@@ -88,5 +89,74 @@ test "a mail says how late an update is, even once the clock has been set back"
     wait(10s)
     mail = last_as_reply(since.outgoing_calls("MAIL bo@example.com"))
     expect mail.body.contains("The next update is 2 min late.")
+  })
+}
+
+// ## Any history
+
+type Minutes = Int where 1 <= it <= 3
+type Tens = Int where 1 <= it <= 24  // of seconds
+type Shift = back(Tens) | forward(Tens) | day_back | day_forward
+
+type Event = pause(Tens) | set_clock(Shift) | set_clock_while_down(Shift) | post(Minutes)
+
+type Events = List<Event> where it.size <= 12
+
+table Shift.length(self) -> Duration {
+  :back(tens)    => -10s * tens
+  :forward(tens) => 10s * tens
+  :day_back      => -24h
+  :day_forward   => 24h
+}
+
+test "each promise is as late as it has ever been, whatever the clock does" (events: Events)
+    with scenarios {
+  play(() => {
+    (ann, _) = invited("ann")
+    id = opened(ann, 1)
+
+    // Events take tens of seconds, so like this wait, some end just five seconds into a minute.
+    scenarios.wait(65s)
+    var worst: List<Int> = [1]  // the most minutes that each promise has been late by
+
+    // The last event shows what's on the record, however short the history is.
+    for event in events + [Event.set_clock(:day_back)] {
+      match event {
+        :pause(tens) => scenarios.wait(10s * tens)
+        :set_clock(shift) => {
+          move_clock(shift.length())
+          scenarios.wait(10s)
+        }
+        :set_clock_while_down(shift) => {
+          scenarios.power_loss()
+          move_clock(shift.length())
+          start([])
+          scenarios.wait(10s)
+        }
+        :post(minutes) => {
+          ann.send(Server.posting.publish(id, promising(minutes)))
+          worst.push(0)
+        }
+      }
+
+      incident = published(id)
+      if incident.next_due() is some(due) {
+        edit minutes = worst[worst.size - 1]
+        while due + 1m * minutes < Clock.now() { minutes += 1 }
+      }
+
+      expected = Tally {
+        kept: worst[..worst.size - 1].count(it => it == 0),
+        missed: worst.count(it => it > 0),
+        minutes_late: worst.sum(),
+      }
+
+      expect tally(incident, Clock.now()) == expected
+      expect anonymous().send(Server.record.recent()).tally == expected
+    }
+
+    ann.send(Server.posting.publish(id, closing()))
+    closed = anonymous().send(Server.record.last_closed())
+    expect closed[0].minutes_late == worst.sum() and closed[0].kept == worst.count(it => it == 0)
   })
 }
