@@ -3,7 +3,7 @@
 ## Open questions
 The brief doesn't settle these. Each says what the app does until the owner decides otherwise.
 
-- **What should happen if the server's clock is set back?** Decide this before a release, since it can erase lateness, which the brief forbids. The app believes the new time, so a promise that was 11 minutes late can go on the record as kept, by a post that's dated before the one that it answers. It could instead remember the latest time that it has seen, and refuse posts until then. But putting right a clock that was an hour fast would then silence the team for an hour.
+- **May setting the clock back by over 30 days sign people out?** It does, since Stet ends a session that's dated further ahead than its lifetime. Their draft stays, and is accepted once they've signed in again. Avoiding that would take longer sessions.
 - **Should disabling someone end the invitations that they sent?** It doesn't, so an admin who is leaving can invite a second address of their own, and come back as an admin. Whoever disables them has to look under People. Those invitations could be withdrawn automatically.
 - **Should the team's history keep the names that people had then?** It shows their present ones, and anyone can take any name, even a colleague's. So a responder can make their posts look like someone else's, though the saved ids stay true. Names could be unique, or be shown with an address.
 - **Should a post's time show its seconds?** They decide whether it was late, but only show under a mouse. The verdict and the minutes late are shown to everyone.
@@ -23,7 +23,9 @@ The brief doesn't settle these. Each says what the app does until the owner deci
 - Every post either closes the incident or names a future time for the next one, which is seven days off at most.
 - An incident's first post makes a promise, and nothing follows the post that closes it.
 - A new post answers the promise that was outstanding, and carries the time at which the server saved it.
-- A new post never erases lateness that has been run up, unless the server's clock is set back.
+- Lateness that's on the record never shrinks, whatever is posted and whatever the clock does. A late minute is on it once it has been under way for five seconds with the server running, watched or not.
+- A promise is late by the greater of its recorded minutes and what the clock gives, wherever it's shown or counted, before and after the next post.
+- If the clock is set back, posts carry its new time, their promises count from that, and none is refused for it.
 - Nothing that has been published is ever edited or removed, and no incident is reopened. A correction is another post, and a relapse is another incident.
 - Nobody publishes on an incident until they've read every post that colleagues have made on it.
 - Whoever opens an incident owns it, until a manager hands it to someone else. A handover never moves the promise.
@@ -34,12 +36,12 @@ The brief doesn't settle these. Each says what the app does until the owner deci
 - A title has up to 120 characters, and a post or a handover's note up to 2,000.
 - A search of the record is refused if it's over 1,000 bytes, and so is a filter or a sort.
 - An early post keeps the outstanding promise and replaces it, even with a later time. Every promise counts, however soon it's replaced, so that speaking early costs nothing.
-- A promise is kept if the next post, even a closing one, comes at or before its time. There's no grace: "By 9:30" means 9:30:00, and a post one second later is a minute late.
+- A promise is kept if the next post, even a closing one, comes at or before its time, with no lateness recorded. There's no grace: "By 9:30" means 9:30:00, and a post one second later is a minute late.
 - A promise counts as missed as soon as its time has passed, whether or not anyone has posted since.
 - Each missed promise's wait is rounded up to a whole minute, and an incident's minutes are the sum of those.
 - A promised time is a whole minute. "In 15 minutes", sent at 9:00:40, promises 9:15.
 - A closed incident is listed with the worst impact that any of its posts gave it while it was open. The closing post gives none.
-- Open incidents are listed by the promise that falls due soonest, for visitors too. In a tie, the older incident is first.
+- Open incidents are listed by the promise that falls due soonest, for visitors too. In a tie, the older incident is first. So after the clock is set back, a new promise can be listed above one that's late.
 - Only an open incident can be handed over, and only to someone who has joined and isn't disabled. Its new owner still has to read it before posting.
 - Reading means pressing "I've read this" under the new posts. That's remembered for the person, on every device.
 - The headline figures cover all the promises of incidents that are open, or were closed in the last 90 days. The percentage is rounded down.

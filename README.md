@@ -8,6 +8,10 @@ A public status page where every incident post promises the time of the next one
 
 NOTES.md has the rules, and the questions that the brief left open.
 
+## Limits
+
+- **If the server's clock is set back,** lateness that's on the record stays. A late minute may take five seconds to get there. Minutes that pass while the server is down, or can't save, only get there once it's back, so setting the clock back before then loses them. The app can't know which time was right, so lateness that's recorded under a fast clock stays too.
+
 ## Starting it
 
     ADMIN_EMAIL=you@example.com ADMIN_PASSWORD=a-long-password stet run --watch
@@ -18,7 +22,9 @@ Open http://127.0.0.1:8081 and choose "Team sign-in". Name your service under Se
 
 **Of every mutation and job,** even one that's added later. These are also checked at every save (src/state.stet and src/rules.stet).
 - Nothing that's published is edited or removed, and nothing follows an incident's close.
-- A new post carries the server's time and answers the promise that was outstanding. It never lowers the incident's missed promises or minutes late.
+- A new post carries the server's time and answers the promise that was outstanding.
+- No change lowers an incident's missed promises or minutes late. Any change to the incident puts them on the record, where no clock can lower them either.
+- Lateness is only recorded for a promise that's overdue, and only up to the server's time.
 - A post either closes its incident, or promises a whole minute in the next 7 days.
 - A post is signed by the signed-in person who made it, and they had written or marked as read every post before it. Nobody marks posts for someone else, or in advance.
 - Whoever opens an incident owns it. Only a manager or an admin changes that, only while it's open, and without moving its promise.
@@ -27,28 +33,32 @@ Open http://127.0.0.1:8081 and choose "Team sign-in". Name your service under Se
 
 **Of the mutations that the page calls** (src/posting.stet, src/updates.stet and src/handovers.stet).
 - A responder can open an incident with any promise for a later minute in the next 7 days. Once they've read an open one, they can always close it or make such a promise. Nothing else is accepted.
-- A post is saved as it was written, for the minute that was asked, and earns a kept promise just when it's in time.
+- A post is saved as it was written, for the minute that was asked, and earns a kept promise just when it's in time and no lateness was recorded.
 - "I've read this" is accepted just when the page had as many posts as are saved.
 - That and a post mark only their own incident as read, and a handover marks none. A mutation that's added later needs such a claim too, or it could mark posts for its caller unasked.
 - A manager's handover is accepted just when the incident is open, they knew of its latest handover, and it goes to someone else who has joined and isn't disabled. It's saved with that person and that note.
 
+**Of the job that records lateness** (src/lateness.stet and share/promises.stet).
+- The time that's worked out for its next step is no later than a millisecond into the first late minute that isn't recorded. A step records just what the incident's score is at that moment.
+
 **Of the queries that the page calls** (src/desk.stet, src/status.stet, src/record.stet and share/promises.stet).
-- The desk and the status page get each open incident once, with its saved title, latest post and promise. The soonest promise is first, and in a tie, the lower id. The desk also gets the saved owner, and how many posts the user hasn't read.
+- The desk and the status page get each open incident once, with its saved title, latest post, promise and recorded lateness. The soonest promise is first, and in a tie, the lower id. The desk also gets the saved owner, and how many posts the user hasn't read.
 - An incident's page gets the incident as it's saved.
-- An incident's score is what comes of setting each promise beside the time of the next post, or the present if there's none yet, with each wait rounded up to whole minutes. Silence never improves it, and a closed incident's never changes.
+- An incident's score is what comes of setting each promise beside the time of the next post, or the present if there's none yet, with each wait rounded up to whole minutes, or as it was recorded if that's more. Silence never improves it, and a closed incident's never changes.
 - A closed incident's row has the title, closing time, length, worst impact and score of its saved posts. The status page leaves one out only for four that closed no earlier, and with no search or filter, the record's count is of all those closed since 1970.
 - The headline adds up the score of each incident that's open or was closed in the last 90 days, once. Its percentage is rounded down, and is never 100 if a promise was missed.
 - What the public queries tell a visitor, even in a refusal, doesn't depend on the team's names, or on owners, authors, reading or handovers (src/privacy.stet).
 
 ### Where the proofs stop
 
-- They trust Stet's store, its sign-in and the server's clock. If the clock is set back, a post can look less late than it was, and a missed promise can be recorded as kept (NOTES.md).
+- They trust Stet's store, its sign-in and the server's clock. They don't say when a job runs.
 - They end at what the server saves or returns, and say nothing of a call that panics. They can't tell whether someone who pressed "I've read this" did.
 - The score is right if each post answers the promise of the one before it. That's proved of every change. For rows that another release saved it's checked at run time, when the server starts, and no other rule in src/rules.stet is checked on those.
 - The privacy proof covers the queries in its table, and not how long they take. That no other query answers a visitor is only tested, by a test that finds every route by itself.
 
 ## What's only tested
 
+- That each late minute is recorded within five seconds, through restarts and changes to the clock.
 - That the lower id belongs to the older incident.
 - The record's order, search and paging, that the status page's four are different and in order, and the marks under the headline.
 - That the team is shown the right names, authors and handovers, and that a refusal says why.

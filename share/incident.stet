@@ -30,10 +30,18 @@ pub data Post {
   impact: Impact,
   was_due: Moment?,   // When this post had been promised for. The first wasn't promised.
   next_due: Moment?,  // When it promises the next one for.
+
+  // What the incident's `seen_late_at` was, for the promise that this post answered.
+  seen_late_at: Moment? = none,
 } where if next_due is some(due) { stage != :resolved and due > at } else { stage == :resolved }
 
-// The posts are in the order that they were published.
-pub data Incident { title: Title, posts: List<Post> } where posts.size > 0
+pub data Incident {
+  title: Title,
+  posts: List<Post>,  // in the order that they were published
+
+  // When the server last recorded that the outstanding promise was overdue.
+  seen_late_at: Moment? = none,
+} where posts.size > 0
 
 // Visitors are sent these whole, so anything that's only for the team belongs in another table.
 pub Post is Json

@@ -46,23 +46,41 @@ pub fn minutes_beyond(due: Moment?, at: Moment) -> Int {
   max(0, at.micros() - deadline.micros()).ceil_div((1m).micros())
 }
 
-pub fn minutes_late(post: Post) -> Int { minutes_beyond(post.was_due, post.at) }
+// The time to judge a promise by. A clock can be set back, but the wait that was recorded stands.
+pub fn waited_until(by_clock: Moment, seen_late_at: Moment?) -> Moment {
+  max(by_clock, seen_late_at else by_clock)
+}
 
-fn kept_promise(post: Post) -> Bool { post.was_due is some(due) and post.at <= due }
-fn missed_promise(post: Post) -> Bool { post.was_due is some(due) and post.at > due }
+pub fn minutes_late(post: Post) -> Int {
+  minutes_beyond(post.was_due, waited_until(post.at, post.seen_late_at))
+}
+
+// How late the outstanding promise is.
+pub fn minutes_overdue(incident: Incident, now: Moment) -> Int {
+  minutes_beyond(incident.next_due(), waited_until(now, incident.seen_late_at))
+}
+
+// When the first late minute that isn't on the record yet has begun. A closed incident has none.
+pub fn next_late_minute(incident: Incident) -> Moment? {
+  due = try incident.next_due()
+  due + 1m * minutes_overdue(incident, due) + 1ms
+}
+
+fn kept_promise(post: Post) -> Bool { post.was_due is not none and minutes_late(post) == 0 }
+fn missed_promise(post: Post) -> Bool { minutes_late(post) > 0 }
 
 // An overdue promise counts at once, since otherwise staying silent would keep the record clean.
 pub fn tally(incident: Incident, now: Moment) -> Tally {
   // Each post makes a promise that the next one answers, and these figures add up how those went.
   spec positions = range_list(0, incident.posts.size)
   claim if incident.is_unbroken() {
-    result.kept == positions.count(i => was_kept(incident.posts, i))
-      and result.missed == positions.count(i => minutes_waited(incident.posts, i, now) > 0)
-      and result.minutes_late == positions.sum(i => minutes_waited(incident.posts, i, now))
+    result.kept == positions.count(i => was_kept(incident, i, now))
+      and result.missed == positions.count(i => minutes_waited(incident, i, now) > 0)
+      and result.minutes_late == positions.sum(i => minutes_waited(incident, i, now))
   }
 
   proof answers_add_up(incident, incident.posts.size - 1, now)
-  overdue = minutes_beyond(incident.next_due(), now)
+  overdue = minutes_overdue(incident, now)
   Tally {
     kept: incident.posts.count(kept_promise),
     missed: incident.posts.count(missed_promise) + (if overdue > 0 { 1 } else { 0 }),
@@ -70,15 +88,30 @@ pub fn tally(incident: Incident, now: Moment) -> Tally {
   }
 }
 
-// These two say how the promise in post `i` went, from NOTES.md. They go by when the next post
+// The score with nothing added by the clock, since a promise isn't late at the time that it's made.
+pub fn on_record(incident: Incident) -> Tally { tally(incident, incident.latest().at) }
+
+// These say how the promise in post `i` went, from NOTES.md. They go by when the next post
 // really came, and share neither `was_due` nor a helper with `tally`.
-spec fn was_kept(posts: [Post], i: Int) -> Bool {
-  posts.get(i)?.next_due is some(due) and posts.get(i + 1) is some(answer) and answer.at <= due
+spec fn was_kept(incident: Incident, i: Int, now: Moment) -> Bool {
+  incident.posts.get(i)?.next_due is not none
+    and i + 1 < incident.posts.size
+    and minutes_waited(incident, i, now) == 0
 }
 
-spec fn minutes_waited(posts: [Post], i: Int, now: Moment) -> Int {
-  due = posts.get(i)?.next_due else return 0
-  end = posts.get(i + 1)?.at else now
+// The greater of the minutes that were recorded, and those that the clock gives.
+spec fn minutes_waited(incident: Incident, i: Int, now: Moment) -> Int {
+  due = incident.posts.get(i)?.next_due else return 0
+  (end, recorded) = if incident.posts.get(i + 1) is some(answer) {
+    (answer.at, answer.seen_late_at)
+  } else {
+    (now, incident.seen_late_at)
+  }
+
+  max(minutes_begun(due, recorded else due), minutes_begun(due, end))
+}
+
+spec fn minutes_begun(due: Moment, end: Moment) -> Int {
   if end > due { (end.micros() - due.micros() + 59_999_999) / 60_000_000 } else { 0 }
 }
 
@@ -86,13 +119,13 @@ spec fn minutes_waited(posts: [Post], i: Int, now: Moment) -> Int {
 proof fn answers_add_up(incident: Incident, count: Int, now: Moment) {
   require 0 <= count < incident.posts.size
 
-  spec posts = incident.posts
-  spec answers = posts[..count + 1]
+  spec answers = incident.posts[..count + 1]
   spec positions = range_list(0, count)
   claim if incident.is_unbroken() {
-    answers.count(kept_promise) == positions.count(i => was_kept(posts, i))
-      and answers.count(missed_promise) == positions.count(i => minutes_waited(posts, i, now) > 0)
-      and answers.sum(minutes_late) == positions.sum(i => minutes_waited(posts, i, now))
+    answers.count(kept_promise) == positions.count(i => was_kept(incident, i, now))
+      and answers.count(missed_promise)
+        == positions.count(i => minutes_waited(incident, i, now) > 0)
+      and answers.sum(minutes_late) == positions.sum(i => minutes_waited(incident, i, now))
   }
 
   if count > 0 { answers_add_up(incident, count - 1, now) }
@@ -104,6 +137,18 @@ pub proof fn waiting_erases_nothing(incident: Incident, earlier: Moment, later: 
   claim tally(incident, later).minutes_late >= tally(incident, earlier).minutes_late
   claim tally(incident, later).missed >= tally(incident, earlier).missed
   claim tally(incident, later).kept == tally(incident, earlier).kept
+}
+
+pub proof fn no_clock_lowers_the_record(incident: Incident, now: Moment) {
+  claim tally(incident, now).minutes_late >= on_record(incident).minutes_late
+  claim tally(incident, now).missed >= on_record(incident).missed
+}
+
+// As soon as the clock gives more than is on the record, it's time to record it.
+pub proof fn no_minute_is_skipped(incident: Incident, now: Moment) {
+  claim if tally(incident, now) != on_record(incident) {
+    next_late_minute(incident) is some(start) and start <= now + 1ms
+  }
 }
 
 pub proof fn closed_record_is_final(incident: Incident, one_time: Moment, another: Moment) {

@@ -5,7 +5,7 @@ import smtp
 import server/backend { Tx }
 import server/jobs
 import server/mail
-import ../share/promises { minutes_beyond, warning_time }
+import ../share/promises { minutes_beyond, waited_until, warning_time }
 import ./handovers { can_sign_in }
 import ./mail_settings
 import ./state { database, State }
@@ -63,11 +63,8 @@ fn send(alert: Alert) {
     :due_soon(_) => "You owe customers an update"
   }
 
-  send_mail(
-    owner.name,
-    subject,
-    "{subject}: {incident.title}\n\n{urgency(due, Clock.now())}\n\n{link}\n",
-  )
+  now = waited_until(Clock.now(), incident.seen_late_at)
+  send_mail(owner.name, subject, "{subject}: {incident.title}\n\n{urgency(due, now)}\n\n{link}\n")
 }
 
 // This counts minutes, since the server doesn't know the owner's time zone.

@@ -1,1 +1,26 @@
-// Lateness that stays on the record, whatever the server's clock does.
+// Saves each late minute as it begins, so that setting the server's clock back can't erase it.
+import server/backend { Tx }
+import server/jobs
+import ../share/incident { Incident }
+import ../share/promises { minutes_overdue, on_record, tally }
+import ./state { database, State }
+
+pub fn add_jobs(edit router: backend.Router) {
+  router.background(() => {
+    jobs.when_due(database, db => db.incidents.times(it => it.late_minute), record_wait)
+  })
+}
+
+fn record_wait(edit db: State, edit tx: Tx, id: Str) {
+  claim (old db).incidents.row(id) is some(was)
+    and db.incidents.row(id) is some(saved)
+    and on_record(saved) == tally(was, tx.now)
+
+  incident = db.incidents.get(id) else panic("a row that's due is there")
+  due = incident.next_due() else return
+
+  // The clock may have been set back since this fell due.
+  if minutes_overdue(incident, tx.now) > minutes_overdue(incident, due) {
+    db.incidents.put(id, Incident { ..incident, seen_late_at: tx.now })
+  }
+}

@@ -1,6 +1,8 @@
+import tasks
 import test_tabs { css, open_tab, role, wait }
 import server/scenarios { anonymous, checkpoint, kill, last_as_reply, move_clock, start }
-import ../share/promises { Tally, tally }
+import ../share/promises { Tally }
+import ./account { sign_in_by_form }
 import ./handovers { hand }
 import ./main { play }
 import ./people { invited }
@@ -89,6 +91,44 @@ test "a mail says how late an update is, even once the clock has been set back"
     wait(10s)
     mail = last_as_reply(since.outgoing_calls("MAIL bo@example.com"))
     expect mail.body.contains("The next update is 2 min late.")
+  })
+}
+
+test "a draft outlasts the minutes that are recorded, and is published after the clock goes back"
+    with scenarios, test_tabs {
+  play(() => {
+    (ann, _) = invited("ann")
+    id = opened(ann, 1)
+    tab = ann.open_tab("/desk/incidents/{id}")
+    tab.type("What do you know so far?", "Sorry.")
+    tab.click("Identified")
+    wait(150s)
+    (shift, ends_session) = each((-40s, false), (-24h * 29, false), (-24h * 400, true))
+    move_clock(shift)
+    wait(2s)
+
+    // Stet ends a session whose start is more than its lifetime of 30 days ahead of the clock.
+    if ends_session { sign_in_by_form(tab, "ann", "a-password") }
+    tab.click("Publish")
+    expect published(id).latest().text == "Sorry." and published(id).latest().stage == :identified
+    expect tab.texts(css(".stats dd")) == ["0 of 1", "2"]
+  })
+}
+
+test "a post that's made as a late minute begins is saved, and the minute counts once"
+    with scenarios {
+  play(() => {
+    (ann, _) = invited("ann")
+    ids = [opened(ann, 1), opened(ann, 1)]
+    scenarios.wait(Clock.now().round_up(1m) + 1ms - Clock.now())
+    _ = simulate(only: [], () => {
+      tasks.map_index(ids.size, i => ann.post_call(Server.posting.publish(ids[i], promising(30))))
+    })
+
+    scenarios.wait(5s)
+    move_clock(-1h)
+    expect ids.all(id => published(id).posts.size == 2)
+    expect anonymous().send(Server.record.recent()).tally == Tally { missed: 2, minutes_late: 2 }
   })
 }
 

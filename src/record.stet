@@ -6,7 +6,7 @@ import extra/data_table { Query, ServerPage }
 import extra/text_order
 import server/backend { Now }
 import ../share/incident { Impact, Incident }
-import ../share/promises { Tally, minutes_beyond, minutes_late, recent_days, tally }
+import ../share/promises { Tally, minutes_late, minutes_overdue, recent_days, tally }
 import ./access
 import ./lemmas
 import ./state { State }
@@ -64,8 +64,9 @@ fn outcomes_of(incident_id: Str, incident: Incident, now: Moment) -> List<Outcom
     some(Outcome { incident_id, title, due: try post.was_due, minutes_late: minutes_late(post) })
   })
 
-  if incident.next_due() is some(due) and now > due {
-    outcomes.push(Outcome { incident_id, title, due, minutes_late: minutes_beyond(due, now) })
+  overdue = minutes_overdue(incident, now)
+  if incident.next_due() is some(due) and overdue > 0 {
+    outcomes.push(Outcome { incident_id, title, due, minutes_late: overdue })
   }
 
   outcomes

@@ -6,6 +6,7 @@ import ./account_mail
 import ./alerts
 import ./desk
 import ./handovers
+import ./lateness
 import ./people
 import ./posting
 import ./record
@@ -34,6 +35,7 @@ pub fn add(edit router: backend.Router) {
   status.add_routes(edit router)
   backend.add_sign_out(edit router, database)
   alerts.add_jobs(edit router)
+  lateness.add_jobs(edit router)
   router.background(() => account_mail.send_links(database))
 }
 

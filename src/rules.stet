@@ -2,7 +2,8 @@
 // the data after it. A row is none before it's added, and after it's removed.
 import server/private_rows { Reader }
 import server/saved_state { Tx }
-import ../share/promises { tally }
+import ../share/incident { Incident }
+import ../share/promises { on_record, tally }
 import ./roles { Role }
 import ./state { State }
 
@@ -16,20 +17,32 @@ pub fn posts_stay_intact(before: State, after: State) -> Bool {
   })
 }
 
+// Tests each changed incident, unless all that has changed is its recorded lateness.
+fn all_new_posts(
+  before: State,
+  after: State,
+  rule: fn(Text, Incident?, Incident?) -> Bool,
+) -> Bool {
+  after.incidents.all_changes(before.incidents, (id, old_row, new_row) => {
+    new_row?.posts.size == old_row?.posts.size or rule(id, old_row, new_row)
+  })
+}
+
 // Post's own `where` says that it either closes its incident or names a time after its own. Since
 // its own has to be now, that's a future time.
 pub fn post_answers_promise(before: State, after: State, now: Moment) -> Bool {
-  after.incidents.all_changes(before.incidents, (_, old_row, new_row) => {
+  all_new_posts(before, after, (_, old_row, new_row) => {
     incident = new_row else return true
     incident.posts.size == (old_row?.posts.size else 0) + 1
       and incident.latest().at == now
       and incident.latest().was_due == old_row?.next_due()
+      and incident.latest().seen_late_at == old_row?.seen_late_at
   })
 }
 
 // A promise that's far off would make an incident look on time for as long as anyone liked.
 pub fn promise_is_near(before: State, after: State, now: Moment) -> Bool {
-  after.incidents.all_changes(before.incidents, (_, _, new_row) => {
+  all_new_posts(before, after, (_, _, new_row) => {
     due = new_row?.next_due() else return true
     due == due.round_down(1m) and now < due <= now + 24h * 7
   })
@@ -49,18 +62,27 @@ pub fn incidents_are_unbroken(before: State, after: State) -> Bool {
   })
 }
 
-// This follows from the rules above. It's here in case one of those is ever loosened.
+// All the lateness that an incident showed before a change is on the record after it, where no
+// clock can lower it.
 pub fn lateness_stays(before: State, after: State, now: Moment) -> Bool {
   after.incidents.all_changes(before.incidents, (_, old_row, new_row) => {
     was = old_row else return true
     incident = new_row else return false
-    (earlier, later) = (tally(was, now), tally(incident, now))
+    (earlier, later) = (tally(was, now), on_record(incident))
     later.minutes_late >= earlier.minutes_late and later.missed >= earlier.missed
   })
 }
 
+// So a new promise starts with none, and doesn't inherit that of the one before it.
+pub fn lateness_is_real(before: State, after: State, now: Moment) -> Bool {
+  after.incidents.all_changes(before.incidents, (_, _, new_row) => {
+    seen_late_at = new_row?.seen_late_at else return true
+    seen_late_at == now and new_row?.next_due() is some(due) and due < now
+  })
+}
+
 pub fn post_is_signed(before: State, after: State, tx: Tx) -> Bool {
-  is_signed = after.incidents.all_changes(before.incidents, (id, old_row, _) => {
+  is_signed = all_new_posts(before, after, (id, old_row, _) => {
     tx.user_id != "" and after.authors.get((id, old_row?.posts.size else 0)) == tx.user_id
   })
 
@@ -69,7 +91,7 @@ pub fn post_is_signed(before: State, after: State, tx: Tx) -> Bool {
 
 // This looks at the count from before the change, so one change can't both read and publish.
 pub fn author_has_read(before: State, after: State, tx: Tx) -> Bool {
-  after.incidents.all_changes(before.incidents, (id, old_row, _) => {
+  all_new_posts(before, after, (id, old_row, _) => {
     was = old_row else return true
     before.read_counts.get((id, tx.user_id)) == was.posts.size
   })

@@ -89,6 +89,37 @@ test "lateness is never erased" {
   expect lateness_stays(before, after, minute(40)) == is_allowed
 }
 
+test "lateness that's on the record outlasts a clock that has been set back" {
+  (seen_late_at, is_allowed): (Moment?, Bool) =
+    each((minute(45), true), (minute(40), false), (none, false))
+  var before = sample_state()
+  before.incidents.put("open", Incident { ..incident_with([(0, 30)]), seen_late_at: minute(45) })
+  var answered = incident_with([(0, 30), (40, 60)])
+  answered.posts[1].seen_late_at = seen_late_at
+  for incident in [answered, Incident { ..incident_with([(0, 30)]), seen_late_at }] {
+    var after = copy before
+    after.incidents.put("open", incident)
+    expect lateness_stays(before, after, minute(40)) == is_allowed
+  }
+}
+
+test "lateness is only recorded as it happens" {
+  rule = "lateness is only recorded as it happens"
+  (times, seen_late_at, expected): (List<(Int, Int?)>, Int, Text) =
+    each(([(0, 30)], 40, ""), ([(0, 30)], 41, rule), ([(0, 30), (40, 60)], 40, rule))
+  incident = Incident { ..incident_with(times), seen_late_at: minute(seen_late_at) }
+  expect broken_rule("", db => db.incidents.put("open", incident)) == expected
+}
+
+test "a post can't make up lateness, and a closed incident can't be given any" {
+  post = Post { ..honest_post(), seen_late_at: minute(50) }
+  expect broken_rule("ann", db => force_post(edit db, "open", "ann", post))
+    == "a new post answers the outstanding promise, now"
+  closed = Incident { ..incident_with([(0, 5), (9, none)]), seen_late_at: minute(40) }
+  expect broken_rule("", db => db.incidents.put("closed", closed))
+    == "an incident begins open, and nothing follows its close"
+}
+
 test "a promise is for a whole minute in the next 7 days" {
   rule = "a promise is for a whole minute in the next 7 days"
   (due, expected) = each((minute(10_120), ""), (minute(10_121), rule), (minute(60) + 1s, rule))

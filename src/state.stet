@@ -5,7 +5,7 @@ import server/private_rows { Private }
 import server/saved_state
 import server/store
 import ../share/incident { Incident }
-import ../share/promises { warning_time }
+import ../share/promises { next_late_minute, warning_time }
 import ./roles { Role }
 import ./rules
 
@@ -23,12 +23,17 @@ pub data Handover { at: Moment, manager_id: Text, from_id: Text, to_id: Text, no
 // The owner of every Private row.
 pub const the_team = "team"
 
-// An incident is in the first of these while it's open, and in the second once it's closed.
-pub data IncidentIndexes { next_due: store.Index<Moment>, closed_at: store.Index<Moment> }
+// An incident is in the first two of these while it's open, and in the last once it's closed.
+pub data IncidentIndexes {
+  next_due: store.Index<Moment>,
+  late_minute: store.Due,
+  closed_at: store.Index<Moment>,
+}
 
 pub IncidentIndexes is store.Indexes<Text, Incident> {
   fn add_keys(edit self, _id: Text, incident: Incident) {
     if incident.next_due() is some(due) { @next_due.add(due) }
+    @late_minute.add(next_late_minute(incident))
     if incident.closed_at() is some(closed_at) { @closed_at.add(closed_at) }
   }
 }
@@ -127,6 +132,12 @@ pub State is saved_state.Stored {
     kept_lateness =
       tx.keeps_rule("lateness is never erased", rules.lateness_stays(before, after, tx.now))
     proved require kept_lateness
+
+    kept_real = tx.keeps_rule(
+      "lateness is only recorded as it happens",
+      rules.lateness_is_real(before, after, tx.now),
+    )
+    proved require kept_real
 
     kept_signed = tx.keeps_rule(
       "a post is signed for good by whoever made it",

@@ -4,13 +4,25 @@ import ../share/incident { Incident, Post }
 import ./access
 import ./state { State }
 
-pub data OpenIncident { key id: Text, title: Text, latest: Post, due: Moment }
+pub data OpenIncident {
+  key id: Text,
+  title: Text,
+  latest: Post,
+  due: Moment,
+  seen_late_at: Moment?,
+}
 
 pub fn OpenIncident.new(id: Str, incident: Incident) -> OpenIncident {
   claim result.id == id and incident.next_due() == result.due
 
   due = incident.next_due() else panic("an open incident has a promise")
-  OpenIncident { id, title: incident.title, latest: incident.latest(), due }
+  OpenIncident {
+    id,
+    title: incident.title,
+    latest: incident.latest(),
+    due,
+    seen_late_at: incident.seen_late_at,
+  }
 }
 
 export query open_incidents(db: State) -> List<OpenIncident> by anyone {
@@ -35,6 +47,7 @@ pub spec fn is_the_open_list(db: State, rows: [OpenIncident]) -> Bool {
       and row.title == saved.title
       and saved.posts.last() == row.latest
       and row.latest.next_due == row.due
+      and row.seen_late_at == saved.seen_late_at
   }
 
   has_them_all = every id: Text {

@@ -36,9 +36,12 @@ pub fn answered_with(incident: Incident, update: Update, now: ChangeTime) -> Inc
 
   claim if succeeds { tally(result, now).missed == tally(incident, now).missed }
 
-  // It earns one kept promise if it's in time, and none if it isn't.
+  // It earns one kept promise if it's in time, by both the clock and the record, and otherwise
+  // none.
   claim if succeeds and incident.next_due() is some(due) {
-    tally(result, now).kept == tally(incident, now).kept + (if now <= due { 1 } else { 0 })
+    tally(result, now).kept
+      == tally(incident, now).kept
+        + (if now <= due and (incident.seen_late_at else due) <= due { 1 } else { 0 })
   }
 
   // It either closes the incident or names a future time, as the responder chose.
@@ -66,8 +69,8 @@ pub fn answered_with(incident: Incident, update: Update, now: ChangeTime) -> Inc
     "This incident has been closed. If the problem is back, open a new one."
   )
   var posts = incident.posts
-  posts.push(new_post(update, was_due, now))
-  Incident { title: incident.title, posts }
+  posts.push(Post { ..new_post(update, was_due, now), seen_late_at: incident.seen_late_at })
+  Incident { title: incident.title, posts, seen_late_at: none }
 }
 
 fn new_post(update: Update, was_due: Moment?, now: Moment) -> Post {

@@ -1,6 +1,7 @@
 // The team's list of what they owe, with the most urgent first.
 import icons { Icon }
 import widgets/tabs
+import ../../share/promises { waited_until }
 import ../../src/desk { QueuedIncident }
 import ./badges { ImpactBadge }
 import ./clock
@@ -20,7 +21,8 @@ view DeskScreen(edit scope: Scope = :everyone) at "/desk" in Shell {
 
   // The countdown is in the title, so that it can be seen from another tab.
   if @shown.first() is some(first) {
-    <title>"{countdown(first.open.due, clock.now)} · Desk"</title>
+    now = waited_until(clock.now, first.open.seen_late_at)
+    <title>"{countdown(first.open.due, now)} · Desk"</title>
   } else {
     <title>"Desk"</title>
   }
@@ -73,6 +75,6 @@ view QueueRow(queued: QueuedIncident) {
         </a>
       </div>
     </div>
-    <PromiseClock made_at={@open.latest.at} due={@open.due}/>
+    <PromiseClock made_at={@open.latest.at} due={@open.due} seen_late_at={@open.seen_late_at}/>
   </article>
 }

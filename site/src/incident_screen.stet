@@ -38,7 +38,7 @@ pub view IncidentHeading(incident: Incident, children: view()) {
       children()
     </div>
     if incident.next_due() is some(due) {
-      <PromiseClock made_at={incident.latest().at} due={due}/>
+      <PromiseClock made_at={incident.latest().at} due={due} seen_late_at={incident.seen_late_at}/>
     } else {
       <ClosedStub at={incident.latest().at} minutes_open={incident.minutes_open()}/>
     }

@@ -1,6 +1,6 @@
 // The outstanding promise, counting down.
 import icons { Icon }
-import ../../share/promises { minutes_beyond, warning_time }
+import ../../share/promises { minutes_beyond, waited_until, warning_time }
 import ./clock
 import ./times { Time, span_text }
 
@@ -16,9 +16,10 @@ pub fn countdown(due: Moment, now: Moment) -> Text {
   "Due in {span_text(minutes_beyond(now, due))}"
 }
 
-pub view PromiseClock(made_at: Moment, due: Moment) {
-  live state = standing(due, clock.now)
-  live percent_used = ((clock.now - made_at) * 100 / max(due - made_at, 1ms)).clamp(0, 100)
+pub view PromiseClock(made_at: Moment, due: Moment, seen_late_at: Moment?) {
+  live now = waited_until(clock.now, seen_late_at)
+  live state = standing(due, @now)
+  live percent_used = ((@now - made_at) * 100 / max(due - made_at, 1ms)).clamp(0, 100)
 
   <div class="promise" data-standing={@state.name}>
     <p class="caption">
@@ -28,7 +29,7 @@ pub view PromiseClock(made_at: Moment, due: Moment) {
     <div class="fuse" aria-hidden="true"><div style.width="{@percent_used}%"></div></div>
     <p class="countdown" role="timer">
       if @state == :late { <Icon name={icons.triangle_alert}/> }
-      {countdown(due, clock.now)}
+      {countdown(due, @now)}
     </p>
   </div>
 }

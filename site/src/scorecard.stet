@@ -1,6 +1,6 @@
 // How well an incident's promises were kept, in figures and as a bar.
 import ../../share/incident { Incident }
-import ../../share/promises { Tally, tally }
+import ../../share/promises { Tally, tally, waited_until }
 import ./clock
 import ./times { Time }
 
@@ -38,7 +38,12 @@ fn waits(incident: Incident, now: Moment) -> List<Wait> {
   var found = List<Wait>()
   for i, post in incident.posts {
     due = post.next_due else continue
-    end = incident.posts.get(i + 1)?.at else now
+    end = if incident.posts.get(i + 1) is some(answer) {
+      waited_until(answer.at, answer.seen_late_at)
+    } else {
+      waited_until(now, incident.seen_late_at)
+    }
+
     found.push(Wait { promised: max(min(end, due) - post.at, 0s), beyond: max(end - due, 0s) })
   }
 

@@ -1,7 +1,7 @@
 // The public status page: the latest word on each open incident, and whether the next is late.
 import icons { Icon }
 import locale
-import ../../share/promises { recent_days }
+import ../../share/promises { recent_days, waited_until }
 import ../../src/record { ClosedIncident }
 import ../../src/status { OpenIncident }
 import ./badges { ImpactBadge }
@@ -33,7 +33,7 @@ view StatusScreen() at "/" in Shell {
 }
 
 view Headline(incidents: [OpenIncident]) {
-  live late_count = incidents.count(it => clock.now > it.due)
+  live late_count = incidents.count(it => waited_until(clock.now, it.seen_late_at) > it.due)
 
   <div
     class="headline"
@@ -79,7 +79,7 @@ view IncidentCard(listed: OpenIncident) {
         </a>
       </div>
     </div>
-    <PromiseClock made_at={@post.at} due={listed.due}/>
+    <PromiseClock made_at={@post.at} due={listed.due} seen_late_at={listed.seen_late_at}/>
   </article>
 }
 
