@@ -1,0 +1,1 @@
+// Whom each unaccepted invitation belongs to, so that it can't outlast their right to send it.
