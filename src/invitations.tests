@@ -79,3 +79,82 @@ test "an invitation belongs to whoever last set its role or sent it" with scenar
     expect accept(code) fails e and e.code == "bad-link"
   })
 }
+
+// ## Any history
+
+// Ann and Bo begin as admins, and have invited Cy and Di.
+type Who = ann | bo | cy | di
+type Deed = invite(Role) | set_role(Role) | disable | enable | withdraw | accept | restart
+
+// `by` is none for the first admin.
+data Step { by: Who?, deed: Deed, to: Who }
+
+data Listed { role: Role, sender: Text?, is_disabled: Bool = false }
+
+test "an invitation lasts just as long as its sender could send it" (steps: [Step; 12])
+    with scenarios {
+  play(() => {
+    admin = signed_in("admin")
+    var team = Map<Text, Listed>(), codes = Map<Text, Text>()
+    for (sender, name, role) in [("ann", "cy", Role.admin), ("bo", "di", :responder)] {
+      codes[name] = send_invitation(invited(sender, :admin).0, name, role)
+      team[sender] = Listed { role: :admin, sender: none }
+      team[name] = Listed { role, sender }
+    }
+
+    for step in steps {
+      (by, name) = (step.by?.name else "admin", step.to.name)
+      if team.get(by) is some(actor) and (actor.is_disabled or actor.sender is not none) {
+        continue
+      }
+
+      if by != "admin" and not team.has(by) { continue }
+
+      // Who may do what is tested elsewhere, but nothing may stop the first admin from ending it.
+      take_step(step, edit codes) catch e {
+        expect e.kind is :forbidden | :invalid | :not_found
+        expect not (by == "admin" and team.has(name) and step.deed is :disable | :set_role(_))
+        continue
+      }
+
+      follow(edit team, by, step.deed, name)
+      listed = admin.send(Server.people.list())[1..].map(it => (it.name, it.role, it.is_invited))
+      expect listed.sorted_by(it => it.0)
+        == team.map((who, it) => (who, it.role, it.sender is not none)).sorted_by(it => it.0)
+    }
+  })
+}
+
+fn take_step(step: Step, edit codes: Map<Text, Text>) {
+  (actor, name) = (signed_in(step.by?.name else "admin"), step.to.name)
+  everyone = signed_in("admin").send(Server.people.list())
+  id = everyone.first_where(it => it.name == name)?.id else "nobody"
+  match step.deed {
+    :invite(role) => codes[name] = send_invitation(actor, name, role)
+    :set_role(role) => actor.send(Server.people.set_role(id, role))
+    :disable => actor.send(Server.people.set_disabled(id, true))
+    :enable => actor.send(Server.people.set_disabled(id, false))
+    :withdraw => actor.send(Server.people.withdraw(id))
+    :accept => accept(codes.get(name) else "never-sent")
+    :restart => scenarios.start([])
+  }
+}
+
+// What NOTES.md says of a step that was allowed.
+fn follow(edit team: Map<Text, Listed>, by: Text, deed: Deed, name: Text) {
+  if deed is :restart { return }
+  if deed is :invite(role) { team[name] = Listed { role, sender: by } }
+  var person = copy team.get(name) else panic("{name} was withdrawn")
+  match deed {
+    :set_role(role) => person = Listed { ..person, role, sender: person.sender.map(_ => by) }
+    :disable | :enable => person.is_disabled = deed is :disable
+    :accept => person.sender = none
+    else => {}
+  }
+
+  if deed is :withdraw { team.swap_remove(name) } else { team[name] = person }
+  team.retain((_, it) => {
+    could_send = person.role == :admin or (person.role == :manager and it.role == :responder)
+    it.sender != name or (could_send and not person.is_disabled)
+  })
+}
