@@ -4,7 +4,6 @@
 The brief doesn't settle these. Each says what the app does until the owner decides otherwise.
 
 - **May setting the clock back by over 30 days sign people out?** It does, since Stet ends a session that's dated further ahead than its lifetime. Their draft stays, and is accepted once they've signed in again. Avoiding that would take longer sessions.
-- **Should disabling someone end the invitations that they sent?** It doesn't, so an admin who is leaving can invite a second address of their own, and come back as an admin. Whoever disables them has to look under People. Those invitations could be withdrawn automatically.
 - **Should the team's history keep the names that people had then?** It shows their present ones, and anyone can take any name, even a colleague's. So a responder can make their posts look like someone else's, though the saved ids stay true. Names could be unique, or be shown with an address.
 - **Should a post's time show its seconds?** They decide whether it was late, but only show under a mouse. The verdict and the minutes late are shown to everyone.
 
@@ -16,6 +15,7 @@ The brief doesn't settle these. Each says what the app does until the owner deci
 - A **responder** sees authors, owners and handovers, opens incidents, and posts on any open one, whoever owns it. The owner is who answers for the next promise.
 - A **manager** is a responder who can also hand an incident over, name the service, and invite or disable responders.
 - An **admin** is a manager who also gives out roles. Nobody joins without an invitation.
+- Nobody joins by an invitation whose sender has since lost the right to send it. An unaccepted invitation belongs to whoever last sent it or set its role. Disabling them withdraws it at once, and so does a demotion to a role that couldn't send it. Enabling or promoting them revives nothing. README.md has the exception for old invitations.
 - Someone who has been disabled is a visitor from then on, even to the incidents that they owned or posted on. A read that they had already begun can still be answered, for a few seconds.
 - Only a manager or an admin sets someone else's name. No name is ever removed, so a withdrawn invitation's stays saved, though it isn't shown.
 

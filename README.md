@@ -11,6 +11,7 @@ NOTES.md has the rules, and the questions that the brief left open.
 ## Limits
 
 - **If the server's clock is set back,** lateness that's on the record stays. A late minute may take five seconds to get there. Minutes that pass while the server is down, or can't save, only get there once it's back, so setting the clock back before then loses them. The app can't know which time was right, so lateness that's recorded under a fast clock stays too.
+- **Invitations from before senders were saved** stay when anyone is disabled or demoted, since their sender is unknown. So look under People after upgrading. Sending one again, or setting its role, makes it yours.
 
 ## Starting it
 
@@ -56,6 +57,10 @@ Open http://127.0.0.1:8081 and choose "Team sign-in". Name your service under Se
 - The score is right if each post answers the promise of the one before it. That's proved of every change. For rows that another release saved it's checked at run time, when the server starts, and no other rule in src/rules.stet is checked on those.
 - The privacy proof covers the queries in its table, and not how long they take. That no other query answers a visitor is only tested, by a test that finds every route by itself.
 
+## What's checked at every save, but not proved
+
+- An invitation belongs to whoever last sent it or set its role, and no change leaves one whose sender couldn't send it.
+
 ## What's only tested
 
 - That each late minute is recorded within five seconds, through restarts and changes to the clock.
@@ -64,6 +69,7 @@ Open http://127.0.0.1:8081 and choose "Team sign-in". Name your service under Se
 - That the team is shown the right names, authors and handovers, and that a refusal says why.
 - That the team's routes refuse visitors and people who've been disabled, even by an id that they know, and that the managers' routes refuse responders.
 - That signing in or asking for a link doesn't tell a visitor who is on the team, and everything else about accounts and mail.
+- Which roles may send which invitations, and that disabling or demoting someone withdraws just those that it should.
 - That no generated request makes the server panic.
 - Every screen: its figures, lists and drawings, and what happens with a stale page, two people at once, a lost reply or a restart.
 - That the page keeps the server's time on a device whose clock is wrong, or over a bad connection.

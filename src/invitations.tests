@@ -1,3 +1,4 @@
+import tasks
 import test_tabs { css }
 import server/scenarios { TestClient, anonymous, checkpoint }
 import ./account { mailed_code, signed_in }
@@ -77,6 +78,24 @@ test "an invitation belongs to whoever last set its role or sent it" with scenar
     admin.send(Server.people.set_disabled(dee_id, true))
     expect still_invited(admin).is_empty()
     expect accept(code) fails e and e.code == "bad-link"
+  })
+}
+
+test "a sender is disabled while one invitation is being sent and another accepted" with scenarios {
+  play(() => {
+    (admin, (dee, dee_id)) = (signed_in("admin"), invited("dee", :admin))
+    code = send_invitation(dee, "bo", :admin)
+    requests = [
+      admin.new_call(Server.people.set_disabled(dee_id, true)),
+      anonymous().new_call(Server.reset.set_password(code, "a-password")),
+      dee.new_call(Server.people.invite("cy", "cy@example.com", :admin)),
+    ]
+    replies = simulate(only: [], () => tasks.map_index(requests.size, i => requests[i].send()))
+
+    expect replies[0].status() == 200 and replies.all(reply => reply.status() < 500)
+    expect still_invited(admin).is_empty()
+    has_joined = admin.send(Server.people.list()).any(it => it.name == "bo")
+    expect has_joined == (replies[1].status() == 200)
   })
 }
 

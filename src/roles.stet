@@ -11,6 +11,11 @@ pub table Role.rank(self) -> Int {
   :admin     => 5
 }
 
+pub table Role.lowest_inviter(self) -> Role {
+  :responder         => :manager
+  :manager or :admin => :admin
+}
+
 pub fn with_rank(rank: Int) -> Role {
   Role.all.filter(role => role.rank() <= rank).max_by(role => role.rank()) else :responder
 }

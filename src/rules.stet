@@ -4,6 +4,7 @@ import server/private_rows { Reader }
 import server/saved_state { Tx }
 import ../share/incident { Incident }
 import ../share/promises { on_record, tally }
+import ./invitations { is_pending }
 import ./roles { Role }
 import ./state { State }
 
@@ -156,6 +157,22 @@ pub fn manager_names_others(before: State, after: State, tx: Tx) -> Bool {
 // read a moment ago.
 pub fn names_stay(before: State, after: State) -> Bool {
   after.names.all_changes(before.names, (_, _, name) => name is not none)
+}
+
+// Sending an invitation sets its role too.
+pub fn sender_is_saved(before: State, after: State, tx: Tx) -> Bool {
+  is_saved = tx.members.new_roles().all(it => {
+    not is_pending(tx.members, it.id) or after.senders.get(it.id) == tx.user_id
+  })
+
+  is_saved and after.senders.all_changes(before.senders, (id, _, sender_id) => {
+    if sender_id is none { not is_pending(tx.members, id) } else { sender_id == tx.user_id }
+  })
+}
+
+// This looks at every unaccepted invitation, since a rule isn't told who has been disabled.
+pub fn senders_could_send(after: State, tx: Tx) -> Bool {
+  invitations.lapsed(after, tx.members).is_empty()
 }
 
 pub fn manager_names_service(before: State, after: State, tx: Tx) -> Bool {

@@ -1,5 +1,6 @@
 // These tests break each rule on purpose. The mutations never do, so nothing else would notice if a
 // rule were weakened or removed.
+import server/members
 import server/private_rows { Private }
 import ../share/incident { Incident, Post, incident_with, minute, post_at }
 import ./state { Handover }
@@ -22,6 +23,10 @@ fn broken_rule(user_id: Str, role: Role = :responder, make_edit: fn(edit State))
   before = sample_state()
   var after = copy before, tx = saved_state.fake_tx(user_id, minute(40), role.rank())
   make_edit(edit after)
+  rule_broken_by(before, after, edit tx)
+}
+
+fn rule_broken_by(before: State, after: State, edit tx: Tx) -> Text {
   saved_state.run_rules(before, after, edit tx)
   if tx.broken_rule is some(rule) { "{rule.text()}" } else { "" }
 }
@@ -230,4 +235,41 @@ test "nobody loses their name" {
 test "only a manager can rename the service" {
   expect broken_rule("ann", db => db.service_name = "Ann's")
     == "only a manager can rename the service"
+}
+
+// ## Rules that depend on the members
+
+// Adds someone who hasn't accepted yet, without any of the mutations' checks, and returns their id.
+fn force_invite(edit tx: Tx, name: Str, role: Role = :responder) -> Text {
+  id = copy members.add_account(edit tx, name, members.no_password(), state.database).id
+  members.set_role(edit tx, id, role.rank(), members.allowed_by_app(), state.database)
+  id
+}
+
+test "an invitation belongs to whoever last sent it or set its role" {
+  before = State {}
+  var after = copy before, tx = saved_state.fake_tx("meg", minute(40))
+  id = force_invite(edit tx, "bob")
+  if each(false, true) { after.senders.put(id, "max") }
+  expect rule_broken_by(before, after, edit tx)
+    == "an invitation belongs to whoever last sent it or set its role"
+}
+
+// The rule above refuses this way of adding members, so this one has to be asked by itself.
+test "no invitation outlasts its sender's right to send it" {
+  (sender_role, is_disabled, role, is_allowed): (Role, Bool, Role, Bool) = each(
+    (:manager, false, :responder, true),
+    (:admin, false, :admin, true),
+    (:manager, false, :manager, false),
+    (:responder, false, :responder, false),
+    (:admin, true, :responder, false),
+  )
+  var db = State {}, tx = saved_state.fake_tx("max", minute(40))
+  sender_id = force_invite(edit tx, "meg", sender_role)
+  db.senders.put(force_invite(edit tx, "bob", role), sender_id)
+  if is_disabled {
+    members.disable(edit tx, sender_id, members.allowed_by_app(), state.database)
+  }
+
+  expect senders_could_send(db, tx) == is_allowed
 }

@@ -52,6 +52,9 @@ pub type State {
   pub names: store.Table<Text, UserName> = store.Table(),  // by user id
   pub owners: store.Table<Text, Text> = store.Table(),     // a user id, by incident id
 
+  // Whom each unaccepted invitation belongs to, by the invitee's id. Some old ones have no row.
+  pub senders: store.Table<Text, Text> = store.Table(),
+
   // A user id, by the incident's id and the post's position in it.
   pub authors: store.Table<(Text, Int), Text> = store.Table(),
 
@@ -99,6 +102,7 @@ pub State is saved_state.Stored {
       incidents: _,
       names: _,
       owners: _,
+      senders: _,
       authors: _,
       read_counts: _,
       handovers: _,
@@ -199,6 +203,16 @@ pub State is saved_state.Stored {
 
     kept_named = tx.keeps_rule("nobody loses their name", rules.names_stay(before, after))
     proved require kept_named
+
+    // These aren't proved, since a rule can't see the members as they were before the change.
+    tx.guard_rule(
+      "an invitation belongs to whoever last sent it or set its role",
+      rules.sender_is_saved(before, after, tx),
+    )
+    tx.guard_rule(
+      "no invitation outlasts its sender's right to send it",
+      rules.senders_could_send(after, tx),
+    )
   }
 
   // This also runs when a new release starts, on rows that the rules above may never have seen.
