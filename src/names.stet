@@ -1,0 +1,1 @@
+// Keeps anyone from taking a name that someone else on the team has.
