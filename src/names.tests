@@ -17,6 +17,11 @@ fn listed_names() -> List<Text> {
   signed_in("admin").send(Server.people.list()).map(it => it.name)
 }
 
+test "letter case and spacing don't make a different name, but letters and word breaks do" {
+  expect key_of(each(" zoë  LEE ", "ZOË\tLee\n", "\u{a0}Zoe\u{308}\u{a0} Lee")) == key_of("Zoë Lee")
+  expect key_of(each("Zoe Lee", "ZoëLee")) != key_of("Zoë Lee")
+}
+
 test "a colleague's name can't be taken or given out, even once they're disabled"
     with scenarios, test_tabs {
   play(() => {

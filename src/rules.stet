@@ -5,6 +5,7 @@ import server/saved_state { Tx }
 import ../share/incident { Incident }
 import ../share/promises { on_record, tally }
 import ./invitations { is_pending }
+import ./names
 import ./roles { Role }
 import ./state { State }
 
@@ -157,6 +158,13 @@ pub fn manager_names_others(before: State, after: State, tx: Tx) -> Bool {
 // read a moment ago.
 pub fn names_stay(before: State, after: State) -> Bool {
   after.names.all_changes(before.names, (_, _, name) => name is not none)
+}
+
+pub fn new_name_is_free(before: State, after: State, tx: Tx) -> Bool {
+  after.names.all_changes(before.names, (user_id, _, new_name) => {
+    name = new_name else return true
+    not names.is_taken(after, tx.members, user_id, name)
+  })
 }
 
 // Sending an invitation sets its role too.

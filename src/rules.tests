@@ -273,3 +273,13 @@ test "no invitation outlasts its sender's right to send it" {
 
   expect senders_could_send(db, tx) == is_allowed
 }
+
+test "nobody is given a name that someone else has, though an old clash may stay" {
+  var before = sample_state(), tx = saved_state.fake_tx("ann", minute(40))
+  bo = members.add_account(edit tx, "bob", members.no_password(), state.database)
+  before.names.insert(bo.id, "Bo")
+  var after = copy before
+  after.names.put("ann", " BO")
+  expect rule_broken_by(after, after, edit tx) == ""
+  expect rule_broken_by(before, after, edit tx) == "nobody is given a name that someone else has"
+}

@@ -6,6 +6,7 @@ import server/saved_state
 import server/store
 import ../share/incident { Incident }
 import ../share/promises { next_late_minute, warning_time }
+import ./names
 import ./roles { Role }
 import ./rules
 
@@ -44,12 +45,19 @@ pub ReminderIndexes is store.Indexes<Text, Moment> {
   fn add_keys(edit self, _id: Text, due: Moment) { @at.add(due - warning_time) }
 }
 
+// This isn't unique, since a withdrawn invitation's name is free, and some old names clash.
+pub data NameIndexes { name_key: store.Index<Text> }
+
+pub NameIndexes is store.Indexes<Text, UserName> {
+  fn add_keys(edit self, _id: Text, name: UserName) { @name_key.add(names.key_of(name)) }
+}
+
 pub type State {
   pub service_name: ServiceName = "Next Update By",
   pub incidents: store.Table<Text, Incident, store.InMemory, IncidentIndexes> = store.Table(),
 
   // The rest is only for the team.
-  pub names: store.Table<Text, UserName> = store.Table(),  // by user id
+  pub names: store.Table<Text, UserName, store.InMemory, NameIndexes> = store.Table(),  // by user id
   pub owners: store.Table<Text, Text> = store.Table(),     // a user id, by incident id
 
   // Whom each unaccepted invitation belongs to, by the invitee's id. Some old ones have no row.
@@ -203,6 +211,9 @@ pub State is saved_state.Stored {
 
     kept_named = tx.keeps_rule("nobody loses their name", rules.names_stay(before, after))
     proved require kept_named
+
+    kept_distinct = tx.keeps_rule("nobody is given a name that someone else has", rules.new_name_is_free(before, after, tx))
+    proved require kept_distinct
 
     // These aren't proved, since a rule can't see the members as they were before the change.
     tx.guard_rule(
