@@ -4,7 +4,6 @@
 The brief doesn't settle these. Each says what the app does until the owner decides otherwise.
 
 - **May setting the clock back by over 30 days sign people out?** It does, since Stet ends a session that's dated further ahead than its lifetime. Their draft stays, and is accepted once they've signed in again. Avoiding that would take longer sessions.
-- **Should the team's history keep the names that people had then?** It shows their present ones, and anyone can take any name, even a colleague's. So a responder can make their posts look like someone else's, though the saved ids stay true. Names could be unique, or be shown with an address.
 - **Should a post's time show its seconds?** They decide whether it was late, but only show under a mouse. The verdict and the minutes late are shown to everyone.
 
 ## Rules that always hold
@@ -17,7 +16,8 @@ The brief doesn't settle these. Each says what the app does until the owner deci
 - An **admin** is a manager who also gives out roles. Nobody joins without an invitation.
 - Nobody joins by an invitation whose sender has since lost the right to send it. An unaccepted invitation belongs to whoever last sent it or set its role. Disabling them withdraws it at once, and so does a demotion to a role that couldn't send it. Enabling or promoting them revives nothing. README.md has the exception for old invitations.
 - Someone who has been disabled is a visitor from then on, even to the incidents that they owned or posted on. A read that they had already begun can still be answered, for a few seconds.
-- Only a manager or an admin sets someone else's name. No name is ever removed, so a withdrawn invitation's stays saved, though it isn't shown.
+- Only a manager or an admin sets someone else's name. No name is ever removed, so a withdrawn invitation's stays saved, though it isn't shown and is free for others.
+- No change gives someone a name that anyone else under People has, even someone who is invited or disabled. Letter case and spaces at the ends are ignored, and repeated spaces count as one.
 
 ### Promises
 - Every post either closes the incident or names a future time for the next one, which is seven days off at most.
@@ -34,6 +34,9 @@ The brief doesn't settle these. Each says what the app does until the owner deci
 
 ## Other rules that a user would notice
 - A title has up to 120 characters, and a post or a handover's note up to 2,000.
+- A rename or an invitation with a taken name is refused with "Someone on the team already has that name.", and nothing is saved or mailed. An admin who is added at start-up gets the first that's free of "Admin", "Admin 2" and so on.
+- Names that already clash stay until they're changed. Saving such a name again, or sending its invitation again under it, is refused like any other.
+- The team's history shows people's present names.
 - A search of the record is refused if it's over 1,000 bytes, and so is a filter or a sort.
 - An early post keeps the outstanding promise and replaces it, even with a later time. Every promise counts, however soon it's replaced, so that speaking early costs nothing.
 - A promise is kept if the next post, even a closing one, comes at or before its time, with no lateness recorded. There's no grace: "By 9:30" means 9:30:00, and a post one second later is a minute late.

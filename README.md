@@ -12,6 +12,7 @@ NOTES.md has the rules, and the questions that the brief left open.
 
 - **If the server's clock is set back,** lateness that's on the record stays. A late minute may take five seconds to get there. Minutes that pass while the server is down, or can't save, only get there once it's back, so setting the clock back before then loses them. The app can't know which time was right, so lateness that's recorded under a fast clock stays too.
 - **Invitations from before senders were saved** stay when anyone is disabled or demoted, since their sender is unknown. So look under People after upgrading. Sending one again, or setting its role, makes it yours.
+- **Look-alike letters aren't caught** when names are compared, such as a Cyrillic "А" for a Latin "A", and nor are invisible characters. Names that already clashed stay until they're changed.
 
 ## Starting it
 
@@ -31,6 +32,7 @@ Open http://127.0.0.1:8081 and choose "Team sign-in". Name your service under Se
 - Whoever opens an incident owns it. Only a manager or an admin changes that, only while it's open, and without moving its promise.
 - Each handover adds one entry to a log that's never edited, with its real manager, old owner, new owner and time. The log gets no other entries.
 - Only a manager or an admin renames the service, or sets someone else's name. No name is ever removed.
+- Nobody is given a name that another member has. Which spellings count as the same name is only tested.
 
 **Of the mutations that the page calls** (src/posting.stet, src/updates.stet and src/handovers.stet).
 - A responder can open an incident with any promise for a later minute in the next 7 days. Once they've read an open one, they can always close it or make such a promise. Nothing else is accepted.

@@ -42,7 +42,7 @@ fn set_up_search(name: Str) -> Customer {
   hand(admin, id, user_id)
   catch_up(user, id)
   user.send(Server.posting.publish(id, promising(30)))
-  admin.send(Server.people.invite(name, "typo-{name}@example.com", :responder))
+  admin.send(Server.people.invite("typo-{name}", "typo-{name}@example.com", :responder))
   admin.send(Server.people.withdraw(id_of(admin, "typo-{name}")))
   _ = admin.send(Server.service.rename(Edit.of(admin.send(Server.service.name()), name)))
   Customer { people: [user], staff: [admin] }

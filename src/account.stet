@@ -1,7 +1,8 @@
 // Signing in, and a user's own account. Nobody joins by themselves, since every account can
 // publish.
 import calls { Edit }
-import server/backend { Password, Session, User }
+import server/backend { Password, Session, Tx, User }
+import ./names
 import ./roles { Role }
 import ./state { database, State }
 
@@ -21,9 +22,14 @@ export query me(user: User?, db: State) -> Me? by anyone {
 
 export query my_role(user: User) -> Role { roles.with_rank(user.role) }
 
-export mutation rename(user: User, edit db: State, change: Edit<UserName>) -> UserName {
+export mutation rename(
+  user: User,
+  edit db: State,
+  edit tx: Tx,
+  change: Edit<UserName>,
+) -> UserName {
   name = change.over(name_of(db, user.id))
-  db.names.put(user.id, name)
+  names.give(edit db, tx.members, user.id, name)
   name
 }
 

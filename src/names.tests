@@ -1,4 +1,5 @@
 import calls { Edit }
+import tasks
 import test_tabs
 import server/scenarios { TestClient, anonymous, checkpoint, consistently, start }
 import ./account { UserName, mailed_code, signed_in }
@@ -84,5 +85,18 @@ test "an admin who is added at start-up gets a free name" with scenarios {
     }
 
     expect listed_names() == ["Admin", "admin  3", "Admin 2", "Admin 4"]
+  })
+}
+
+test "of three people who reach for a name at once, only one gets it" with scenarios {
+  play(() => {
+    requests = [
+      invited("ann").0.new_call(Server.account.rename(Edit.of("ann", "Cy"))),
+      invited("bo").0.new_call(Server.account.rename(Edit.of("bo", "CY"))),
+      signed_in("admin").new_call(Server.people.invite("cy", "cy@example.com", :responder)),
+    ]
+    replies = simulate(only: [], () => tasks.map_index(requests.size, i => requests[i].send()))
+    expect replies.count(reply => reply.contains(refusal)) == 2
+    expect listed_names().count(name => name.lower_ascii() == "cy") == 1
   })
 }

@@ -11,6 +11,7 @@ import ./account
 import ./account { UserName }
 import ./account_mail
 import ./invitations
+import ./names
 import ./roles
 import ./roles { Role }
 import ./state { database, State }
@@ -23,7 +24,10 @@ pub fn add_first_admin() {
     "ADMIN_PASSWORD",
     database,
     Role.admin.rank(),
-    (draft, admin) => { draft.state.names.insert(admin.id, "Admin") },
+    (draft, admin) => {
+      name = names.for_new_admin(draft.state, draft.tx.members, admin.id)
+      draft.state.names.insert(admin.id, name)
+    },
   )
 }
 
@@ -66,7 +70,7 @@ Invitation is backend.Change {
     member = password_reset.invite(edit tx, @email, members.as_staff(staff), database)
     members.set_role(edit tx, member.id, @role.rank(), members.as_staff(staff), database)
     invitations.take_over(edit db, tx, member.id)
-    db.names.put(member.id, @name)
+    names.give(edit db, tx.members, member.id, @name)
   }
 }
 

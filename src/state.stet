@@ -57,8 +57,9 @@ pub type State {
   pub incidents: store.Table<Text, Incident, store.InMemory, IncidentIndexes> = store.Table(),
 
   // The rest is only for the team.
-  pub names: store.Table<Text, UserName, store.InMemory, NameIndexes> = store.Table(),  // by user id
-  pub owners: store.Table<Text, Text> = store.Table(),     // a user id, by incident id
+  // by user id
+  pub names: store.Table<Text, UserName, store.InMemory, NameIndexes> = store.Table(),
+  pub owners: store.Table<Text, Text> = store.Table(),  // a user id, by incident id
 
   // Whom each unaccepted invitation belongs to, by the invitee's id. Some old ones have no row.
   pub senders: store.Table<Text, Text> = store.Table(),
@@ -212,7 +213,10 @@ pub State is saved_state.Stored {
     kept_named = tx.keeps_rule("nobody loses their name", rules.names_stay(before, after))
     proved require kept_named
 
-    kept_distinct = tx.keeps_rule("nobody is given a name that someone else has", rules.new_name_is_free(before, after, tx))
+    kept_distinct = tx.keeps_rule(
+      "nobody is given a name that someone else has",
+      rules.new_name_is_free(before, after, tx),
+    )
     proved require kept_distinct
 
     // These aren't proved, since a rule can't see the members as they were before the change.
