@@ -94,6 +94,24 @@ test "a closed incident shows each promise, how many were kept, and the minutes 
   })
 }
 
+test "a post that missed its promise shows its seconds, on a phone too, and no other time does" {
+  play(() => {
+    (ann, _) = invited("ann")
+    id = opened(ann, 15)
+    (pause, time, verdict, heading) =
+      each((930s, "9:15:30 AM", "1 min late", "9:15 AM"), (870s, "9:14 AM", "kept", "9:14 AM"))
+    scenarios.move_clock(pause)
+    ann.send(Server.posting.publish(id, closing()))
+
+    for tab in [open_tab("/incidents/{id}"), ann.open_tab("/desk/incidents/{id}")] {
+      tab.resize(360, 740)
+      expect tab.texts(css(".timeline time")) == [time, "9:15 AM", "9:00 AM", "9:15 AM"]
+      expect tab.texts(css(".timeline .badge")) == ["Promised by 9:15 AM, {verdict}"]
+      expect tab.texts(css(".due")) == [heading]
+    }
+  })
+}
+
 test "the minutes that a visitor has watched mount up are still there after the next post" {
   play(() => {
     (ann, _) = invited("ann")
