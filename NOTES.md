@@ -4,7 +4,6 @@
 The brief doesn't settle these. Each says what the app does until the owner decides otherwise.
 
 - **May setting the clock back by over 30 days sign people out?** It does, since Stet ends a session that's dated further ahead than its lifetime. Their draft stays, and is accepted once they've signed in again. Avoiding that would take longer sessions.
-- **Should a post's time show its seconds?** They decide whether it was late, but only show under a mouse. The verdict and the minutes late are shown to everyone.
 
 ## Rules that always hold
 
@@ -42,6 +41,7 @@ The brief doesn't settle these. Each says what the app does until the owner deci
 - A promise is kept if the next post, even a closing one, comes at or before its time, with no lateness recorded. There's no grace: "By 9:30" means 9:30:00, and a post one second later is a minute late.
 - A promise counts as missed as soon as its time has passed, whether or not anyone has posted since.
 - Each missed promise's wait is rounded up to a whole minute, and an incident's minutes are the sum of those.
+- In the timeline, a post that missed its promise shows its seconds, and no other time does. Fractions are dropped, so one that's under a second late for 9:15 shows 9:15:00.
 - A promised time is a whole minute. "In 15 minutes", sent at 9:00:40, promises 9:15.
 - A closed incident is listed with the worst impact that any of its posts gave it while it was open. The closing post gives none.
 - Open incidents are listed by the promise that falls due soonest, for visitors too. In a tie, the older incident is first. So after the clock is set back, a new promise can be listed above one that's late.

@@ -82,8 +82,8 @@ test "a closed incident shows each promise, how many were kept, and the minutes 
     expect tab.texts(css(".promise")) == ["Resolved 9:47 AM After 47 min"]
     expect tab.texts(css(".stats dd")) == ["1 of 3", "10"]
     expect tab.texts(css(".timeline li")) == [
-      "Resolved 9:47 AM It's fixed. Promised by 9:45 AM, 3 min late",
-      "Investigating 9:30 AM · Degraded We're on it. Promised by 9:24 AM, 7 min late Next update by 9:45 AM",
+      "Resolved 9:47:00 AM It's fixed. Promised by 9:45 AM, 3 min late",
+      "Investigating 9:30:00 AM · Degraded We're on it. Promised by 9:24 AM, 7 min late Next update by 9:45 AM",
       "Investigating 9:04 AM · Degraded We're on it. Promised by 9:10 AM, kept Next update by 9:24 AM",
       "Investigating 9:00 AM · Degraded We're on it. Next update by 9:10 AM",
     ]

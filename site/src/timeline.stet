@@ -19,7 +19,8 @@ view Entry(post: Post, author: Str?) {
     <div class="row">
       <h3>{post.stage.label}</h3>
       <span class="muted">
-        <Time at={post.at}/>
+        // Without its seconds, a post that only just missed its promise would look punctual.
+        <Time at={post.at} time_style={if @minutes > 0 { :medium } else { :short }}/>
         if post.stage != :resolved { " · {post.impact.label}" }
         if author is some(name) { " · {name}" }
       </span>

@@ -1,12 +1,12 @@
 // How times are written.
 import locale
-import messages { DateStyle }
+import messages { DateStyle, TimeStyle }
 import ./clock
 
 live today = locale.local_date(clock.now)
 
 // A time in the reader's zone, with its date unless that's today.
-pub view Time(at: Moment) {
+pub view Time(at: Moment, time_style: TimeStyle = :short) {
   live day = locale.local_date(at)
   live date_style: DateStyle = if @day?.year == @today?.year { :month_and_day } else { :medium }
 
@@ -14,7 +14,7 @@ pub view Time(at: Moment) {
     if @day != @today {
       <span class="day">"{locale.moment_date(at, @date_style)}, "</span>
     }
-    {locale.moment_time(at)}
+    {locale.moment_time(at, time_style)}
   </time>
 }
 
