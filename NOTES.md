@@ -1,8 +1,9 @@
 # Notes
 
 ## Open questions
-The brief doesn't settle these. Each says what the app does until the owner decides otherwise.
+Each says what the app does until the owner decides otherwise.
 
+- **May a post be dated up to a minute ahead of a clock that has been set back?** It can be, since Stet's store holds its time still while the clock is within a minute behind the last save. The post's promise counts from that time, so one that's under a minute off by the clock can be refused as past. Following the clock there too would mean letting every post be backdated by a minute.
 - **May setting the clock back by over 30 days sign people out?** It does, since Stet ends a session that's dated further ahead than its lifetime. Their draft stays, and is accepted once they've signed in again. Avoiding that would take longer sessions.
 
 ## Rules that always hold
@@ -24,7 +25,7 @@ The brief doesn't settle these. Each says what the app does until the owner deci
 - A new post answers the promise that was outstanding, and carries the time at which the server saved it.
 - Lateness that's on the record never shrinks, whatever is posted and whatever the clock does. A late minute is on it once it has been under way for five seconds with the server running, watched or not.
 - A promise is late by the greater of its recorded minutes and what the clock gives, wherever it's shown or counted, before and after the next post.
-- If the clock is set back, posts carry its new time, their promises count from that, and none is refused for it.
+- If the clock is set back, posts carry its new time, their promises count from that, and none is refused for it, apart from the two cases above.
 - Nothing that has been published is ever edited or removed, and no incident is reopened. A correction is another post, and a relapse is another incident.
 - Nobody publishes on an incident until they've read every post that colleagues have made on it.
 - Whoever opens an incident owns it, until a manager hands it to someone else. A handover never moves the promise.

@@ -6,11 +6,11 @@ A public status page where every incident post promises the time of the next one
 - **Responders** work from a desk that puts the soonest promise first. They can't publish over a colleague's post until they've read it, and an incident's owner is mailed five minutes before an update is due.
 - **Managers** hand incidents over and invite responders. **Admins** also give out roles, and can demote or disable each other.
 
-NOTES.md has the rules, and the questions that the brief left open.
+NOTES.md has the rules, and the open questions.
 
 ## Limits
 
-- **If the server's clock is set back,** lateness that's on the record stays. A late minute may take five seconds to get there. Minutes that pass while the server is down, or can't save, only get there once it's back, so setting the clock back before then loses them. The app can't know which time was right, so lateness that's recorded under a fast clock stays too.
+- **If the server's clock is set back,** lateness that's on the record stays. A late minute may take five seconds to get there. Minutes that pass while the server is down, or can't save, only get there once it's back, so setting the clock back before then loses them. The app can't know which time was right, so lateness that's recorded under a fast clock stays too. NOTES.md says what a step of under a minute, or over 30 days, does to a post.
 - **Invitations from before senders were saved** stay when anyone is disabled or demoted, since their sender is unknown. So look under People after upgrading. Sending one again, or setting its role, makes it yours.
 - **Look-alike letters aren't caught** when names are compared, such as a Cyrillic "А" for a Latin "A", and nor are invisible characters. Names that already clashed stay until they're changed.
 

@@ -175,6 +175,9 @@ test "each promise is as late as it has ever been, whatever the clock does" (eve
         }
         :post(minutes) => {
           ann.send(Server.posting.publish(id, promising(minutes)))
+
+          // The store's time stands still through a step back of up to a minute.
+          expect -1s < published(id).latest().at - Clock.now() <= 1m
           worst.push(0)
         }
       }
