@@ -108,6 +108,7 @@ type Deed = invite(Role) | set_role(Role) | disable | enable | withdraw | accept
 // `by` is none for the first admin.
 data Step { by: Who?, deed: Deed, to: Who }
 
+// Someone who has joined has no sender.
 data Listed { role: Role, sender: Text?, is_disabled: Bool = false }
 
 test "an invitation lasts just as long as its sender could send it" (steps: [Step; 12])

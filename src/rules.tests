@@ -274,6 +274,12 @@ test "no invitation outlasts its sender's right to send it" {
   expect senders_could_send(db, tx) == is_allowed
 }
 
+test "an invitation whose sender is unknown stays" {
+  var tx = saved_state.fake_tx("max", minute(40))
+  _ = force_invite(edit tx, "bob", :admin)
+  expect senders_could_send(State {}, tx)
+}
+
 test "nobody is given a name that someone else has, though an old clash may stay" {
   var before = sample_state(), tx = saved_state.fake_tx("ann", minute(40))
   bo = members.add_account(edit tx, "bob", members.no_password(), state.database)
