@@ -3,14 +3,14 @@
 ## Open questions
 Each says what the app does until the owner decides otherwise.
 
-- **May a post be dated up to a minute ahead of a clock that has been set back?** It can be, since Stet's store holds its time still while the clock is within a minute behind the last save. The post's promise counts from that time, so one that's under a minute off by the clock can be refused as past. Following the clock there too would mean letting every post be backdated by a minute.
-- **May setting the clock back by over 30 days sign people out?** It does, since Stet ends a session that's dated further ahead than its lifetime. Their draft stays, and is accepted once they've signed in again. Avoiding that would take longer sessions.
+- **Should someone who confirms after a late notice has gone out get one too?** They don't. They get the latest post, which names the time that has passed, and the notices of later promises.
 
 ## Rules that always hold
 
 ### Who may see and do what
-- A **visitor** needs no account. They see every incident, every post and the record of promises, and can change nothing.
-- A visitor never learns who is on the team, who wrote or has read a post, who owns an incident, or what a handover said.
+- A **visitor** needs no account. They see every incident, every post and the record of promises, and can change nothing but what their own address follows.
+- A visitor never learns who is on the team, who wrote or has read a post, who owns an incident, or what a handover said. Nor do they learn who follows, or how many do. That goes for a follower's mail too.
+- The team sees how many addresses a post will go to, and never which.
 - A **responder** sees authors, owners and handovers, opens incidents, and posts on any open one, whoever owns it. The owner is who answers for the next promise.
 - A **manager** is a responder who can also hand an incident over, name the service, and invite or disable responders.
 - An **admin** is a manager who also gives out roles. Nobody joins without an invitation.
@@ -25,12 +25,23 @@ Each says what the app does until the owner decides otherwise.
 - A new post answers the promise that was outstanding, and carries the time at which the server saved it.
 - Lateness that's on the record never shrinks, whatever is posted and whatever the clock does. A late minute is on it once it has been under way for five seconds with the server running, watched or not.
 - A promise is late by the greater of its recorded minutes and what the clock gives, wherever it's shown or counted, before and after the next post.
-- If the clock is set back, posts carry its new time, their promises count from that, and none is refused for it, apart from the two cases above.
+- If the clock is set back, posts carry its new time, their promises count from that, and none is refused for it, apart from these two cases.
+  - While the clock is within a minute behind the last save, the store's time stands still. So a post can be dated up to a minute ahead, and a promise that's under a minute off by the clock can be refused as past.
+  - Setting it back by over 30 days can sign people out. Their draft stays, and is accepted once they've signed in again.
+- A promise is judged by its post, never by its mail.
 - Nothing that has been published is ever edited or removed, and no incident is reopened. A correction is another post, and a relapse is another incident.
 - Nobody publishes on an incident until they've read every post that colleagues have made on it.
 - Whoever opens an incident owns it, until a manager hands it to someone else. A handover never moves the promise.
 - Each handover is logged for good, with who handed the incident from whom to whom, and when.
 - The figures that visitors see are those of the saved posts, with no incident counted twice.
+
+### Following by mail
+- Confirmation links aside, an address gets followers' mail only for what it has confirmed and not since stopped. Mail that's already being handed to the relay may arrive.
+- A follower is sent every new post that they follow, once, even if they follow it both ways. Each incident's mail reaches the relay in order for each address, within the limits in README.md.
+- An address is sent three confirmation links in 24 hours at most. Each works once, within 24 hours. Opening a link does nothing until its button is pressed.
+- The form's answer doesn't depend on whose address it's given.
+- Every post or late notice has a stop link that can't be guessed, and works until that address stops. Stopping ends all that it follows, its waiting mail and its unused links, and leaves its team mail alone.
+- Mail about a missed promise goes once per person and promise, whatever the clock does, and is dropped if a post comes before it's sent.
 
 ## Other rules that a user would notice
 - A title has up to 120 characters, and a post or a handover's note up to 2,000.
@@ -52,3 +63,13 @@ Each says what the app does until the owner decides otherwise.
 - The marks under the headline are the last 60 promises by the time that was promised, so one that was kept early can have a date that's still to come.
 - The page checks the server's time every minute. It goes by the device's clock until its first answer, and if that clock is changed, it's out by as much until the next.
 - An owner is mailed when an incident is handed to them, and once five minutes before each promise, unless that was made with five minutes or less to go. A disabled owner isn't mailed, and the desk flags their incidents. Mail that's held up goes to whoever owns the incident by then, so they may hear of it twice.
+- Within a minute of a miss, the owner and every manager and admin who can sign in are mailed a link to the incident on the desk. If that's held up, it skips anyone who has since been disabled or demoted, and a responder's goes to whoever owns the incident by then.
+- Five minutes after a promised time, those who follow the incident then are told that we're late, and what time we had promised.
+- The status page offers to follow all incidents, present and future, and an open incident's page offers that one. An address's letter case and the spaces at its ends are ignored.
+- The form refuses a bad address, a closed incident, a site that can't send mail, and any request once the site has accepted 1,000 in the last hour. Refused requests don't count toward those, and ones that send no link do.
+- A link's 24 hours begin when the relay takes it, and it counts toward the three even once it's used or stopped. One that the relay hasn't taken within 24 hours is dropped. If the clock is set back, a link or a request also lapses while it's dated as far ahead as it would last.
+- On confirming, a follower gets the latest post of each open incident that they've newly followed. If the one that they asked for has closed, they get its closing post, unless they had already followed it.
+- A post's mail gives the service's name, the title, the stage, the impact while open, the whole text, how the answered promise went, the next promise and a link to the public page. A closing mail adds the score.
+- A mail's times have their date, a 24-hour clock and the zone of the browser that last confirmed, or UTC if that's unknown.
+- Someone who stops and follows afresh gets a new stop link. Their old one then stops nothing, and says so.
+- On a narrow screen, a notice above the form says when there are unread posts, and jumps to them.
