@@ -1,13 +1,13 @@
 // Mail to an incident's owner, when it's handed to them and shortly before its promise falls due.
-import error
 import json { Json }
-import smtp
 import server/backend { Tx }
 import server/jobs
 import server/mail
+import ../share/incident { Incident }
 import ../share/promises { minutes_beyond, waited_until, warning_time }
 import ./handovers { can_sign_in }
 import ./mail_settings
+import ./mailing { Message }
 import ./state { database, State }
 
 // A reminder names its promise, so that it can be dropped if that's answered before it goes out.
@@ -57,14 +57,21 @@ fn send(alert: Alert) {
   owner = database.members().get(db.owner_of(id)) else return
   if not can_sign_in(owner) { return }
 
-  link: Href = "{mail_settings.site_url()}/desk/incidents/{id}"
   subject = match alert.reason {
     :handed_over => "An incident has been handed to you"
     :due_soon(_) => "You owe customers an update"
   }
 
+  email = mailing.addressed(owner.name, about(id, incident, subject))
+  jobs.require_sent(mail.try_send_smtp(mail_settings.mailer().relay, "", email))
+}
+
+// A mail for someone on the team.
+pub fn about(id: Str, incident: Incident, subject: Str) -> Message {
+  link: Href = "{mail_settings.site_url()}/desk/incidents/{id}"
+  due = incident.next_due() else panic("the team is only mailed about an open incident")
   now = waited_until(Clock.now(), incident.seen_late_at)
-  send_mail(owner.name, subject, "{subject}: {incident.title}\n\n{urgency(due, now)}\n\n{link}\n")
+  Message { subject, text: "{subject}: {incident.title}\n\n{urgency(due, now)}\n\n{link}\n" }
 }
 
 // This counts minutes, since the server doesn't know the owner's time zone.
@@ -74,17 +81,4 @@ fn urgency(due: Moment, now: Moment) -> Text {
   } else {
     "The next update is due in {minutes_beyond(now, due)} min."
   }
-}
-
-fn send_mail(to: Str, subject: Str, text: Str) {
-  mailer = mail_settings.mailer()
-  address = smtp.Address.parse_international(to) else fail jobs.give_up(error.other("bad address"))
-  message = smtp.Mail {
-    sender: smtp.Mailbox { name: "", address: mailer.sender },
-    to: [smtp.Mailbox { name: "", address }],
-    subject,
-    text,
-  }
-
-  jobs.require_sent(mail.try_send_smtp(mailer.relay, "", message))
 }

@@ -1,14 +1,22 @@
 import server/scenarios { Behavior, Checkpoint, checkpoint, kill, last_as_reply, start, wait }
 import ./handovers { hand }
+import ./mailing { mail_to }
 import ./main { play }
 import ./people { invited }
 import ./posting { opened }
-import ./updates { closing, promising }
+import ./updates { Update, closing, promising }
 
 with scenarios
 
 fn mail_count(since: Checkpoint, name: Str) -> Int {
   since.outgoing_calls("MAIL {name}@example.com").size
+}
+
+const reminder = "You owe customers an update"
+const miss = "We've missed a promised update"
+
+fn subjects(since: Checkpoint, name: Str) -> List<Text> {
+  since.outgoing_calls("MAIL {name}@example.com").map(call => call.header("subject"))
 }
 
 fn last_mail(since: Checkpoint, name: Str) -> Text {
@@ -24,8 +32,8 @@ test "the owner is reminded once, five minutes ahead, even after a restart" {
     wait(170s)
     expect mail_count(since, "ann") == 0
     wait(9m)
-    expect mail_count(since, "ann") == 1
-    expect last_mail(since, "ann").lines().filter(line => not line.is_blank()) == [
+    expect subjects(since, "ann") == [reminder, miss]
+    expect mail_to("ann", since)[0].lines().filter(line => not line.is_blank()) == [
       "You owe customers an update: Login",
       "The next update is due in 5 min.",
       "https://app.example/desk/incidents/{id}",
@@ -37,9 +45,11 @@ test "there's no reminder of a promise that's been answered, or was only just ma
   play(() => {
     (ann, _) = invited("ann")
     (id, since) = (opened(ann, 8), checkpoint())
-    ann.send(Server.posting.publish(id, each(promising(60), promising(4), closing())))
+    (update, expected): (Update, List<Text>) =
+      each((promising(60), []), (promising(4), [miss]), (closing(), []))
+    ann.send(Server.posting.publish(id, update))
     wait(9m)
-    expect mail_count(since, "ann") == 0
+    expect subjects(since, "ann") == expected
   })
 }
 
@@ -89,6 +99,7 @@ test "a reminder that the mail relay has held up is sent only if it's still owed
     since = checkpoint()
     scenarios.set_peer_behavior("smtp", Behavior {}, optional: true)
     wait(10m)
-    expect mail_count(since, "ann") == (if is_answered { 0 } else { 1 })
+    expected: List<Text> = if is_answered { [] } else { [miss, reminder] }
+    expect subjects(since, "ann").sorted() == expected
   })
 }

@@ -3,6 +3,7 @@ import server/backend { Tx }
 import server/jobs
 import ../share/incident { Incident }
 import ../share/promises { minutes_overdue, on_record, tally }
+import ./misses
 import ./state { database, State }
 
 pub fn add_jobs(edit router: backend.Router) {
@@ -20,7 +21,10 @@ fn record_wait(edit db: State, edit tx: Tx, id: Str) {
   due = incident.next_due() else return
 
   // The clock may have been set back since this fell due.
-  if minutes_overdue(incident, tx.now) > minutes_overdue(incident, due) {
-    db.incidents.put(id, Incident { ..incident, seen_late_at: tx.now })
-  }
+  (recorded, minutes) = (minutes_overdue(incident, due), minutes_overdue(incident, tx.now))
+  if minutes <= recorded { return }
+  db.incidents.put(id, Incident { ..incident, seen_late_at: tx.now })
+
+  // The record only grows, so it passes each minute once, whatever the clock does.
+  if recorded == 0 { misses.tell_team(edit tx, id, incident) }
 }

@@ -7,6 +7,7 @@ import ./alerts
 import ./desk
 import ./handovers
 import ./lateness
+import ./misses
 import ./people
 import ./posting
 import ./record
@@ -36,6 +37,7 @@ pub fn add(edit router: backend.Router) {
   backend.add_sign_out(edit router, database)
   alerts.add_jobs(edit router)
   lateness.add_jobs(edit router)
+  misses.add_jobs(edit router)
   router.background(() => account_mail.send_links(database))
 }
 
