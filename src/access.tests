@@ -5,6 +5,7 @@ import server/scenarios { Reply, TestClient, anonymous }
 import server/two_worlds
 import ../share/incident { Impact, Stage }
 import ./account { signed_in }
+import ./following { follow }
 import ./handovers { hand }
 import ./main { play }
 import ./people { id_of, invited }
@@ -20,6 +21,7 @@ test "each route keeps users apart" with scenarios {
   set_time_limit(5m)
   access_test.run(play, set_up_users, [
     :shared("/_calls/reset/*"),
+    :shared("/_calls/following/*"),
     :shared("/_calls/status/*"),
     :shared("/_calls/posting/*"),
     :shared("/_calls/record/*"),
@@ -39,6 +41,8 @@ test "no request makes the server panic" (seed: request_search.Seed) with scenar
 fn set_up_search(name: Str) -> Customer {
   (admin, (user, user_id)) = (signed_in("admin"), invited(name))
   id = opened(admin, 30)
+  follow("fan-{name}", id)
+  follow("fan-{name}")
   hand(admin, id, user_id)
   catch_up(user, id)
   user.send(Server.posting.publish(id, promising(30)))
@@ -123,6 +127,7 @@ test "a visitor can't tell whether someone is on the team, even by trying their 
 
     _ = visitor.post_call(Server.account.sign_in("ann@example.com", "a-wrong-guess"))
     _ = visitor.post_call(Server.reset.send_link("ann@example.com"))
+    _ = visitor.post_call(Server.following.ask(none, "ann@example.com"))
     try_managing([visitor], opened(bo, 30), bo_id)
   })
 }
@@ -139,6 +144,7 @@ fn try_managing(outsiders: [TestClient], id: Str, to_id: Str) {
 // A public query goes in privacy.stet, and not here.
 const only_for_the_team = """
   /_calls/* except /_calls/reset/send_link /_calls/reset/set_password /_calls/account/sign_in
+  /_calls/following/ask /_calls/following/confirm
   /_calls/sign_out {PublicQuery.all.map(it => "/_calls/{it.route}").join(" ")}
   """
 
@@ -163,6 +169,7 @@ fn set_up_users(name: Str) -> Customer {
     )
   }
 
+  follow("fan-{name}", id)
   catch_up(user, id)
   hand(manager, id, leaver_id)
 

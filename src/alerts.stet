@@ -50,7 +50,7 @@ pub fn tell_new_owner(edit tx: Tx, id: Str) {
 // A failed send is tried again later, so this looks up the owner and the promise each time.
 fn send(alert: Alert) {
   (db, id) = (database.state(), alert.incident_id)
-  incident = db.incidents.get(id) else panic("an incident is never removed")
+  incident = db.saved_incident(id)
   due = incident.next_due() else return
   if alert.reason is :due_soon(reminded_of) and reminded_of != due { return }
 

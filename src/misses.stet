@@ -54,8 +54,7 @@ fn send(miss: Miss) {
 }
 
 fn still_unanswered(miss: Miss) -> Incident? {
-  incident =
-    database.state().incidents.get(miss.incident_id) else panic("an incident is never removed")
+  incident = database.state().saved_incident(miss.incident_id)
   if incident.posts.size == miss.post_count { incident } else { none }
 }
 

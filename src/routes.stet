@@ -5,8 +5,10 @@ import ./account
 import ./account_mail
 import ./alerts
 import ./desk
+import ./following
 import ./handovers
 import ./lateness
+import ./links
 import ./misses
 import ./people
 import ./posting
@@ -27,6 +29,7 @@ pub fn config() -> http.Config {
 pub fn add(edit router: backend.Router) {
   account.add_routes(edit router)
   desk.add_routes(edit router)
+  following.add_routes(edit router)
   handovers.add_routes(edit router)
   people.add_routes(edit router)
   posting.add_routes(edit router)
@@ -37,6 +40,7 @@ pub fn add(edit router: backend.Router) {
   backend.add_sign_out(edit router, database)
   alerts.add_jobs(edit router)
   lateness.add_jobs(edit router)
+  links.add_jobs(edit router)
   misses.add_jobs(edit router)
   router.background(() => account_mail.send_links(database))
 }

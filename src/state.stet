@@ -52,9 +52,49 @@ pub NameIndexes is store.Indexes<Text, UserName> {
   fn add_keys(edit self, _id: Text, name: UserName) { @name_key.add(names.key_of(name)) }
 }
 
+// What an address has confirmed that it follows.
+pub data Follower {
+  follows_all: Bool = false,
+
+  // Each incident that a confirmation has covered, even once it has closed.
+  incident_ids: List<Text> = [],
+  zone: Text,
+}
+
+pub fn Follower.follows(self, id: Text) -> Bool { @follows_all or @incident_ids.has(id) }
+
+// A confirmation link. It's kept for its whole lifetime, so that it counts toward the daily limit.
+pub data Link {
+  address: Text,
+  incident_id: Text?,  // none for all of them
+  was_followed: Bool,  // whether the address already followed that incident when it was asked for
+  at: Moment,  // when it was sent, or until then, asked for
+  is_spent: Bool = false,
+}
+
+pub const link_lifetime = 24h
+
+pub data LinkIndexes { address: store.Index<Text>, expires: store.Due }
+
+pub LinkIndexes is store.Indexes<Text, Link> {
+  fn add_keys(edit self, _key: Text, link: Link) {
+    @address.add(link.address)
+    @expires.add(link.at + link_lifetime)
+  }
+}
+
 pub type State {
   pub service_name: ServiceName = "Next Update By",
   pub incidents: store.Table<Text, Incident, store.InMemory, IncidentIndexes> = store.Table(),
+
+  // These three aren't shown to anyone, apart from a count of followers to the team.
+  pub followers: store.Table<Text, Follower> = store.Table(),  // by address
+
+  // by the hash of its code
+  pub links: store.Table<Text, Link, store.InMemory, LinkIndexes> = store.Table(),
+
+  // When each of the last hour's requests to follow was accepted.
+  pub follow_requests: store.Table<Text, Moment> = store.Table(),
 
   // The rest is only for the team.
   // by user id
@@ -79,6 +119,10 @@ pub type State {
 }
 
 pub State is store.Tables
+
+pub fn State.saved_incident(self, id: Str) -> Incident {
+  @incidents.get(id) else panic("an incident is never removed")
+}
 
 pub fn State.owner_of(self, id: Str) -> Text {
   @owners.get(id) else panic("every incident has an owner")
@@ -109,6 +153,9 @@ pub State is saved_state.Stored {
     State {
       service_name: _,
       incidents: _,
+      followers: _,
+      links: _,
+      follow_requests: _,
       names: _,
       owners: _,
       senders: _,

@@ -5,6 +5,7 @@ import site
 import ./layout { Shell }
 import ./account_screen
 import ./desk_screen
+import ./follow_screens
 import ./incident_screen
 import ./new_incident_screen
 import ./people_screen

@@ -3,6 +3,7 @@ import ../../share/incident { Incident }
 import ../../src/account
 import ../../src/status
 import ./badges { ImpactBadge }
+import ./follow_form { FollowForm }
 import ./layout { Shell }
 import ./promise { ClosedStub, PromiseClock }
 import ./scorecard { Scorecard }
@@ -19,6 +20,7 @@ view IncidentScreen(id: Text) at "/incidents/{id}" in Shell {
     if @me is not none { <a href="/desk/incidents/{id}">"Open it on the desk"</a> }
   </IncidentHeading>
   <Scorecard incident={@incident}/>
+  if @incident.closed_at() is none { <FollowForm incident_id={id}/> }
   <section>
     <header>
       <h2>"Updates"</h2><small class="muted">"A late minute counts as soon as it has begun."</small>

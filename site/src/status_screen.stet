@@ -6,6 +6,7 @@ import ../../src/record { ClosedIncident }
 import ../../src/status { OpenIncident }
 import ./badges { ImpactBadge }
 import ./clock
+import ./follow_form { FollowForm }
 import ./layout { Shell }
 import ./promise { PromiseClock }
 import ./times { Time, span_text }
@@ -18,6 +19,7 @@ view StatusScreen() at "/" in Shell {
 
   <Headline incidents={@incidents}/>
   for listed in @incidents { <IncidentCard listed={listed}/> }
+  <FollowForm/>
   <section>
     <h2>"How we've kept our word in the last {recent_days} days"</h2>
     <TrackRecord recent={@recent}/>

@@ -1,0 +1,74 @@
+// Following incidents by mail, which anyone may do.
+import calls
+import smtp
+import tzdata
+import unicode
+import server/backend { After, Tx, User }
+import ./access
+import ./account_mail
+import ./codes
+import ./links
+import ./state { Follower, Link, State }
+
+// Mails a link to confirm. `id` is none for all incidents.
+export mutation ask(_: User?, id: Text?, email: Text) -> After<Request, ()> by anyone {
+  address = address_in(email)
+    else fail calls.invalid("Enter an email address, such as pat@example.com.", field: "email")
+  account_mail.check_can_send()
+  After(Request { address, incident_id: id, code: codes.generate() })
+}
+
+fn address_in(typed: Str) -> Text? {
+  address = try smtp.Address.parse_international(unicode.lower(unicode.trim(typed)))
+
+  // A bare name or an IP address would be a machine on the relay's own network.
+  domain = try address.as_str().cut('@').1
+  if not domain.has('.') or domain.starts_with("[") { return none }
+  address.with_ascii_domain().as_str()
+}
+
+data Request { address: Text, incident_id: Text?, code: Text }
+
+Request is backend.Change {
+  fn save(self, _: User?, edit db: State, edit tx: Tx) {
+    if @incident_id is some(id) and access.incident(db, id).next_due() is none {
+      fail calls.invalid("This incident has been closed, so there's nothing more to follow.")
+    }
+
+    links.count_request(edit db, edit tx)
+    was_followed = @incident_id is some(id) and db.followers.get(@address)?.follows(id) == true
+    links.issue(edit db, edit tx, @code, Link {
+      address: @address,
+      incident_id: @incident_id,
+      was_followed,
+      at: tx.now,
+    })
+  }
+}
+
+// `zone` is the browser's time zone.
+export mutation confirm(_: User?, code: Text, zone: Text?) -> After<Confirmation, ()> by anyone {
+  known_zone = if zone is some(name) and tzdata.load(name) is not none { name } else { "UTC" }
+  After(Confirmation { code, zone: known_zone })
+}
+
+data Confirmation { code: Text, zone: Text }
+
+Confirmation is backend.Change {
+  fn save(self, _: User?, edit db: State, edit tx: Tx) {
+    link = links.find_working(db, @code, tx.now) else fail calls.invalid(
+      "This link no longer works. Each works once, within 24 hours, so ask for a new one."
+    )
+    db.links.put(codes.hash(@code), Link { ..link, is_spent: true })
+
+    var follower = db.followers.get(link.address) else Follower { zone: @zone }
+    follower.zone = @zone
+    if link.incident_id is some(id) {
+      if not follower.incident_ids.has(id) { follower.incident_ids.push(id) }
+    } else {
+      follower.follows_all = true
+    }
+
+    db.followers.put(link.address, follower)
+  }
+}

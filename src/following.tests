@@ -1,0 +1,122 @@
+import tasks
+import test_tabs { css, open_tab, role }
+import server/scenarios { Checkpoint, anonymous, becomes_true, checkpoint, move_clock, wait }
+import ./account { mailed_code, signed_in }
+import ./mailing { mail_to, start_relay, stop_relay }
+import ./main { play }
+import ./posting { opened }
+import ./updates { closing }
+
+// Returns the code in the link that's mailed to them. With no `id`, it's for all incidents.
+pub fn asked(name: Str, id: Text? = none) -> Text {
+  since = checkpoint()
+  ask_as(name, id)
+  mailed_code(name, since)
+}
+
+pub fn ask_as(name: Str, id: Text? = none) {
+  anonymous().send(Server.following.ask(id, "{name}@example.com"))
+}
+
+pub fn use_link(code: Str, zone: Text? = none) {
+  anonymous().send(Server.following.confirm(code, zone))
+}
+
+pub fn follow(name: Str, id: Text? = none) { use_link(asked(name, id)) }
+
+const answer = "Check your mail for a link to confirm."
+
+test "an address ignores letter case and spaces at its ends" {
+  expect address_in(each(" PAT@example.com ", "\u{a0}Pat@EXAMPLE.com\n")) == "pat@example.com"
+  expect address_in("ZOË@example.com") == "zoë@example.com"
+  expect address_in("j@Müller.de") == "j@xn--mller-kva.de"
+  expect address_in(each("", "pat@", "pat", "@example.com", "pat@localhost", "pat@[10.0.0.1]"))
+    is none
+  expect address_in("pat@example.com{each(", ", " ", "\r\nBcc: ")}kim@example.com") is none
+}
+
+test "a stranger, a follower and an admin get the same answer, and so does a fourth request"
+    with scenarios, test_tabs {
+  play(() => {
+    follow("pat")
+    (tab, since) = (open_tab("/"), checkpoint())
+    for name in ["pat", "admin", "kim", "Kim", " kim", "KIM"] {
+      tab.type("Your email", "{name}@example.com")
+      tab.click("Follow")
+      expect tab.texts(css(".follow [role=status]")) == [answer]
+      test_tabs.wait(1s)
+    }
+
+    expect ["pat", "admin", "kim"].map(name => mail_to(name, since).size) == [1, 1, 3]
+  })
+}
+
+test "a bad address is refused, and stays in its field" with scenarios, test_tabs {
+  play(() => {
+    tab = open_tab("/")
+    tab.type("Your email", "pat@")
+    tab.click("Follow")
+    expect tab.is_visible("Enter an email address, such as pat@example.com.")
+    expect tab.value("Your email") == "pat@" and not tab.is_visible(answer)
+  })
+}
+
+test "a request for an incident that has just closed is refused, and mails nothing"
+    with scenarios, test_tabs {
+  play(() => {
+    admin = signed_in("admin")
+    id = opened(admin, 15)
+    (tab, since) = (open_tab("/incidents/{id}"), checkpoint())
+    tab.type("Your email", "pat@example.com")
+    tab.set_network(:late_request(2s))
+    tab.click("Follow")
+    admin.send(Server.posting.publish(id, closing()))
+    test_tabs.wait(5s)
+    expect tab.has_text(css("body"), "This incident has been closed")
+    expect not tab.is_visible("Follow") and since.outgoing_calls("MAIL").is_empty()
+    expect ask_as("pat", "no-such-id") fails e and e.kind is :not_found
+  })
+}
+
+test "a site that can't send mail says so" with scenarios {
+  play(() => {
+    scenarios.start(["MAIL_FROM=nobody"])
+    expect ask_as("pat") fails e and e.message == "This site can't send email yet."
+  })
+}
+
+test "a link takes a press of its button, and works once" with scenarios, test_tabs {
+  play(() => {
+    (since, id) = (checkpoint(), opened(signed_in("admin"), 15, "Login"))
+    code = asked("pat", id)
+    expect mail_to("pat", since)[0].starts_with(
+      "https://app.example/follow#{code}\n\nTo follow the incident \"Login\" at Next Update By"
+    )
+
+    tab = open_tab("/follow#{code}")
+    tab.reload()
+    expect scenarios.stored_rows("followers").is_empty()
+    tab.set_network(each(:ok, :lost_reply(1)))
+    tab.click("Confirm")
+    test_tabs.wait(15s)
+    expect tab.has_text(css("main"), "You're following by mail.")
+    tab.visit("/follow#{code}")
+    tab.click("Confirm")
+    expect tab.has_text(css("main"), "This link no longer works.")
+  })
+}
+
+test "of several requests at once, three send links, and of several presses, one works"
+    with scenarios {
+  play(() => {
+    since = checkpoint()
+    asking = Server.following.ask(none, "pat@example.com")
+    replies = simulate(only: [], () => tasks.map_index(5, _ => anonymous().post_call(asking)))
+    wait(5s)
+    expect replies.all(it => it.status() == 200) and mail_to("pat", since).size == 3
+
+    confirming = Server.following.confirm(mailed_code("pat", since), none)
+    presses = tasks.map_index(3, _ => anonymous().post_call(confirming))
+    expect presses.count(it => it.status() == 200) == 1
+  })
+}
