@@ -7,6 +7,7 @@ import server/backend { After, Tx, User }
 import ./access
 import ./account_mail
 import ./codes
+import ./delivery
 import ./links
 import ./state { Follower, Link, State }
 
@@ -49,10 +50,10 @@ Request is backend.Change {
 // `zone` is the browser's time zone.
 export mutation confirm(_: User?, code: Text, zone: Text?) -> After<Confirmation, ()> by anyone {
   known_zone = if zone is some(name) and tzdata.load(name) is not none { name } else { "UTC" }
-  After(Confirmation { code, zone: known_zone })
+  After(Confirmation { code, zone: known_zone, stop_code: codes.generate() })
 }
 
-data Confirmation { code: Text, zone: Text }
+data Confirmation { code: Text, zone: Text, stop_code: Text }
 
 Confirmation is backend.Change {
   fn save(self, _: User?, edit db: State, edit tx: Tx) {
@@ -61,14 +62,32 @@ Confirmation is backend.Change {
     )
     db.links.put(codes.hash(@code), Link { ..link, is_spent: true })
 
-    var follower = db.followers.get(link.address) else Follower { zone: @zone }
+    var follower = db.followers.get(link.address)
+      else Follower { zone: @zone, stop_code: @stop_code }
+    new_ids = newly_followed(db, follower, link)
     follower.zone = @zone
-    if link.incident_id is some(id) {
-      if not follower.incident_ids.has(id) { follower.incident_ids.push(id) }
-    } else {
-      follower.follows_all = true
-    }
-
+    follower.incident_ids += new_ids
+    if link.incident_id is none { follower.follows_all = true }
     db.followers.put(link.address, follower)
+
+    for id in new_ids {
+      latest = db.saved_incident(id).posts.size - 1
+      delivery.queue(edit db, edit tx, link.address, id, latest)
+    }
   }
+}
+
+// The incidents whose latest post this link brings them.
+fn newly_followed(db: State, follower: Follower, link: Link) -> List<Text> {
+  id = link.incident_id
+    else return access.open_incidents(db).map(row => row.0).filter(it => not follower.follows(it))
+
+  // Someone who has only followed all incidents since this one closed has heard nothing of it.
+  has_heard = if db.saved_incident(id).next_due() is none {
+    link.was_followed or follower.incident_ids.has(id)
+  } else {
+    follower.follows(id)
+  }
+
+  if has_heard { [] } else { [id] }
 }

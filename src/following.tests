@@ -11,7 +11,14 @@ import ./updates { closing }
 pub fn asked(name: Str, id: Text? = none) -> Text {
   since = checkpoint()
   ask_as(name, id)
-  mailed_code(name, since)
+  expect becomes_true(20s, () => code_for("follow", name, since) is not none)
+  code_for("follow", name, since) else panic("it has just come")
+}
+
+// The code in the newest link to this screen that they've been mailed.
+pub fn code_for(screen: Str, name: Str, since: Checkpoint) -> Text? {
+  text = mail_to(name, since).join("\n")
+  copy text.lines().filter_map(line => line.cut_text("/{screen}#").1.map(code => Text(code))).last()
 }
 
 pub fn ask_as(name: Str, id: Text? = none) {

@@ -4,6 +4,7 @@ import server/backend { Tx, User }
 import ../share/incident { Incident, Title }
 import ./access
 import ./alerts
+import ./delivery
 import ./state { State }
 import ./updates { Update, is_as_written, is_fair }
 
@@ -23,7 +24,7 @@ export mutation open(_: User, edit db: State, edit tx: Tx, title: Title, update:
   incident = updates.opened_with(title, update, tx.now)
   db.incidents.insert(id, incident)
   db.owners.insert(id, tx.user_id)
-  follow_up(edit db, tx, id, incident)
+  follow_up(edit db, edit tx, id, incident)
   id
 }
 
@@ -58,7 +59,7 @@ export mutation publish(_: User, edit db: State, edit tx: Tx, id: Text, update: 
 
   answered = updates.answered_with(incident, update, tx.now)
   db.incidents.put(id, answered)
-  follow_up(edit db, tx, id, answered)
+  follow_up(edit db, edit tx, id, answered)
 }
 
 // `shown` is how many posts were on their screen, so this can't cover one that they haven't had.
@@ -73,11 +74,12 @@ export mutation mark_read(_: User, edit db: State, edit tx: Tx, id: Text, shown:
 }
 
 // Saves what goes with the post that has just been added to `incident`.
-fn follow_up(edit db: State, tx: Tx, id: Text, incident: Incident) {
+fn follow_up(edit db: State, edit tx: Tx, id: Text, incident: Incident) {
   author_id = access.author_id(tx)
   db.authors.insert((id, incident.posts.size - 1), author_id)
   db.read_counts.put((id, author_id), incident.posts.size)
   alerts.set_reminder(edit db, id, incident.next_due(), tx.now)
+  delivery.queue_for_followers(edit db, edit tx, id, incident.posts.size - 1)
 }
 
 spec fn has_read_all(db: State, user_id: Text, id: Text) -> Bool {

@@ -4,6 +4,7 @@ import server/http
 import ./account
 import ./account_mail
 import ./alerts
+import ./delivery
 import ./desk
 import ./following
 import ./handovers
@@ -39,6 +40,7 @@ pub fn add(edit router: backend.Router) {
   status.add_routes(edit router)
   backend.add_sign_out(edit router, database)
   alerts.add_jobs(edit router)
+  delivery.add_jobs(edit router)
   lateness.add_jobs(edit router)
   links.add_jobs(edit router)
   misses.add_jobs(edit router)

@@ -59,6 +59,7 @@ pub data Follower {
   // Each incident that a confirmation has covered, even once it has closed.
   incident_ids: List<Text> = [],
   zone: Text,
+  stop_code: Text,
 }
 
 pub fn Follower.follows(self, id: Text) -> Bool { @follows_all or @incident_ids.has(id) }
@@ -83,12 +84,21 @@ pub LinkIndexes is store.Indexes<Text, Link> {
   }
 }
 
+// An address's place in an incident's mail, for as long as any of that is waiting.
+pub data Backlog {
+  next_post: Int,  // This post is still to be sent, and so is each one after it.
+  late_post: Int? = none,  // a post whose promise is owed a late notice, unless another follows it
+}
+
 pub type State {
   pub service_name: ServiceName = "Next Update By",
   pub incidents: store.Table<Text, Incident, store.InMemory, IncidentIndexes> = store.Table(),
 
-  // These three aren't shown to anyone, apart from a count of followers to the team.
+  // These four aren't shown to anyone, apart from a count of followers to the team.
   pub followers: store.Table<Text, Follower> = store.Table(),  // by address
+
+  // by the address and the incident's id
+  pub backlogs: store.Table<(Text, Text), Backlog> = store.Table(),
 
   // by the hash of its code
   pub links: store.Table<Text, Link, store.InMemory, LinkIndexes> = store.Table(),
@@ -124,6 +134,10 @@ pub fn State.saved_incident(self, id: Str) -> Incident {
   @incidents.get(id) else panic("an incident is never removed")
 }
 
+pub fn State.followers_of(self, id: Text) -> List<Text> {
+  @followers.all().to_list().filter(row => row.1.follows(id)).map(row => row.0)
+}
+
 pub fn State.owner_of(self, id: Str) -> Text {
   @owners.get(id) else panic("every incident has an owner")
 }
@@ -154,6 +168,7 @@ pub State is saved_state.Stored {
       service_name: _,
       incidents: _,
       followers: _,
+      backlogs: _,
       links: _,
       follow_requests: _,
       names: _,

@@ -1,0 +1,88 @@
+// Mails followers each incident's posts, in order. Each backlog has just one job, which sends one
+// letter and then adds the job for the next.
+import json { Json }
+import server/backend { Tx }
+import server/jobs
+import ./letters { Letter, Letterhead }
+import ./mail_settings
+import ./mailing
+import ./state { Backlog, database, State }
+
+data Delivery { address: Text, incident_id: Text }
+Delivery is Json { is_saved = true }
+
+// Team mail and confirmation links have queues of their own, so they never wait behind this one.
+data Deliveries {}
+
+Deliveries is jobs.Queue {
+  name = "deliveries"
+  Value = Delivery
+}
+
+pub fn add_jobs(edit router: backend.Router) {
+  router.background(() => {
+    Deliveries {}.run(
+      database,
+      :one_peer,
+      job => send_next(job.value),
+      advance,
+      options: mailing.retries,
+    )
+  })
+}
+
+// `position` is that of the post that has just been added.
+pub fn queue_for_followers(edit db: State, edit tx: Tx, id: Text, position: Int) {
+  for address in db.followers_of(id) { queue(edit db, edit tx, address, id, position) }
+}
+
+// A backlog that's there already will come to this post by itself.
+pub fn queue(edit db: State, edit tx: Tx, address: Text, id: Text, position: Int) {
+  if db.backlogs.has((address, id)) { return }
+  db.backlogs.insert((address, id), Backlog { next_post: position })
+  Deliveries {}.add(edit tx, address, Delivery { address, incident_id: id })
+}
+
+fn next_letter(db: State, delivery: Delivery) -> Letter? {
+  backlog = try db.backlogs.get((delivery.address, delivery.incident_id))
+  post_count = db.saved_incident(delivery.incident_id).posts.size
+  if backlog.next_post < post_count { return :post(backlog.next_post) }
+  if backlog.late_post == post_count - 1 { :late(post_count - 1) } else { none }
+}
+
+// Returns the letter that has been dealt with.
+fn send_next(delivery: Delivery) -> Letter? {
+  (letter, message) = try next_mail(database.state(), delivery, mail_settings.site_url())
+  mailing.send(delivery.address, message, () => next_letter(database.state(), delivery) == letter)
+  letter
+}
+
+fn next_mail(db: State, delivery: Delivery, site_url: Href) -> (Letter, mailing.Message)? {
+  letter = try next_letter(db, delivery)
+  follower = db.followers.get(delivery.address) else panic("only a follower has a backlog")
+  head = Letterhead {
+    service_name: db.service_name,
+    site_url,
+    zone: follower.zone,
+    stop_code: follower.stop_code,
+  }
+
+  (
+    letter,
+    letters.write(head, delivery.incident_id, db.saved_incident(delivery.incident_id), letter),
+  )
+}
+
+fn advance(edit db: State, edit tx: Tx, delivery: Delivery, sent: Letter?) {
+  key = (delivery.address, delivery.incident_id)
+  var backlog = db.backlogs.get(key) else return
+  if sent is some(:post(position)) and position == backlog.next_post { backlog.next_post += 1 }
+  if sent is some(:late(position)) and position == backlog.late_post { backlog.late_post = none }
+  db.backlogs.put(key, backlog)
+
+  if next_letter(db, delivery) is none {
+    db.backlogs.remove(key)
+  } else {
+    Deliveries {}.add(edit tx, delivery.address, delivery)
+  }
+}

@@ -1,0 +1,187 @@
+import test_tabs
+import server/scenarios { Checkpoint, anonymous, checkpoint, kill, move_clock, start, wait }
+import ./account { mailed_code, signed_in }
+import ./following { asked, follow, use_link }
+import ./mailing { mail_to, start_relay, stop_relay }
+import ./main { play }
+import ./misses { miss_count }
+import ./people { invited }
+import ./posting { opened }
+import ./updates { closing, promising }
+
+with scenarios
+
+// For each of their mails as a follower, the title and the post's text, or "late" for a notice.
+pub fn heard_by(name: Str, since: Checkpoint) -> List<Text> {
+  mail_to(name, since).filter(text => text.contains("/stop#")).map(text => {
+    lines = text.lines()
+    title = lines[0].strip_prefix("Next Update By: ") else panic("it doesn't name the service")
+    "{title}: {if lines[2].starts_with("We're late") { "late" } else { lines[5] }}"
+  })
+}
+
+// Opens an incident whose first post is "0", and returns its id.
+pub fn begin(title: Str, minutes: Int = 10_000) -> Text {
+  signed_in("admin").send(Server.posting.open(title, promising(minutes, "0")))
+}
+
+pub fn post(id: Str, text: Str, minutes: Int = 10_000) {
+  signed_in("admin").send(Server.posting.publish(id, promising(minutes, text)))
+}
+
+pub fn end(id: Str) {
+  signed_in("admin").send(Server.posting.publish(id, closing("end")))
+}
+
+test "Pat follows one incident from Berlin, and gets its three posts" with test_tabs {
+  play(() => {
+    (zelda, _) = invited("zelda")
+    id = opened(zelda, 15, "Login")
+    (tab, since) = (test_tabs.open_blank_tab(), checkpoint())
+    tab.set_time_zone("Europe/Berlin")
+    tab.visit("/incidents/{id}")
+    tab.type("Your email", "pat@example.com")
+    tab.click("Follow")
+    move_clock(5m)
+    tab.visit("/follow#{mailed_code("pat", since)}")
+    tab.click("Confirm")
+    tab.close()
+    wait(570s)
+    zelda.send(Server.posting.publish(id, promising(16)))
+    wait(18m)
+    zelda.send(Server.posting.publish(id, closing()))
+    _ = opened(zelda, 15, "Search")
+    wait(5m)
+
+    [_, first, second, last] = mail_to("pat", since) else panic("that isn't three after the link")
+    expect first.contains("Next update by 1 March 2027, 10:15 CET (Europe/Berlin).")
+    expect second.contains(", kept.\nNext update by 1 March 2027, 10:30 CET (Europe/Berlin).")
+    expect last.contains(
+      ", 3 min late.\nThis incident's promises: 1 of 2 kept, 3 minutes late in all."
+    )
+    expect [first, second, last].all(
+      it => it.contains("https://app.example/incidents/{id}") and not it.contains("zelda")
+    )
+  })
+}
+
+test "times are in the zone of the browser that last confirmed, or else UTC" {
+  play(() => {
+    use_link(asked("pat"), "Europe/Berlin")
+    (zone, expected): (Text?, Text) = each(
+      ("Asia/Tokyo", "18:15 JST (Asia/Tokyo)"),
+      ("Mars/Olympus", "09:15 UTC"),
+      (none, "09:15 UTC"),
+    )
+    use_link(asked("pat"), zone)
+    (since, _) = (checkpoint(), begin("A", 15))
+    wait(5s)
+    expect mail_to("pat", since)[0].contains("Next update by 1 March 2027, {expected}.")
+  })
+}
+
+test "only someone who confirms in time gets a post, which is the closing one if it's over" {
+  play(() => {
+    (id, since) = (begin("A"), checkpoint())
+    (_, lees, sams, spare) =
+      (asked("kim", id), asked("lee", id), asked("sam", id), asked("sam", id))
+    post(id, "1")
+    end(id)
+    move_clock(1h)
+    use_link(sams)
+    wait(5s)
+    expect use_link(sams) fails _
+    use_link(spare)
+    move_clock(24h)
+    expect use_link(lees) fails e and e.message.starts_with("This link no longer works.")
+    wait(5s)
+    expect ["kim", "lee", "sam"].map(name => heard_by(name, since).join(", ")) == ["", "", "A: end"]
+  })
+}
+
+test "someone who follows an incident both ways gets each post once" {
+  play(() => {
+    (a, b) = (begin("A"), begin("B"))
+    post(b, "1")
+    since = checkpoint()
+    follow("pat", a)
+    wait(5s)
+    asking_again = checkpoint()
+    anonymous().send(Server.following.ask(none, " PAT@example.com "))
+    use_link(mailed_code("pat", asking_again))
+    wait(5s)
+    expect heard_by("pat", since) == ["A: 0", "B: 1"]
+    post(a, "1")
+    _ = begin("C")
+    wait(5s)
+    expect heard_by("pat", since)[2..].sorted() == ["A: 1", "C: 0"]
+  })
+}
+
+test "a link to a closed incident leaves them with one closing post, whenever they followed all" {
+  play(() => {
+    (since, turn) = (checkpoint(), each(0..5))
+    if turn == 0 { follow("pat") }
+    id = begin("A")
+    if turn == 1 { follow("pat") }
+    code = asked("pat", id)
+    if turn == 2 { follow("pat") }
+    end(id)
+    if turn == 3 { follow("pat") }
+    wait(5s)
+    use_link(code)
+    if turn == 4 { follow("pat") }
+    wait(5s)
+    expect heard_by("pat", since).join(", ") == (if turn < 3 { "A: 0, A: end" } else { "A: end" })
+  })
+}
+
+test "posts that an outage has held up come in order, with nothing about the miss between them" {
+  play(() => {
+    id = begin("A", 15)
+    follow("pat", id)
+    wait(5m)
+    stop_relay()
+    since = checkpoint()
+    wait(5m)
+    post(id, "1", 10)
+    wait(1170s)
+    post(id, "2", 16)
+    wait(630s)
+    end(id)
+    wait(10m)
+    kill()
+    start([])
+    wait(each(10m, 24h))
+    start_relay()
+    wait(2m)
+    expect heard_by("pat", since) == ["A: 1", "A: 2", "A: end"]
+    expect mail_to("pat", since)[2].contains("2 of 3 kept, 10 minutes late in all.")
+    expect since.outgoing_calls("MAIL").size == 3
+  })
+}
+
+test "a crash may repeat a mail, but loses none and keeps their order" {
+  play(() => {
+    (id, admin) = (begin("A"), signed_in("admin"))
+    follow("pat", id)
+    wait(5s)
+    since = checkpoint()
+    stop_relay()
+    post(id, "1")
+    (same_call, publishing) = (
+      admin.with_header("idempotency-key", "second-post"),
+      Server.posting.publish(id, promising(600, "2")),
+    )
+    start_relay()
+    simulate(() => {
+      _ = same_call.post_call(publishing)
+      wait(5s)
+    })
+
+    same_call.send(publishing)
+    wait(20m)
+    heard = heard_by("pat", since)
+    expect heard == heard.sorted() and Set.of(heard) == Set.of(["A: 1", "A: 2"])
+  })
+}
