@@ -144,7 +144,7 @@ fn try_managing(outsiders: [TestClient], id: Str, to_id: Str) {
 // A public query goes in privacy.stet, and not here.
 const only_for_the_team = """
   /_calls/* except /_calls/reset/send_link /_calls/reset/set_password /_calls/account/sign_in
-  /_calls/following/ask /_calls/following/confirm
+  /_calls/following/ask /_calls/following/confirm /_calls/following/stop
   /_calls/sign_out {PublicQuery.all.map(it => "/_calls/{it.route}").join(" ")}
   """
 

@@ -43,6 +43,11 @@ pub fn queue(edit db: State, edit tx: Tx, address: Text, id: Text, position: Int
   Deliveries {}.add(edit tx, address, Delivery { address, incident_id: id })
 }
 
+pub fn cancel_all(edit db: State, edit tx: Tx, address: Text) {
+  _ = db.backlogs.remove_range(:under(address))
+  Deliveries {}.remove_for(edit tx, address)
+}
+
 fn next_letter(db: State, delivery: Delivery) -> Letter? {
   backlog = try db.backlogs.get((delivery.address, delivery.incident_id))
   post_count = db.saved_incident(delivery.incident_id).posts.size

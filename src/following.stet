@@ -91,3 +91,12 @@ fn newly_followed(db: State, follower: Follower, link: Link) -> List<Text> {
 
   if has_heard { [] } else { [id] }
 }
+
+// Returns false if the link has nothing to stop, as when it has been used already.
+export mutation stop(_: User?, edit db: State, edit tx: Tx, code: Text) -> Bool by anyone {
+  (address, _) = db.followers.find(it => it.stop_hash, codes.hash(code)) else return false
+  db.followers.remove(address)
+  delivery.cancel_all(edit db, edit tx, address)
+  links.spend_all(edit db, address)
+  true
+}

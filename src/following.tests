@@ -2,6 +2,7 @@ import tasks
 import test_tabs { css, open_tab, role }
 import server/scenarios { Checkpoint, anonymous, becomes_true, checkpoint, move_clock, wait }
 import ./account { mailed_code, signed_in }
+import ./delivery { begin, end, heard_by, post }
 import ./mailing { mail_to, start_relay, stop_relay }
 import ./main { play }
 import ./posting { opened }
@@ -125,5 +126,82 @@ test "of several requests at once, three send links, and of several presses, one
     confirming = Server.following.confirm(mailed_code("pat", since), none)
     presses = tasks.map_index(3, _ => anonymous().post_call(confirming))
     expect presses.count(it => it.status() == 200) == 1
+  })
+}
+
+// ## Stopping
+
+pub fn stop_code(name: Str, since: Checkpoint) -> Text {
+  expect becomes_true(20s, () => code_for("stop", name, since) is not none)
+  code_for("stop", name, since) else panic("it has just come")
+}
+
+pub fn use_stop_link(code: Str) -> Bool { anonymous().send(Server.following.stop(code)) }
+
+test "a month-old link stops waiting mail and unused links, once its button is pressed"
+    with scenarios, test_tabs {
+  play(() => {
+    (since, first) = (checkpoint(), begin("A"))
+    for name in ["pat", "sam"] { follow(name) }
+    code = stop_code("pat", since)
+    end(first)
+    wait(5s)
+    move_clock(24h * 31)
+
+    (unused, tab, today) = (asked("pat"), open_tab("/stop#{code}"), checkpoint())
+    id = begin("B")
+    wait(5s)
+    stop_relay()
+    post(id, "1")
+    tab.click(role(:button, "Stop following"))
+    expect tab.has_text(css("main"), "You've stopped following")
+    start_relay()
+    test_tabs.wait(1m)
+    expect heard_by("pat", today) == ["B: 0"] and heard_by("sam", today) == ["B: 0", "B: 1"]
+    expect use_link(unused) fails e and e.message.starts_with("This link no longer works.")
+    expect not use_stop_link(code)
+
+    follow("pat")
+    tab.visit("/stop#{code}")
+    tab.click(role(:button, "Stop following"))
+    expect tab.has_text(css("main"), "This link has nothing left to stop.")
+    post(id, "2")
+    wait(5s)
+    expect heard_by("pat", today) == ["B: 0", "B: 1", "B: 2"]
+  })
+}
+
+test "stopping leaves team mail and the day's count of links alone" with scenarios {
+  play(() => {
+    (since, id) = (checkpoint(), begin("A", 1))
+    for _ in 0..2 { follow("admin", id) }
+    code = stop_code("admin", since)
+    stop_relay()
+    ask_as("admin")
+    wait(2m)
+    expect use_stop_link(code)
+    ask_as("admin")
+    stopped = checkpoint()
+    start_relay()
+    wait(9m)
+    expect mail_to("admin", stopped) is [only] and only.starts_with("We've missed")
+  })
+}
+
+test "a stop that races a post and a confirmation leaves nothing followed" with scenarios {
+  play(() => {
+    (since, id, admin) = (checkpoint(), begin("A"), signed_in("admin"))
+    follow("pat", id)
+    racing = [
+      anonymous().new_call(Server.following.stop(stop_code("pat", since))),
+      anonymous().new_call(Server.following.confirm(asked("pat"), none)),
+      admin.new_call(Server.posting.publish(id, closing())),
+    ]
+    replies = simulate(only: [], () => tasks.map_index(3, i => racing[i].send()))
+    expect replies[0].body == "true" and replies[1].status() < 500 and replies[2].status() == 200
+    wait(5s)
+    (stopped, _) = (checkpoint(), begin("B"))
+    wait(1m)
+    expect mail_to("pat", stopped).is_empty()
   })
 }

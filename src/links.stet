@@ -55,6 +55,12 @@ pub fn find_working(db: State, code: Str, now: Moment) -> Link? {
   if not link.is_spent and is_within(link_lifetime, link.at, now) { link } else { none }
 }
 
+pub fn spend_all(edit db: State, address: Text) {
+  for (key, link) in db.links.all_with_key(it => it.address, address).to_list() {
+    db.links.put(key, Link { ..link, is_spent: true })
+  }
+}
+
 // This looks both ways, so that what's saved under a clock that's a year fast doesn't last a year.
 fn is_within(span: Duration, at: Moment, now: Moment) -> Bool { at - span < now < at + span }
 

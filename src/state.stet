@@ -6,6 +6,7 @@ import server/saved_state
 import server/store
 import ../share/incident { Incident }
 import ../share/promises { next_late_minute, warning_time }
+import ./codes
 import ./names
 import ./roles { Role }
 import ./rules
@@ -64,6 +65,12 @@ pub data Follower {
 
 pub fn Follower.follows(self, id: Text) -> Bool { @follows_all or @incident_ids.has(id) }
 
+pub data FollowerIndexes { stop_hash: store.Index<Text> }
+
+pub FollowerIndexes is store.Indexes<Text, Follower> {
+  fn add_keys(edit self, _address: Text, follower: Follower) { @stop_hash.add_unique(codes.hash(follower.stop_code)) }
+}
+
 // A confirmation link. It's kept for its whole lifetime, so that it counts toward the daily limit.
 pub data Link {
   address: Text,
@@ -95,7 +102,8 @@ pub type State {
   pub incidents: store.Table<Text, Incident, store.InMemory, IncidentIndexes> = store.Table(),
 
   // These four aren't shown to anyone, apart from a count of followers to the team.
-  pub followers: store.Table<Text, Follower> = store.Table(),  // by address
+  // by address
+  pub followers: store.Table<Text, Follower, store.InMemory, FollowerIndexes> = store.Table(),
 
   // by the address and the incident's id
   pub backlogs: store.Table<(Text, Text), Backlog> = store.Table(),

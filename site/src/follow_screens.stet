@@ -29,3 +29,34 @@ view ConfirmScreen() at "/follow" in Shell {
     </form>
   }
 }
+
+// The mailed link is /stop#CODE.
+view StopScreen() at "/stop" in Shell {
+  var was_following: Bool? = none
+
+  <title>"Stop following"</title>
+  <h1>"Stop following"</h1>
+  if @was_following is not none and router.fragment().is_empty() {
+    <p role="status">
+      if @was_following == true {
+        "You've stopped following, so we won't mail you any more updates."
+      } else {
+        "This link has nothing left to stop. If you still get updates, use the link in the newest one."
+      }
+    </p>
+    <p><a href="/" autofocus>"Go to the status page"</a></p>
+  } else {
+    <form
+      class="card short-form"
+      key={router.fragment()}
+      on.submit={
+        @was_following = await Server.following.stop(router.fragment())
+        router.replace("/stop")
+      }
+    >
+      <p>"This ends the mail about every incident that you follow. You can follow again at any time."</p>
+      <button class="primary">"Stop following"</button>
+      <a href="/">"Go to the status page"</a>
+    </form>
+  }
+}
