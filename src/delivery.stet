@@ -43,6 +43,14 @@ pub fn queue(edit db: State, edit tx: Tx, address: Text, id: Text, position: Int
   Deliveries {}.add(edit tx, address, Delivery { address, incident_id: id })
 }
 
+// `position` is that of the incident's latest post, whose promise is late.
+pub fn queue_late_notices(edit db: State, edit tx: Tx, id: Text, position: Int) {
+  for address in db.followers_of(id) {
+    queue(edit db, edit tx, address, id, position + 1)
+    _ = db.backlogs.update((address, id), backlog => { backlog.late_post = position })
+  }
+}
+
 pub fn cancel_all(edit db: State, edit tx: Tx, address: Text) {
   _ = db.backlogs.remove_range(:under(address))
   Deliveries {}.remove_for(edit tx, address)

@@ -6,7 +6,7 @@ import ./mailing { mail_to, start_relay, stop_relay }
 import ./main { play }
 import ./misses { miss_count }
 import ./people { invited }
-import ./posting { opened }
+import ./posting { catch_up, opened }
 import ./updates { closing, promising }
 
 with scenarios
@@ -183,5 +183,54 @@ test "a crash may repeat a mail, but loses none and keeps their order" {
     wait(20m)
     heard = heard_by("pat", since)
     expect heard == heard.sorted() and Set.of(heard) == Set.of(["A: 1", "A: 2"])
+  })
+}
+
+// ## Late notices
+
+test "a follower is told once, five minutes after the promised time, whatever the clock does" {
+  play(() => {
+    id = opened(invited("meg", :manager).0, 15, "A")
+    follow("pat", id)
+    follow("sam", begin("B"))
+    wait(5s)
+    since = checkpoint()
+    wait(1185s)
+    expect mail_to("pat", since).is_empty()
+    wait(20s)
+    expect heard_by("pat", since) == ["A: late"]
+    expect mail_to("pat", since)[0].contains("promised by 1 March 2027, 09:15 UTC.")
+
+    wait(110s)
+    kill()
+    move_clock(-12m)
+    start([])
+    wait(15m)
+    expect heard_by("pat", since) == ["A: late"] and heard_by("sam", since).is_empty()
+    expect miss_count("meg", since) == 1
+
+    catch_up(signed_in("admin"), id)
+    post(id, "1", 1)
+    wait(7m)
+    expect heard_by("pat", since) == ["A: late", "A: 1", "A: late"]
+  })
+}
+
+test "a late notice that's held up comes after the posts before it" {
+  play(() => {
+    follow("pat")
+    since = checkpoint()
+    stop_relay()
+    id = begin("A", 1)
+    wait(7m)
+    post(id, "1", 1)
+    kill()
+    wait(9m)
+    start([])
+    wait(10s)
+    move_clock(each(0s, -24h))
+    start_relay()
+    wait(2m)
+    expect heard_by("pat", since) == ["A: 0", "A: 1", "A: late"]
   })
 }

@@ -3,8 +3,11 @@ import server/backend { Tx }
 import server/jobs
 import ../share/incident { Incident }
 import ../share/promises { minutes_overdue, on_record, tally }
+import ./delivery
 import ./misses
 import ./state { database, State }
+
+const minutes_until_notice = 5
 
 pub fn add_jobs(edit router: backend.Router) {
   router.background(() => {
@@ -27,4 +30,7 @@ fn record_wait(edit db: State, edit tx: Tx, id: Str) {
 
   // The record only grows, so it passes each minute once, whatever the clock does.
   if recorded == 0 { misses.tell_team(edit tx, id, incident) }
+  if recorded <= minutes_until_notice < minutes {
+    delivery.queue_late_notices(edit db, edit tx, id, incident.posts.size - 1)
+  }
 }
