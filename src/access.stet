@@ -78,6 +78,12 @@ pub fn handovers(db: State, _: User, id: Str) -> List<Handover> {
   db.handovers.all().under(id).values().filter_map(row => copy row.read(reader))
 }
 
+// How many addresses a post on this incident will go to. With no id, it's on a new incident.
+pub fn follower_count(db: State, _: User, id: Text?) -> Int {
+  incident_id = id else return db.followers.all().values().count(it => it.follows_all)
+  db.followers_of(incident_id).size
+}
+
 // ## What the team may do
 
 // Any responder may post on any incident, whoever owns it. A visitor or a job has no id.

@@ -5,7 +5,7 @@ import server/scenarios { Reply, TestClient, anonymous }
 import server/two_worlds
 import ../share/incident { Impact, Stage }
 import ./account { signed_in }
-import ./following { follow }
+import ./following { asked, follow, stop_code, use_stop_link }
 import ./handovers { hand }
 import ./main { play }
 import ./people { id_of, invited }
@@ -41,12 +41,15 @@ test "no request makes the server panic" (seed: request_search.Seed) with scenar
 fn set_up_search(name: Str) -> Customer {
   (admin, (user, user_id)) = (signed_in("admin"), invited(name))
   id = opened(admin, 30)
+  since = scenarios.checkpoint()
   follow("fan-{name}", id)
-  follow("fan-{name}")
+  follow("ex-{name}")
+  expect use_stop_link(stop_code("ex-{name}", since))
   hand(admin, id, user_id)
   catch_up(user, id)
   user.send(Server.posting.publish(id, promising(30)))
   admin.send(Server.people.invite("typo-{name}", "typo-{name}@example.com", :responder))
+  admin.send(Server.people.set_disabled(invited("left-{name}").1, true))
   admin.send(Server.people.withdraw(id_of(admin, "typo-{name}")))
   _ = admin.send(Server.service.rename(Edit.of(admin.send(Server.service.name()), name)))
   Customer { people: [user], staff: [admin] }
@@ -132,11 +135,29 @@ test "a visitor can't tell whether someone is on the team, even by trying their 
   })
 }
 
+test "a visitor can't tell who else follows, or how many do" with scenarios {
+  set_time_limit(5m)
+
+  // The test would give the visitor the code from Pat's mail, so the scene uses their own instead.
+  two_worlds.run(play, except: ["POST /_calls/following/confirm"], worlds => {
+    ((bo, bo_id), visitor) = (invited("bo"), anonymous())
+    (id, code) = (opened(bo, 30), asked("pat"))
+    _ = worlds.secretly(owner: bo, outsiders: [visitor], () => {
+      bo.post_call(Server.following.confirm(code, none))
+    })
+
+    _ = visitor.post_call(Server.following.ask(id, "pat@example.com"))
+    try_managing([visitor], id, bo_id)
+  })
+}
+
 // The test can't make up arguments for these calls by itself.
 fn try_managing(outsiders: [TestClient], id: Str, to_id: Str) {
   for outsider in outsiders {
     expect hand(outsider, id, to_id) fails _
     expect outsider.send(Server.service.rename(Edit.of("Next Update By", "Mine"))) fails _
+    outsider.send(Server.following.confirm(asked("outsider"), "UTC"))
+    expect not outsider.send(Server.following.stop("a-guess"))
   }
 }
 

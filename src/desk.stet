@@ -65,6 +65,11 @@ export query workspace(user: User, db: State, id: Text) -> Workspace {
   }
 }
 
+// `id` is none for an incident that's yet to be opened.
+export query follower_count(user: User, db: State, id: Text?) -> Int {
+  access.follower_count(db, user, id)
+}
+
 fn ownership_of(db: State, user: User, id: Str, incident: Incident) -> Ownership {
   owner_id = access.owner_id(db, user, id)
   Ownership {

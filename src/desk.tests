@@ -2,6 +2,7 @@ import calls { Edit }
 import test_tabs { becomes_true, css, open_tab, wait }
 import server/scenarios { anonymous }
 import ./account { sign_in_by_form }
+import ./following { asked, follow }
 import ./main { play }
 import ./people { invited }
 import ./posting { catch_up, opened, published }
@@ -120,6 +121,26 @@ test "a responder opens an incident, follows it up and closes it" {
       "Identified 9:02 AM · Major outage · ann A certificate expired. Promised by 9:15 AM, kept Next update by 11:20 AM",
       "Investigating 9:00 AM · Major outage · ann Nobody can sign in. Next update by 9:15 AM",
     ]
+  })
+}
+
+test "the form says how many addresses a post will go to, counting each once" {
+  play(() => {
+    (ann, _) = invited("ann")
+    (a, b) = (opened(ann, 30, "A"), opened(ann, 30, "B"))
+    for name in ["pat", "sam"] { follow(name, a) }
+    _ = asked("kim", a)
+    tabs = [
+      ann.open_tab("/desk/incidents/{a}"),
+      ann.open_tab("/desk/incidents/{b}"),
+      ann.open_tab("/desk/new"),
+    ]
+    expect tabs[1].texts(css("footer .audience")) == ["Will be mailed to 0 addresses"]
+    follow("pat")
+    wait(3s)
+    expect tabs.flat_map(tab => tab.texts(css("footer .audience")))
+      == ["2 addresses", "1 address", "1 address"].map(count => "Will be mailed to {count}")
+    expect tabs.all(tab => not tab.screen().contains("pat@"))
   })
 }
 

@@ -18,7 +18,7 @@ pub fn send(to: Str, message: Message, is_wanted: fn() -> Bool) {
   if not is_wanted() { return }
 
   (mailer, email) = (mail_settings.mailer(), addressed(to, message))
-  var verdict = mail.try_send_smtp_if(mailer.relay, "", email, () => is_wanted())
+  var verdict = mail.try_send_smtp_if(mailer.relay, "", copy email, () => is_wanted())
 
   // That verdict is the same for "try later" as for some refusals. Only a receipt tells them apart.
   if verdict is :retry(_) {

@@ -9,6 +9,7 @@ import ./update_fields { Entries, UpdateFields }
 
 view NewIncidentScreen() at "/desk/new" in Shell {
   live queue = await Server.desk.queue()
+  live follower_count = await Server.desk.follower_count(none)
 
   fn open(title: Title, entries: Entries) {
     id = await Server.posting.open(title, entries.update())
@@ -22,6 +23,7 @@ view NewIncidentScreen() at "/desk/new" in Shell {
     <p>"It's public at once, and it's yours until a manager hands it over."</p>
   </hgroup>
   <div class="two-columns">
+    // allow(unchecked-edit): it shows a saved count, but only ever adds an incident.
     <form class="card" key={1} on.submit={await open(form)}>
       <Field
         label="What's wrong?"
@@ -31,7 +33,7 @@ view NewIncidentScreen() at "/desk/new" in Shell {
         autofocus
         autocomplete="off"
       />
-      <UpdateFields/>
+      <UpdateFields follower_count={@follower_count}/>
     </form>
 
     // Two people often notice the same outage at once.

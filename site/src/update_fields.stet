@@ -29,7 +29,7 @@ pub fn Entries.update(self) -> Update {
 
 // `latest` is none for a new incident. While there's an `obstacle`, it's shown, and they can't
 // publish.
-pub view UpdateFields(latest: Post? = none, obstacle: Str? = none) {
+pub view UpdateFields(follower_count: Int, latest: Post? = none, obstacle: Str? = none) {
   var picked_stage: Stage? = none
   live first_stage = latest?.stage else :investigating
   live is_closing = @picked_stage == :resolved
@@ -84,9 +84,12 @@ pub view UpdateFields(latest: Post? = none, obstacle: Str? = none) {
     <small class="muted" class.warning={obstacle is not none}>
       {obstacle else "A post can't be edited or taken back."}
     </small>
-    <button class="primary" disabled={obstacle is not none}>
-      if @is_closing { "Publish and close" } else { "Publish" }
-    </button>
+    <div class="row end">
+      <small class="muted audience">"Will be mailed to {follower_count.with_noun("address", "addresses")}"</small>
+      <button class="primary" disabled={obstacle is not none}>
+        if @is_closing { "Publish and close" } else { "Publish" }
+      </button>
+    </div>
   </footer>
 }
 

@@ -13,6 +13,7 @@ import ./update_fields { Entries, UpdateFields }
 
 view WorkspaceScreen(id: Text) at "/desk/incidents/{id}" in Shell {
   live work = await Server.desk.workspace(id)
+  live follower_count = await Server.desk.follower_count(id)
   live posts = @work.incident.posts
   live is_open = @work.incident.closed_at() is none
   live read_count = if @is_open { @work.read_count } else { @posts.size }
@@ -25,7 +26,7 @@ view WorkspaceScreen(id: Text) at "/desk/incidents/{id}" in Shell {
     </div>
   </IncidentHeading>
   <div class="two-columns">
-    if @is_open { <Composer id={id} work={@work}/> } else { <Scorecard incident={@work.incident}/> }
+    if @is_open { <Composer id={id} work={@work} follower_count={@follower_count}/> } else { <Scorecard incident={@work.incident}/> }
     <div class="stack" tabindex="-1">
       if not @work.handovers.is_empty() { <HandoverLog handovers={@work.handovers}/> }
       <h2>"What customers have been told"</h2>
@@ -38,7 +39,7 @@ view WorkspaceScreen(id: Text) at "/desk/incidents/{id}" in Shell {
   if @is_open { <Scorecard incident={@work.incident}/> }
 }
 
-view Composer(id: Text, work: Workspace) {
+view Composer(id: Text, work: Workspace, follower_count: Int) {
   live obstacle: Text? = match work.authors[work.read_count..] {
     [] => none
     [author] => "Read {author}'s post before you publish."
@@ -47,7 +48,7 @@ view Composer(id: Text, work: Workspace) {
 
   // allow(unchecked-edit): it suggests the latest stage and impact, but only ever adds a post.
   <form class="card" key={id} on.submit={if await publish(id, form) { form.reset() }}>
-    <UpdateFields latest={work.incident.latest()} obstacle={@obstacle}/>
+    <UpdateFields follower_count={follower_count} latest={work.incident.latest()} obstacle={@obstacle}/>
   </form>
 }
 
