@@ -25,8 +25,9 @@ h1, h2, h3 { overflow-wrap: anywhere }
 .two-columns { display: grid; grid-template-columns: repeat(2, minmax(0, 1fr)); align-items: start; gap: 1.75rem }
 @media (width < 56rem) { .two-columns { grid-template-columns: minmax(0, 1fr) } }
 
-.unread { padding: 1rem; border: 1px solid var(--soon); border-radius: 0.8rem; background: color-mix(in oklab, var(--soon) 7%, var(--card)) }
-.unread > strong { color: var(--soon) }
+.unread, .unread-notice { padding: 1rem; border: 1px solid var(--soon); border-radius: 0.8rem; background: color-mix(in oklab, var(--soon) 7%, var(--card)) }
+.unread > strong, .unread-notice > strong { color: var(--soon) }
+@media (width >= 56rem) { .row.unread-notice { display: none } }
 
 /* An open incident, with its promise as the stub. */
 .ticket {

@@ -241,6 +241,27 @@ test "a colleague's post holds up a draft until it's been read, even after a rel
   })
 }
 
+test "on a phone, unread posts are announced above the form, with a way to jump to them" {
+  play(() => {
+    ((ann, _), (bo, _)) = (invited("ann"), invited("bo"))
+    tab = bo.open_tab("/desk/incidents/{opened(ann, 15)}")
+    tab.resize(360, 740)
+    expect tab.is_visible("1 unread post")
+    [notice, form, posts] =
+      tab.bounding_boxes(css(".unread-notice, form.card, .unread")) else panic("one is missing")
+    expect notice.y < form.y < 740.0 < posts.y
+    tab.resize(1280, 800)
+    expect not tab.is_visible("1 unread post")
+
+    tab.resize(360, 740)
+    tab.click("Jump to unread")
+    wait(1s)
+    expect tab.is_focused(css(".unread")) and 0.0 <= tab.bounding_boxes(css(".unread"))[0].y < 370.0
+    tab.click("I've read this")
+    expect not tab.is_visible("1 unread post")
+  })
+}
+
 test "a draft takes up a colleague's stage and impact, so it doesn't quietly undo them" {
   play(() => {
     ((ann, _), (bo, _)) = (invited("ann"), invited("bo"))

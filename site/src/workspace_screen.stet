@@ -25,6 +25,7 @@ view WorkspaceScreen(id: Text) at "/desk/incidents/{id}" in Shell {
       <a class="end" href="/incidents/{id}">"Public page"</a>
     </div>
   </IncidentHeading>
+  if @read_count < @posts.size { <UnreadNotice count={@posts.size - @read_count}/> }
   <div class="two-columns">
     if @is_open { <Composer id={id} work={@work} follower_count={@follower_count}/> } else { <Scorecard incident={@work.incident}/> }
     <div class="stack" tabindex="-1">
@@ -64,11 +65,21 @@ fn publish(id: Text, entries: Entries) -> Bool {
   true
 }
 
+// This only shows on a narrow screen, where the posts are below the form and not beside it.
+view UnreadNotice(count: Int) {
+  <div class="unread-notice row">
+    <strong>"{count.with_noun("unread post", "unread posts")}"</strong>
+    <button class="small end" on.click={Window.focus("unread"); Window.scroll_to("unread")}>
+      "Jump to unread"
+    </button>
+  </div>
+}
+
 // The button comes after the posts, so that nobody reaches it without passing them.
 view UnreadPosts(id: Text, work: Workspace) {
   live decision = calls.deciding_on(Int(work.incident.posts.size))
 
-  <div class="unread stack">
+  <div id="unread" class="unread stack" tabindex="-1">
     <strong role="alert">"New to you"</strong>
     <Timeline
       posts={work.incident.posts[work.read_count..]}
