@@ -1,5 +1,6 @@
 textarea { min-height: 7rem }
 footer { align-items: center; justify-content: space-between }
+footer > .row { flex: 1 0 100%; justify-content: end }
 footer .warning { color: var(--soon); font-weight: 600 }
 
 .chips:not([hidden]) { display: flex; flex-flow: row wrap; gap: 0.4rem; padding: 0; border: 0 }

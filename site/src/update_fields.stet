@@ -84,7 +84,7 @@ pub view UpdateFields(follower_count: Int, latest: Post? = none, obstacle: Str? 
     <small class="muted" class.warning={obstacle is not none}>
       {obstacle else "A post can't be edited or taken back."}
     </small>
-    <div class="row end">
+    <div class="row">
       <small class="muted audience">"Will be mailed to {follower_count.with_noun("address", "addresses")}"</small>
       <button class="primary" disabled={obstacle is not none}>
         if @is_closing { "Publish and close" } else { "Publish" }
