@@ -7,6 +7,7 @@ import ./mailing { mail_to, start_relay, stop_relay }
 import ./main { play }
 import ./posting { opened }
 import ./updates { closing }
+import ./desk
 
 // Returns the code in the link that's mailed to them. With no `id`, it's for all incidents.
 pub fn asked(name: Str, id: Text? = none) -> Text {
@@ -204,4 +205,139 @@ test "a stop that races a post and a confirmation leaves nothing followed" with 
     wait(1m)
     expect mail_to("pat", stopped).is_empty()
   })
+}
+
+// ## Any history
+
+type Who = pat | sam
+type Which = Int where 0 <= it <= 2  // counted back from the newest
+
+type Event =
+  | open
+  | post(Which)
+  | close(Which)
+  | ask(Who, Which?)
+  | ask_and_confirm(Who, Which?)
+  | confirm(Who, Which)
+  | stop(Who)
+  | switch_relay
+  | restart
+
+// What NOTES.md says of one address. An incident goes by its title, which is its number.
+data Model {
+  links: List<ModelLink> = [],
+  follows_all: Bool = false,
+  followed: List<Int> = [],
+  waiting: List<Text> = [],
+  heard: List<Text> = [],
+  has_stop_link: Bool = false,
+}
+
+data ModelLink { code: Text, number: Int?, works: Bool = true }
+data ModelIncident { id: Text, latest: Text = "0" }
+
+fn pick(which: Which, count: Int) -> Int? {
+  if count > 0 { count - 1 - which % count } else { none }
+}
+
+test "each address gets just the posts that it follows, once and in order" (events: [Event; 24])
+    with scenarios {
+  play(() => {
+    since = checkpoint()
+    var people = Who.all.map(_ => Model {}), incidents = List<ModelIncident>(), is_relay_up = true
+    for turn, event in [Event.open] + events[..] + [Event.switch_relay, Event.switch_relay] {
+      match event {
+        :open => {
+          number = incidents.size
+          incidents.push(ModelIncident { id: begin("{number}") })
+          for edit person in people {
+            if person.follows_all { person.take_up(number, incidents) }
+          }
+        }
+        :post(which) | :close(which) => {
+          number = pick(which, incidents.size) else continue
+          edit incident = incidents[number]
+          if incident.latest == "end" { continue }
+          count = signed_in("admin").send(Server.desk.follower_count(incident.id))
+          expect count == people.count(it => it.followed.has(number))
+          incident.latest = if event is :close(_) { "end" } else { "{turn}" }
+          if event is :close(_) { end(incident.id) } else { post(incident.id, incident.latest) }
+          for edit person in people {
+            if person.followed.has(number) { person.waiting.push("{number}: {incident.latest}") }
+          }
+        }
+        :ask(who, which) | :ask_and_confirm(who, which) => {
+          edit person = people[Int(who)]
+          number = if which is some(chosen) { pick(chosen, incidents.size) } else { none }
+          id = number.map(it => incidents[it].id)
+          if number is some(it) and incidents[it].latest == "end" {
+            expect ask_as(who.name, id) fails _
+          } else if person.links.size == 3 {
+            ask_as(who.name, id)
+          } else if is_relay_up {
+            person.links.push(ModelLink { code: asked(who.name, id), number })
+            if event is :ask_and_confirm(_, _) { person.press(0, incidents) }
+          }
+        }
+        :confirm(who, which) => people[Int(who)].press(which, incidents)
+        :stop(who) => {
+          edit person = people[Int(who)]
+          code = code_for("stop", who.name, since) else continue
+          expect use_stop_link(code) == person.has_stop_link
+          if person.has_stop_link {
+            person = Model {
+              links: person.links.map(it => ModelLink { ..it, works: false }),
+              heard: person.heard,
+            }
+          }
+        }
+        :switch_relay => {
+          is_relay_up = not is_relay_up
+          if is_relay_up { start_relay() } else { stop_relay() }
+        }
+        :restart => {
+          scenarios.power_loss()
+          scenarios.start([])
+        }
+      }
+
+      wait(if event is :switch_relay { 40s } else { 1s })
+      for who in Who.all {
+        edit person = people[Int(who)]
+        if is_relay_up and not person.waiting.is_empty() {
+          person.heard += replace(edit person.waiting, [])
+          person.has_stop_link = true
+        }
+
+        expect by_incident(heard_by(who.name, since)) == by_incident(person.heard)
+        expect mail_to(who.name, since).size == person.heard.size + person.links.size
+      }
+    }
+  })
+}
+
+fn by_incident(heard: [Text]) -> List<Text> { heard.sorted_by(it => Text(it.cut(':').0)) }
+
+fn Model.press(edit self, which: Which, incidents: [ModelIncident]) {
+  position = pick(which, @links.size) else return
+  link = copy @links[position]
+  if not link.works {
+    expect use_link(link.code) fails _
+    return
+  }
+
+  use_link(link.code)
+  @links[position].works = false
+  if link.number is none { @follows_all = true }
+  for number, incident in incidents {
+    if link.number == number or (link.number is none and incident.latest != "end") {
+      @take_up(number, incidents)
+    }
+  }
+}
+
+fn Model.take_up(edit self, number: Int, incidents: [ModelIncident]) {
+  if @followed.has(number) { return }
+  @followed.push(number)
+  @waiting.push("{number}: {incidents[number].latest}")
 }
