@@ -11,13 +11,13 @@ ADMIN = {"email": "admin@example.com", "password": "a-password"}
 
 
 @contextmanager
-def server():
+def server(**more_settings):
     settings = {
         "DATA": "data",
         "SMTP": "log",
         "ADMIN_EMAIL": ADMIN["email"],
         "ADMIN_PASSWORD": ADMIN["password"],
-    }
+    } | more_settings
     with open("server.log", "a") as log:
         process = subprocess.Popen([os.environ["PROGRAM"]], env=os.environ | settings, stderr=log)
     try:
