@@ -9,4 +9,6 @@ pub fn stop_relay() {
   scenarios.set_peer_behavior("smtp", Behavior { response: :down }, optional: true)
 }
 
-pub fn start_relay() { scenarios.set_peer_behavior("smtp", Behavior {}, optional: true) }
+pub fn start_relay() {
+  scenarios.set_peer_behavior("smtp", Behavior {}, optional: true)
+}

@@ -28,10 +28,19 @@ pub view FollowForm(incident_id: Text? = none) {
     <div>
       <div class="entry">
         // With type="email", a browser would refuse some addresses that the server takes.
-        <Field label="Your email" name="email" inputmode="email" autocomplete="email" autocapitalize="none" required/>
+        <Field
+          label="Your email"
+          name="email"
+          inputmode="email"
+          autocomplete="email"
+          autocapitalize="none"
+          required
+        />
         <button class="primary">"Follow"</button>
       </div>
-      <p role="status">if @is_sent { "Check your mail for a link to confirm." }</p>
+      <p role="status">
+        if @is_sent { "Check your mail for a link to confirm." }
+      </p>
     </div>
   </form>
 }

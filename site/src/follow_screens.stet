@@ -54,7 +54,9 @@ view StopScreen() at "/stop" in Shell {
         router.replace("/stop")
       }
     >
-      <p>"This ends the mail about every incident that you follow. You can follow again at any time."</p>
+      <p>
+        "This ends the mail about every incident that you follow. You can follow again at any time."
+      </p>
       <button class="primary">"Stop following"</button>
       <a href="/">"Go to the status page"</a>
     </form>

@@ -85,7 +85,9 @@ pub view UpdateFields(follower_count: Int, latest: Post? = none, obstacle: Str? 
       {obstacle else "A post can't be edited or taken back."}
     </small>
     <div class="row">
-      <small class="muted audience">"Will be mailed to {follower_count.with_noun("address", "addresses")}"</small>
+      <small class="muted audience">
+        "Will be mailed to {follower_count.with_noun("address", "addresses")}"
+      </small>
       <button class="primary" disabled={obstacle is not none}>
         if @is_closing { "Publish and close" } else { "Publish" }
       </button>

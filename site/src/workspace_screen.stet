@@ -27,7 +27,11 @@ view WorkspaceScreen(id: Text) at "/desk/incidents/{id}" in Shell {
   </IncidentHeading>
   if @read_count < @posts.size { <UnreadNotice count={@posts.size - @read_count}/> }
   <div class="two-columns">
-    if @is_open { <Composer id={id} work={@work} follower_count={@follower_count}/> } else { <Scorecard incident={@work.incident}/> }
+    if @is_open {
+      <Composer id={id} work={@work} follower_count={@follower_count}/>
+    } else {
+      <Scorecard incident={@work.incident}/>
+    }
     <div class="stack" tabindex="-1">
       if not @work.handovers.is_empty() { <HandoverLog handovers={@work.handovers}/> }
       <h2>"What customers have been told"</h2>
@@ -49,7 +53,11 @@ view Composer(id: Text, work: Workspace, follower_count: Int) {
 
   // allow(unchecked-edit): it suggests the latest stage and impact, but only ever adds a post.
   <form class="card" key={id} on.submit={if await publish(id, form) { form.reset() }}>
-    <UpdateFields follower_count={follower_count} latest={work.incident.latest()} obstacle={@obstacle}/>
+    <UpdateFields
+      follower_count={follower_count}
+      latest={work.incident.latest()}
+      obstacle={@obstacle}
+    />
   </form>
 }
 
@@ -69,7 +77,13 @@ fn publish(id: Text, entries: Entries) -> Bool {
 view UnreadNotice(count: Int) {
   <div class="unread-notice row">
     <strong>"{count.with_noun("unread post", "unread posts")}"</strong>
-    <button class="small end" on.click={Window.focus("unread"); Window.scroll_to("unread")}>
+    <button
+      class="small end"
+      on.click={
+        Window.focus("unread")
+        Window.scroll_to("unread")
+      }
+    >
       "Jump to unread"
     </button>
   </div>
