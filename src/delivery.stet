@@ -33,11 +33,53 @@ pub fn add_jobs(edit router: backend.Router) {
 
 // `position` is that of the post that has just been added.
 pub fn queue_for_followers(edit db: State, edit tx: Tx, id: Text, position: Int) {
-  for address in db.followers_of(id) { queue(edit db, edit tx, address, id, position) }
+  claim every key: (Text, Text) {
+    db.backlogs.row(key) == after_queueing(
+      old db,
+      key,
+      key.1 == id and db.followers.row(key.0)?.follows(id) == true,
+      position,
+    )
+  }
+
+  addresses = db.followers_of(id)
+  for done, address in addresses {
+    invariant every key: (Text, Text) {
+      db.backlogs.row(key)
+        == after_queueing(old db, key, key.1 == id and addresses[..done].has(key.0), position)
+    }
+
+    queue(edit db, edit tx, address, id, position)
+  }
+}
+
+pub fn queue_latest_posts(edit db: State, edit tx: Tx, address: Text, ids: [Text]) {
+  claim every key: (Text, Text) {
+    db.backlogs.row(key) == after_queueing(
+      old db,
+      key,
+      key.0 == address and ids.has(key.1),
+      latest_position(old db, key.1),
+    )
+  }
+
+  for done, id in ids {
+    invariant every key: (Text, Text) {
+      db.backlogs.row(key) == after_queueing(
+        old db,
+        key,
+        key.0 == address and ids[..done].has(key.1),
+        latest_position(old db, key.1),
+      )
+    }
+
+    latest = db.saved_incident(id).posts.size - 1
+    queue(edit db, edit tx, address, id, latest)
+  }
 }
 
 // A backlog that's there already will come to this post by itself.
-pub fn queue(edit db: State, edit tx: Tx, address: Text, id: Text, position: Int) {
+fn queue(edit db: State, edit tx: Tx, address: Text, id: Text, position: Int) {
   if db.backlogs.has((address, id)) { return }
   db.backlogs.insert((address, id), Backlog { next_post: position })
   Deliveries {}.add(edit tx, address, Delivery { address, incident_id: id })
@@ -46,6 +88,14 @@ pub fn queue(edit db: State, edit tx: Tx, address: Text, id: Text, position: Int
 // `position` is that of the incident's latest post, whose promise is late.
 pub fn queue_late_notices(edit db: State, edit tx: Tx, id: Text, position: Int) {
   for address in db.followers_of(id) {
+    invariant every key: (Text, Text) {
+      if (old db).backlogs.row(key) is some(was) {
+        db.backlogs.row(key)?.next_post == was.next_post
+      } else {
+        db.backlogs.row(key) is none or db.followers.row(key.0)?.follows(key.1) == true
+      }
+    }
+
     queue(edit db, edit tx, address, id, position + 1)
     _ = db.backlogs.update((address, id), backlog => { backlog.late_post = position })
   }
@@ -98,4 +148,21 @@ fn advance(edit db: State, edit tx: Tx, delivery: Delivery, sent: Letter?) {
   } else {
     Deliveries {}.add(edit tx, delivery.address, delivery)
   }
+}
+
+// ## What the claims mean
+
+// A chosen key gets a backlog that begins at `position`, unless it has one. No other row changes.
+spec fn after_queueing(
+  before: State,
+  key: (Text, Text),
+  is_chosen: Bool,
+  position: Int,
+) -> Backlog? {
+  was = before.backlogs.row(key)
+  if is_chosen and was is none { Backlog { next_post: position } } else { was }
+}
+
+spec fn latest_position(db: State, id: Text) -> Int {
+  (db.incidents.row(id)?.posts.size else 0) - 1
 }

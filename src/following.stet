@@ -60,6 +60,10 @@ Confirmation is backend.Change {
     link = links.find_working(db, @code, tx.now) else fail calls.invalid(
       "This link no longer works. Each works once, within 24 hours, so ask for a new one."
     )
+    prove any row in db.links.all_with_key(it => it.address, link.address).to_list() {
+      row.0 == codes.hash(@code) and row.1 == link
+    }
+
     db.links.put(codes.hash(@code), Link { ..link, is_spent: true })
 
     var follower = db.followers.get(link.address)
@@ -69,11 +73,7 @@ Confirmation is backend.Change {
     follower.incident_ids += new_ids
     if link.incident_id is none { follower.follows_all = true }
     db.followers.put(link.address, follower)
-
-    for id in new_ids {
-      latest = db.saved_incident(id).posts.size - 1
-      delivery.queue(edit db, edit tx, link.address, id, latest)
-    }
+    delivery.queue_latest_posts(edit db, edit tx, link.address, new_ids)
   }
 }
 

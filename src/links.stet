@@ -56,8 +56,19 @@ pub fn find_working(db: State, code: Str, now: Moment) -> Link? {
 }
 
 pub fn spend_all(edit db: State, address: Text) {
-  for (key, link) in db.links.all_with_key(it => it.address, address).to_list() {
-    db.links.put(key, Link { ..link, is_spent: true })
+  claim every key: Text {
+    if db.links.row(key) is some(link) and link.address == address { link.is_spent }
+  }
+
+  keys = db.links.all_with_key(it => it.address, address).keys()
+  for done, key in keys {
+    invariant every other: Text {
+      if db.links.row(other) is some(link) and link.address == address {
+        link.is_spent or keys[done..].has(other)
+      }
+    }
+
+    _ = db.links.update(key, link => { link.is_spent = true })
   }
 }
 

@@ -7,7 +7,7 @@ import ../share/promises { on_record, tally }
 import ./invitations { is_pending }
 import ./names
 import ./roles { Role }
-import ./state { State }
+import ./state { Follower, Link, State }
 
 pub fn posts_stay_intact(before: State, after: State) -> Bool {
   after.incidents.all_changes(before.incidents, (_, old_row, new_row) => {
@@ -188,3 +188,72 @@ pub fn manager_names_service(before: State, after: State, tx: Tx) -> Bool {
 }
 
 fn is_manager(tx: Tx) -> Bool { tx.role >= Role.manager.rank() }
+
+// ## Following by mail
+
+// Each change to a follower uses up a working link to their address, and adds only what that's for.
+pub fn following_is_confirmed(before: State, after: State, now: Moment) -> Bool {
+  after.followers.all_changes(before.followers, (address, old_row, new_row) => {
+    follower = new_row else return true
+    before.links.all_with_key(it => it.address, address).to_list().any(((key, link)) => {
+      not link.is_spent
+        and now < link.at + 24h
+        and after.links.get(key)?.is_spent == true
+        and is_covered_by(link, old_row, follower)
+    })
+  })
+}
+
+fn is_covered_by(link: Link, was: Follower?, follower: Follower) -> Bool {
+  asked_for = link.incident_id else return true
+  follower.follows_all == (was?.follows_all else false)
+    and follower.incident_ids.all(id => id == asked_for or was?.incident_ids.has(id) == true)
+}
+
+pub fn following_lasts(before: State, after: State) -> Bool {
+  after.followers.all_changes(before.followers, (_, old_row, new_row) => {
+    was = old_row else return true
+    follower = new_row else return true
+    follower.stop_code == was.stop_code
+      and (follower.follows_all or not was.follows_all)
+      and was.incident_ids.all(id => follower.incident_ids.has(id))
+  })
+}
+
+pub fn stopping_ends_all(before: State, after: State) -> Bool {
+  after.followers.all_changes(before.followers, (address, _, new_row) => {
+    new_row is not none
+      or (after.backlogs.count_under(address) == 0
+        and after.links.all_with_key(it => it.address, address).values().all(it => it.is_spent))
+  })
+}
+
+// The two rules above then keep this true for as long as the backlog lasts.
+pub fn mail_is_followed(before: State, after: State) -> Bool {
+  after.backlogs.all_changes(before.backlogs, (key, old_row, _) => {
+    old_row is not none or after.followers.get(key.0)?.follows(key.1) == true
+  })
+}
+
+// A backlog covers each later post too, so one that was there already will do.
+pub fn post_is_queued(before: State, after: State) -> Bool {
+  all_new_posts(before, after, (id, old_row, _) => {
+    after.followers_of(id).all(address => {
+      after.backlogs.get((address, id))?.next_post
+        == (before.backlogs.get((address, id))?.next_post else (old_row?.posts.size else 0))
+    })
+  })
+}
+
+// Short of a stop, a backlog moves on by one post at most, and only ends after the last.
+pub fn mail_keeps_order(before: State, after: State) -> Bool {
+  after.backlogs.all_changes(before.backlogs, (key, old_row, new_row) => {
+    was = old_row else return true
+    if new_row is some(backlog) {
+      backlog.next_post == was.next_post or backlog.next_post - 1 == was.next_post
+    } else {
+      not after.followers.has(key.0)
+        or was.next_post >= (after.incidents.get(key.1)?.posts.size else 0) - 1
+    }
+  })
+}

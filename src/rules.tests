@@ -3,7 +3,7 @@
 import server/members
 import server/private_rows { Private }
 import ../share/incident { Incident, Post, incident_with, minute, post_at }
-import ./state { Handover }
+import ./state { Backlog, Handover }
 
 // Ann's incident "open" has been overdue since minute 30, and her incident "closed" is closed.
 fn sample_state() -> State {
@@ -288,4 +288,90 @@ test "nobody is given a name that someone else has, though an old clash may stay
   after.names.put("ann", " BO")
   expect rule_broken_by(after, after, edit tx) == ""
   expect rule_broken_by(before, after, edit tx) == "nobody is given a name that someone else has"
+}
+
+// ## Following by mail
+
+const pat = Follower { incident_ids: ["open"], zone: "UTC", stop_code: "pat's" }
+const sam = Follower { ..pat, stop_code: "sam's" }
+
+// Pat follows "open", whose first post is waiting. Pat and Sam each have an unused link to it.
+fn broken_follow_rule(at: Int = 40, make_edit: fn(edit State)) -> Text {
+  var before = sample_state()
+  before.followers.insert("pat", pat)
+  before.backlogs.insert(("pat", "open"), Backlog { next_post: 0 })
+  for address in ["pat", "sam"] {
+    before.links.insert(address, Link {
+      address,
+      incident_id: "open",
+      was_followed: false,
+      at: minute(0),
+    })
+  }
+
+  var after = copy before, tx = saved_state.fake_tx("ann", minute(at))
+  make_edit(edit after)
+  rule_broken_by(before, after, edit tx)
+}
+
+fn force_confirm(edit db: State, link_key: Text, address: Text, follower: Follower) {
+  _ = db.links.update(link_key, link => { link.is_spent = true })
+  db.followers.put(address, follower)
+}
+
+test "an address follows only what it has confirmed" {
+  rule = "an address follows only what it has confirmed"
+  (link_key, follower, at, expected) = each(
+    ("sam", sam, 1_439, ""),
+    ("sam", sam, 1_440, rule),
+    ("pat", sam, 40, rule),
+    ("nobody", sam, 40, rule),
+    ("sam", Follower { ..sam, follows_all: true }, 40, rule),
+    ("sam", Follower { ..sam, incident_ids: ["closed"] }, 40, rule),
+  )
+  expect broken_follow_rule(at, db => force_confirm(edit db, link_key, "sam", follower)) == expected
+}
+
+test "a follower keeps what they follow, and their stop link" {
+  changed = each(Follower { ..pat, incident_ids: [] }, Follower { ..pat, stop_code: "another" })
+  expect broken_follow_rule(db => force_confirm(edit db, "pat", "pat", changed))
+    == "a follower keeps what they follow, and their stop link"
+}
+
+test "stopping ends an address's waiting mail and unused links" {
+  (ends_mail, ends_link) = (each(false, true), each(false, true))
+  broken = broken_follow_rule(db => {
+    db.followers.remove("pat")
+    if ends_mail { db.backlogs.remove(("pat", "open")) }
+    if ends_link { db.links.remove("pat") }
+  })
+
+  expect broken
+    == (if ends_mail and ends_link {
+      ""
+    } else {
+      "stopping ends an address's waiting mail and unused links"
+    })
+}
+
+test "mail only waits for someone who follows its incident" {
+  key: (Text, Text) = each(("sam", "open"), ("pat", "closed"))
+  expect broken_follow_rule(db => db.backlogs.put(key, Backlog { next_post: 0 }))
+    == "mail only waits for someone who follows its incident"
+}
+
+test "a new post waits for each of its followers" {
+  unmailed = broken_follow_rule(db => {
+    db.backlogs.remove(("pat", "open"))
+    force_post(edit db, "open", "ann", honest_post())
+  })
+
+  expect unmailed == "a new post waits for each of its followers"
+}
+
+test "a follower's mail moves on one post at a time" {
+  rule = "a follower's mail moves on one post at a time"
+  (next_post, expected) = each((1, ""), (2, rule), (-1, rule))
+  expect broken_follow_rule(db => db.backlogs.put(("pat", "open"), Backlog { next_post }))
+    == expected
 }

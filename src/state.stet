@@ -68,7 +68,9 @@ pub fn Follower.follows(self, id: Text) -> Bool { @follows_all or @incident_ids.
 pub data FollowerIndexes { stop_hash: store.Index<Text> }
 
 pub FollowerIndexes is store.Indexes<Text, Follower> {
-  fn add_keys(edit self, _address: Text, follower: Follower) { @stop_hash.add_unique(codes.hash(follower.stop_code)) }
+  fn add_keys(edit self, _address: Text, follower: Follower) {
+    @stop_hash.add_unique(codes.hash(follower.stop_code))
+  }
 }
 
 // A confirmation link. It's kept for its whole lifetime, so that it counts toward the daily limit.
@@ -76,7 +78,7 @@ pub data Link {
   address: Text,
   incident_id: Text?,  // none for all of them
   was_followed: Bool,  // whether the address already followed that incident when it was asked for
-  at: Moment,  // when it was sent, or until then, asked for
+  at: Moment,          // when it was sent, or until then, asked for
   is_spent: Bool = false,
 }
 
@@ -93,7 +95,7 @@ pub LinkIndexes is store.Indexes<Text, Link> {
 
 // An address's place in an incident's mail, for as long as any of that is waiting.
 pub data Backlog {
-  next_post: Int,  // This post is still to be sent, and so is each one after it.
+  next_post: Int,          // This post is still to be sent, and so is each one after it.
   late_post: Int? = none,  // a post whose promise is owed a late notice, unless another follows it
 }
 
@@ -143,6 +145,11 @@ pub fn State.saved_incident(self, id: Str) -> Incident {
 }
 
 pub fn State.followers_of(self, id: Text) -> List<Text> {
+  claim every address in result { @followers.row(address)?.follows(id) == true }
+  claim every address: Text {
+    if @followers.row(address)?.follows(id) == true { result.has(address) }
+  }
+
   @followers.all().to_list().filter(row => row.1.follows(id)).map(row => row.0)
 }
 
@@ -288,6 +295,42 @@ pub State is saved_state.Stored {
       rules.new_name_is_free(before, after, tx),
     )
     proved require kept_distinct
+
+    kept_confirmed = tx.keeps_rule(
+      "an address follows only what it has confirmed",
+      rules.following_is_confirmed(before, after, tx.now),
+    )
+    proved require kept_confirmed
+
+    kept_following = tx.keeps_rule(
+      "a follower keeps what they follow, and their stop link",
+      rules.following_lasts(before, after),
+    )
+    proved require kept_following
+
+    kept_stopped = tx.keeps_rule(
+      "stopping ends an address's waiting mail and unused links",
+      rules.stopping_ends_all(before, after),
+    )
+    proved require kept_stopped
+
+    kept_followed = tx.keeps_rule(
+      "mail only waits for someone who follows its incident",
+      rules.mail_is_followed(before, after),
+    )
+    proved require kept_followed
+
+    kept_queued = tx.keeps_rule(
+      "a new post waits for each of its followers",
+      rules.post_is_queued(before, after),
+    )
+    proved require kept_queued
+
+    kept_order = tx.keeps_rule(
+      "a follower's mail moves on one post at a time",
+      rules.mail_keeps_order(before, after),
+    )
+    proved require kept_order
 
     // These aren't proved, since a rule can't see the members as they were before the change.
     tx.guard_rule(
