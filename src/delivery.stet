@@ -121,6 +121,35 @@ fn send_next(delivery: Delivery) -> Letter? {
 }
 
 fn next_mail(db: State, delivery: Delivery, site_url: Href) -> (Letter, mailing.Message)? {
+  spec waiting = db.backlogs.row((delivery.address, delivery.incident_id))
+  spec latest = latest_position(db, delivery.incident_id)
+
+  // The oldest post that's waiting is next, and there's no late notice once a post has answered it.
+  claim if waiting is some(backlog) and backlog.next_post <= latest {
+    result is some((:post(position), _)) and position == backlog.next_post
+  } else if waiting?.late_post == latest {
+    result is some((:late(position), _)) and position == latest
+  } else {
+    result is none
+  }
+
+  // It's written from what's public and this follower's own row, and from nothing else.
+  claim if result is some((chosen, message)) {
+    db.followers.row(delivery.address) is some(own)
+      and db.incidents.row(delivery.incident_id) is some(saved)
+      and message == letters.write(
+        Letterhead {
+          service_name: db.service_name,
+          site_url,
+          zone: own.zone,
+          stop_code: own.stop_code,
+        },
+        delivery.incident_id,
+        saved,
+        chosen,
+      )
+  }
+
   letter = try next_letter(db, delivery)
   follower = db.followers.get(delivery.address) else panic("only a follower has a backlog")
   head = Letterhead {
@@ -137,6 +166,18 @@ fn next_mail(db: State, delivery: Delivery, site_url: Href) -> (Letter, mailing.
 }
 
 fn advance(edit db: State, edit tx: Tx, delivery: Delivery, sent: Letter?) {
+  spec place = (delivery.address, delivery.incident_id)
+
+  // A post stops waiting just when it's the one that was dealt with.
+  claim every position in 0..=latest_position(db, place.1) {
+    is_waiting(db, place, position)
+      == (is_waiting(old db, place, position)
+        and not (sent == some(Letter.post(position))
+          and (old db).backlogs.row(place)?.next_post == position))
+  }
+
+  claim db.backlogs.differs_only_at((old db).backlogs, place)
+
   key = (delivery.address, delivery.incident_id)
   var backlog = db.backlogs.get(key) else return
   if sent is some(:post(position)) and position == backlog.next_post { backlog.next_post += 1 }
@@ -165,4 +206,8 @@ spec fn after_queueing(
 
 spec fn latest_position(db: State, id: Text) -> Int {
   (db.incidents.row(id)?.posts.size else 0) - 1
+}
+
+spec fn is_waiting(db: State, key: (Text, Text), position: Int) -> Bool {
+  db.backlogs.row(key) is some(backlog) and backlog.next_post <= position
 }

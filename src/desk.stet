@@ -67,6 +67,11 @@ export query workspace(user: User, db: State, id: Text) -> Workspace {
 
 // `id` is none for an incident that's yet to be opened.
 export query follower_count(user: User, db: State, id: Text?) -> Int {
+  claim succeeds
+    and result == db.followers.entries().count(row => {
+      row.1.follows_all or (id is some(incident_id) and row.1.incident_ids.has(incident_id))
+    })
+
   access.follower_count(db, user, id)
 }
 

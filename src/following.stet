@@ -57,6 +57,21 @@ data Confirmation { code: Text, zone: Text, stop_code: Text }
 
 Confirmation is backend.Change {
   fn save(self, _: User?, edit db: State, edit tx: Tx) {
+    spec found = (old db).links.row(codes.hash(@code))
+    claim succeeds
+      == (found is some(used) and not used.is_spent and used.at - 24h < tx.now < used.at + 24h)
+    claim if succeeds { db.links.row(codes.hash(@code))?.is_spent == true }
+
+    // They then follow what they asked for, unless that has closed.
+    claim if succeeds and found is some(used) {
+      db.followers.row(used.address) is some(saved)
+        and (if used.incident_id is some(id) {
+          saved.follows(id) or db.incidents.row(id)?.next_due() is none
+        } else {
+          saved.follows_all
+        })
+    }
+
     link = links.find_working(db, @code, tx.now) else fail calls.invalid(
       "This link no longer works. Each works once, within 24 hours, so ask for a new one."
     )
@@ -94,6 +109,14 @@ fn newly_followed(db: State, follower: Follower, link: Link) -> List<Text> {
 
 // Returns false if the link has nothing to stop, as when it has been used already.
 export mutation stop(_: User?, edit db: State, edit tx: Tx, code: Text) -> Bool by anyone {
+  // It removes nobody but the follower whose link it is.
+  claim every other: Text {
+    if (old db).followers.row(other) is some(was)
+        and codes.hash(was.stop_code) != codes.hash(code) {
+      db.followers.row(other) == was
+    }
+  }
+
   (address, _) = db.followers.find(it => it.stop_hash, codes.hash(code)) else return false
   db.followers.remove(address)
   delivery.cancel_all(edit db, edit tx, address)
