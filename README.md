@@ -2,8 +2,8 @@
 
 A public status page where every incident post promises the time of the next one, and the record of kept promises is public too.
 
-- **Visitors** see the latest word on each incident, a countdown to the next, and for every closed incident, how many promises were kept and how many minutes they waited beyond them.
-- **Responders** work from a desk that puts the soonest promise first. They can't publish over a colleague's post until they've read it, and an incident's owner is mailed five minutes before an update is due.
+- **Visitors** see the latest word on each incident, a countdown to the next, and for every closed incident, how many promises were kept and how many minutes they waited beyond them. They can follow one incident by mail, or all of them, and are then sent each post, and a notice if an update is five minutes late.
+- **Responders** work from a desk that puts the soonest promise first. They can't publish over a colleague's post until they've read it, and an incident's owner is mailed five minutes before an update is due. If it's missed, they're mailed again, and so are the managers and admins.
 - **Managers** hand incidents over and invite responders. **Admins** also give out roles, and can demote or disable each other.
 
 NOTES.md has the rules, and the open questions.
@@ -13,6 +13,16 @@ NOTES.md has the rules, and the open questions.
 - **If the server's clock is set back,** lateness that's on the record stays. A late minute may take five seconds to get there. Minutes that pass while the server is down, or can't save, only get there once it's back, so setting the clock back before then loses them. The app can't know which time was right, so lateness that's recorded under a fast clock stays too. NOTES.md says what a step of under a minute, or over 30 days, does to a post.
 - **Invitations from before senders were saved** stay when anyone is disabled or demoted, since their sender is unknown. So look under People after upgrading. Sending one again, or setting its role, makes it yours.
 - **Look-alike letters aren't caught** when names are compared, such as a Cyrillic "А" for a Latin "A", and nor are invisible characters. Names that already clashed stay until they're changed.
+
+### Followers' mail
+
+- **Each incident's mail reaches the relay in order for each address,** through restarts and relay outages of up to a day. It's never given up, so a longer outage only delays it. There's no order between incidents, and what happens after the relay is up to the relay.
+- **A crash or a lost connection in mid-send may repeat a mail.** One that's already being handed to the relay may arrive after a stop.
+- **A mail that the relay refuses for good is logged and skipped,** and holds up nothing. That's a 5xx reply to its recipient or its text, so use a relay that doesn't answer that way to a spent quota. The address goes on following. Any other refusal, as of the login or the sender, is tried again, and holds up that address's later mail on that incident.
+- **With 5,000 followers, publishing takes under a second,** lateness is still recorded in time, and neither team mail nor confirmation links wait behind theirs. We measured 0.07 s, during which other saves wait. Each late notice is queued in the same way, so dozens of incidents that are five minutes late at the same moment could take more than a late minute's five seconds. Eight mails are sent at a time, so the last of 5,000 may follow its post by a minute or more.
+- **A promise is judged by its post, never by its mail.**
+- **The site takes 1,000 requests to follow in an hour,** from everyone together, so one visitor can use them up. An address is sent three confirmation links in 24 hours at most, and each works once, within 24 hours.
+- **The data folder and its backups hold followers' addresses and stop links.** Restoring a backup brings back anyone who has stopped since it was made.
 
 ## Starting it
 
@@ -33,6 +43,9 @@ Open http://127.0.0.1:8081 and choose "Team sign-in". Name your service under Se
 - Each handover adds one entry to a log that's never edited, with its real manager, old owner, new owner and time. The log gets no other entries.
 - Only a manager or an admin renames the service, or sets someone else's name. No name is ever removed.
 - Nobody is given a name that another member has. Which spellings count as the same name is only tested.
+- An address only comes to follow something by using up a link that's to that address, for that incident or for all, and under 24 hours old. It keeps what it follows, and its stop link, until it stops.
+- Mail is only queued for an address that follows its incident. Stopping leaves it no waiting mail and no unused link.
+- Each new post is queued for everyone who follows its incident. Short of a stop, an address's place in an incident's posts moves on by one at most, and never back.
 
 **Of the mutations that the page calls** (src/posting.stet, src/updates.stet and src/handovers.stet).
 - A responder can open an incident with any promise for a later minute in the next 7 days. Once they've read an open one, they can always close it or make such a promise. Nothing else is accepted.
@@ -44,13 +57,20 @@ Open http://127.0.0.1:8081 and choose "Team sign-in". Name your service under Se
 **Of the job that records lateness** (src/lateness.stet and share/promises.stet).
 - The time that's worked out for its next step is no later than a millisecond into the first late minute that isn't recorded. A step records just what the incident's score is at that moment.
 
+**Of following by mail** (src/following.stet, src/delivery.stet and src/desk.stet).
+- A link is accepted just when it's unused and within its 24 hours. Its address then follows what it was for, unless that has closed.
+- A stop link removes no follower but the one whose code has the same hash.
+- The next mail that's made for an address and an incident is the oldest post that's waiting, or else a late notice whose promise is still unanswered. It's written from the incident, the service's name and address, and that follower's own zone and stop link, and from nothing else.
+- A post stops waiting just when the job that sends it says that it has been dealt with. That the job runs, and really hands it to the relay, is only tested.
+- The count beside the publish button is of the addresses that follow that incident or all of them, once each.
+
 **Of the queries that the page calls** (src/desk.stet, src/status.stet, src/record.stet and share/promises.stet).
 - The desk and the status page get each open incident once, with its saved title, latest post, promise and recorded lateness. The soonest promise is first, and in a tie, the lower id. The desk also gets the saved owner, and how many posts the user hasn't read.
 - An incident's page gets the incident as it's saved.
 - An incident's score is what comes of setting each promise beside the time of the next post, or the present if there's none yet, with each wait rounded up to whole minutes, or as it was recorded if that's more. Silence never improves it, and a closed incident's never changes.
 - A closed incident's row has the title, closing time, length, worst impact and score of its saved posts. The status page leaves one out only for four that closed no earlier, and with no search or filter, the record's count is of all those closed since 1970.
 - The headline adds up the score of each incident that's open or was closed in the last 90 days, once. Its percentage is rounded down, and is never 100 if a promise was missed.
-- What the public queries tell a visitor, even in a refusal, doesn't depend on the team's names, or on owners, authors, reading or handovers (src/privacy.stet).
+- What the public queries tell a visitor, even in a refusal, doesn't depend on the team's names, or on owners, authors, reading, handovers or followers (src/privacy.stet).
 
 ### Where the proofs stop
 
@@ -71,6 +91,10 @@ Open http://127.0.0.1:8081 and choose "Team sign-in". Name your service under Se
 - That the team is shown the right names, authors and handovers, and that a refusal says why.
 - That the team's routes refuse visitors and people who've been disabled, even by an id that they know, and that the managers' routes refuse responders.
 - That signing in or asking for a link doesn't tell a visitor who is on the team, and everything else about accounts and mail.
+- That each follower gets just their posts, once and in order, for generated histories of asking, confirming, stopping, outages and restarts, and which posts a confirmation brings.
+- What each mail says, the limits on links and requests, and that the form's answer gives away nobody.
+- Who is told of a missed promise, when, and only once.
+- In the built server, 999 followers with a relay that refuses or holds their mail (test/many_followers.py), and a stop while the relay stalls (test/slow_relay.py). It takes 1,000 requests an hour, so the times for 5,000 were measured by hand.
 - Which roles may send which invitations, and that disabling or demoting someone withdraws just those that it should.
 - That no generated request makes the server panic.
 - Every screen: its figures, lists and drawings, and what happens with a stale page, two people at once, a lost reply or a restart.
@@ -81,7 +105,7 @@ Open http://127.0.0.1:8081 and choose "Team sign-in". Name your service under Se
 
 ## Reading the code
 
-Start with share/incident.stet and share/promises.stet, which both sides use, and then src/state.stet and src/posting.stet. The page starts in site/src/app.stet.
+Start with share/incident.stet and share/promises.stet, which both sides use, and then src/state.stet and src/posting.stet. Following by mail starts in src/following.stet and src/delivery.stet. The page starts in site/src/app.stet.
 
 The page uses Stet's look, data_table, dialog, menus, tabs, toasts, tooltips, avatar and icons. It leaves out relative_time, since countdowns have to be exact and follow the server's clock. It leaves out combobox, since a small team fits in a list that shows everyone's load at once, and shortcuts, since a post can't be taken back and shouldn't be one key away.
 
