@@ -94,6 +94,7 @@ Open http://127.0.0.1:8081 and choose "Team sign-in". Name your service under Se
 - That each follower gets just their posts, once and in order, for generated histories of asking, confirming, stopping, outages and restarts, and which posts a confirmation brings.
 - What each mail says, the limits on links and requests, and that the form's answer gives away nobody.
 - Who is told of a missed promise, when, and only once.
+- That 5,000 followers each get a post once, with team mail and links going out meanwhile.
 - In the built server, 999 followers with a relay that refuses or holds their mail (test/many_followers.py), and a stop while the relay stalls (test/slow_relay.py). It takes 1,000 requests an hour, so the times for 5,000 were measured by hand.
 - Which roles may send which invitations, and that disabling or demoting someone withdraws just those that it should.
 - That no generated request makes the server panic.

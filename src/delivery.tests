@@ -1,7 +1,8 @@
 import test_tabs
 import server/scenarios { Checkpoint, anonymous, checkpoint, kill, move_clock, start, wait }
 import ./account { mailed_code, signed_in }
-import ./following { asked, follow, use_link }
+import ./following { ask_as, asked, follow, use_link }
+import ./handovers { hand }
 import ./mailing { mail_to, start_relay, stop_relay }
 import ./main { play }
 import ./misses { miss_count }
@@ -232,5 +233,38 @@ test "a late notice that's held up comes after the posts before it" {
     start_relay()
     wait(2m)
     expect heard_by("pat", since) == ["A: 0", "A: 1", "A: late"]
+  })
+}
+
+test "mail that the relay puts off or drops is tried again, in order" {
+  play(() => {
+    follow("pat")
+    scenarios.set_peer("smtp", each(:status(451), :drop, :stall))
+    id = begin("A")
+    post(id, "1")
+    wait(3m)
+    since = checkpoint()
+    start_relay()
+    wait(15m)
+    expect heard_by("pat", since) == ["A: 0", "A: 1"]
+  })
+}
+
+test "5,000 followers each get a post once, and hold up neither team mail nor a link" {
+  set_time_limit(10m)
+  play(() => {
+    (_, bo_id) = invited("bo")
+    for number in 0..5_000 {
+      follow("fan{number}")
+      if number % 100 == 99 { move_clock(1h) }
+    }
+
+    (since, id) = (checkpoint(), begin("A"))
+    hand(signed_in("admin"), id, bo_id)
+    ask_as("kim")
+    wait(9m)
+    recipients = since.outgoing_calls("MAIL").map(call => call.header("to"))
+    expect recipients.size == 5_002 and Set.of(recipients).size == 5_002
+    expect ["bo", "kim"].all(name => recipients[..2_500].has("{name}@example.com"))
   })
 }
