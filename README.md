@@ -22,7 +22,7 @@ NOTES.md has the rules, and the open questions.
 - **With 5,000 followers, publishing takes under a second,** lateness is still recorded in time, and neither team mail nor confirmation links wait behind theirs. We measured 0.07 s, during which other saves wait. Each late notice is queued in the same way, so dozens of incidents that are five minutes late at the same moment could take more than a late minute's five seconds. Eight mails are sent at a time, so the last of 5,000 may follow its post by a minute or more.
 - **A promise is judged by its post, never by its mail.**
 - **The site takes 1,000 requests to follow in an hour,** from everyone together, so one visitor can use them up. An address is sent three confirmation links in 24 hours at most, and each works once, within 24 hours.
-- **The data folder and its backups hold followers' addresses and stop links.** Restoring a backup brings back anyone who has stopped since it was made.
+- **The data folder and its backups hold followers' addresses and stop links.** Restoring a backup brings back anyone who has stopped since it was made. Back up before upgrading, since a release from before following refuses the data once anyone has asked to follow.
 
 ## Starting it
 
