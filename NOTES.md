@@ -3,7 +3,8 @@
 ## Open questions
 Each says what the app does until the owner decides otherwise.
 
-- **Should someone who confirms after a late notice has gone out get one too?** They don't. They get the latest post, which names the time that has passed, and the notices of later promises.
+- **What should "No news yet" do once an update is 15 minutes late or more?** It's refused, with a link to the form. 15 minutes after the outstanding promise has passed by then, and a post has to name a future time. It could skip to the next beat instead, promising 9:45 at 9:35 for 9:15.
+- **Should "No news yet" let someone read a colleague's posts without leaving the desk?** It doesn't. Nobody publishes over a post that they haven't read, so it's refused, with a link to the form, where they can read it. So it only works straight from the list for someone who is up to date on that incident.
 
 ## Rules that always hold
 
@@ -35,6 +36,11 @@ Each says what the app does until the owner decides otherwise.
 - Each handover is logged for good, with who handed the incident from whom to whom, and when.
 - The figures that visitors see are those of the saved posts, with no incident counted twice.
 
+### No news yet
+- It's a post like one that was written by hand: signed, scored and mailed in the same way, and bound by every rule above.
+- What's published is just what its confirmation showed, with that promised time. One confirmation publishes once at most.
+- Nothing is published if the incident has been closed or has had another post since the confirmation was shown.
+
 ### Following by mail
 - Confirmation links aside, an address gets followers' mail only for what it has confirmed and not since stopped. Mail that's already being handed to the relay may arrive.
 - A follower is sent every new post that they follow, once, even if they follow it both ways. Each incident's mail reaches the relay in order for each address, within the limits in README.md.
@@ -45,6 +51,9 @@ Each says what the app does until the owner decides otherwise.
 
 ## Other rules that a user would notice
 - A title has up to 120 characters, and a post or a handover's note up to 2,000.
+- Each incident on the desk has a "No news yet" button, for anyone on the team. It posts "We're still working on this, and have nothing new to report yet.", with the latest post's stage and impact, and promises 15 minutes after the outstanding promise.
+- That button first shows the title, the text, the time and how many addresses will be mailed, with Publish and Cancel. The count stays current, and the rest holds still. Afterwards the responder is still on the desk, and is told that it was published.
+- It's refused while there's a post that they haven't read, and if its time has passed or is over seven days off by the server's clock, like a set time on the form. That's checked at the button and again at Publish. A refusal says why, and links to the incident's form.
 - A rename or an invitation with a taken name is refused with "Someone on the team already has that name.", and nothing is saved or mailed. An admin who is added at start-up gets the first that's free of "Admin", "Admin 2" and so on.
 - Names that already clash stay until they're changed. Saving such a name again, or sending its invitation again under it, is refused like any other.
 - The team's history shows people's present names.
@@ -65,6 +74,7 @@ Each says what the app does until the owner decides otherwise.
 - An owner is mailed when an incident is handed to them, and once five minutes before each promise, unless that was made with five minutes or less to go. A disabled owner isn't mailed, and the desk flags their incidents. Mail that's held up goes to whoever owns the incident by then, so they may hear of it twice.
 - Within a minute of a miss, the owner and every manager and admin who can sign in are mailed a link to the incident on the desk. If that's held up, it skips anyone who has since been disabled or demoted, and a responder's goes to whoever owns the incident by then.
 - Five minutes after a promised time, those who follow the incident then are told that we're late, and what time we had promised.
+- Someone who confirms after a late notice has gone out doesn't get that notice. They get the latest post, which names the time that has passed, and the notices of later promises.
 - The status page offers to follow all incidents, present and future, and an open incident's page offers that one. An address's letter case and the spaces at its ends are ignored.
 - The form refuses a bad address, a closed incident, a site that can't send mail, and any request once the site has accepted 1,000 in the last hour. Refused requests don't count toward those, and ones that send no link do.
 - A link's 24 hours begin when the relay takes it, and it counts toward the three even once it's used or stopped. One that the relay hasn't taken within 24 hours is dropped. If the clock is set back, a link or a request also lapses while it's dated as far ahead as it would last.
@@ -73,3 +83,4 @@ Each says what the app does until the owner decides otherwise.
 - A mail's times have their date, a 24-hour clock and the zone of the browser that last confirmed, or UTC if that's unknown.
 - Someone who stops and follows afresh gets a new stop link. Their old one then stops nothing, and says so.
 - On a narrow screen, a notice above the form says when there are unread posts, and jumps to them.
+- On a narrow screen, an open incident's public page shows the promise and the latest post first, and then the score, the follow form and the earlier posts.
