@@ -8,6 +8,7 @@ import ./account { signed_in }
 import ./following { asked, follow, stop_code, use_stop_link }
 import ./handovers { hand }
 import ./main { play }
+import ./no_news { say_no_news }
 import ./people { id_of, invited }
 import ./posting { catch_up, opened }
 import ./privacy { PublicQuery }
@@ -24,6 +25,7 @@ test "each route keeps users apart" with scenarios {
     :shared("/_calls/following/*"),
     :shared("/_calls/status/*"),
     :shared("/_calls/posting/*"),
+    :shared("/_calls/no_news/*"),
     :shared("/_calls/record/*"),
     :shared("/_calls/service/name"),
     :shared("/_calls/desk/*"),
@@ -48,6 +50,7 @@ fn set_up_search(name: Str) -> Customer {
   hand(admin, id, user_id)
   catch_up(user, id)
   user.send(Server.posting.publish(id, promising(30)))
+  say_no_news(user, id)
   admin.send(Server.people.invite("typo-{name}", "typo-{name}@example.com", :responder))
   admin.send(Server.people.set_disabled(invited("left-{name}").1, true))
   admin.send(Server.people.withdraw(id_of(admin, "typo-{name}")))
@@ -89,7 +92,7 @@ test "a visitor can't tell who has read an incident, who owns it, or what a hand
   })
 }
 
-type Deed = opening | posting | closing
+type Deed = opening | posting | saying_no_news | closing
 
 test "a visitor can't tell who opened an incident, posted on it or closed it" with scenarios {
   set_time_limit(5m)
@@ -112,6 +115,10 @@ fn carry_out(deed: Deed, responder: TestClient, id: Str) -> Reply {
   match deed {
     :opening => responder.post_call(Server.posting.open("Search is slow", promising(20)))
     :posting => responder.post_call(Server.posting.publish(id, promising(20)))
+    :saying_no_news => {
+      shown = Seen.of(responder.send(Server.no_news.offer(id)))
+      responder.post_call(Server.no_news.publish(id, shown))
+    }
     :closing => responder.post_call(Server.posting.publish(id, closing()))
   }
 }
@@ -183,6 +190,7 @@ fn set_up_users(name: Str) -> Customer {
     (invited("manager-{name}", :manager), invited("left-{name}", :manager))
   id = opened(user, 30)
   user.send(Server.posting.publish(id, promising(30)))
+  say_no_news(user, id)
   for (stage, impact) in [(Stage.identified, Impact.partial_outage), (:monitoring, :major_outage)] {
     update = Update { ..promising(30), stage, impact }
     user.send(

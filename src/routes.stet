@@ -11,6 +11,7 @@ import ./handovers
 import ./lateness
 import ./links
 import ./misses
+import ./no_news
 import ./people
 import ./posting
 import ./record
@@ -32,6 +33,7 @@ pub fn add(edit router: backend.Router) {
   desk.add_routes(edit router)
   following.add_routes(edit router)
   handovers.add_routes(edit router)
+  no_news.add_routes(edit router)
   people.add_routes(edit router)
   posting.add_routes(edit router)
   record.add_routes(edit router)

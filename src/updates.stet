@@ -10,7 +10,7 @@ pub type Deadline = in_minutes(Int) | at(Moment)
 
 pub data Update { text: PostText, stage: Stage, impact: Impact, next: Deadline? }
 
-const longest_promise = 24h * 7
+pub const longest_promise = 24h * 7
 
 pub fn opened_with(title: Title, update: Update, now: ChangeTime) -> Incident {
   claim if succeeds { result.next_due() is some(due) and due > now }
