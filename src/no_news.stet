@@ -12,7 +12,6 @@ const beat = 15m
 
 // What a responder is asked to confirm.
 pub data Offer {
-  title: Text,
   post_count: Int,  // Posts are only ever added, so this says which one it follows.
   text: PostText,
   stage: Stage,
@@ -42,7 +41,6 @@ export mutation publish(user: User, edit db: State, edit tx: Tx, id: Text, shown
 fn offer_for(incident: Incident) -> Offer {
   due = incident.next_due() else fail calls.invalid("This incident has been closed.")
   Offer {
-    title: incident.title,
     post_count: incident.posts.size,
     text: wording,
     stage: incident.latest().stage,

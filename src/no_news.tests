@@ -1,8 +1,12 @@
 import tasks
+import test_tabs { BrowserTab, css, open_tab }
 import time
-import server/scenarios { TestClient, anonymous, kill, move_clock, start, wait }
+import server/scenarios { TestClient, anonymous, checkpoint, kill, move_clock, start, wait }
 import ../share/promises { Tally, tally }
+import ./delivery { heard_by }
+import ./following { follow }
 import ./handovers { hand }
+import ./mailing { mail_to }
 import ./main { play }
 import ./people { invited }
 import ./posting { catch_up, opened, published }
@@ -181,5 +185,181 @@ test "a confirmation publishes once, even if the server crashes or its disk fail
     _ = simulate(() => ann.post_call(publishing))
     _ = ann.post_call(publishing)
     expect published(id).posts.map(post => post.next_due) == [some(nine(15)), some(nine(30))]
+  })
+}
+
+// ## On the desk
+
+// Their desk, once they've pressed the button for "Checkout".
+fn confirming(responder: TestClient) -> BrowserTab {
+  tab = responder.open_tab("/desk")
+  tab.click("No news yet on Checkout")
+  tab
+}
+
+fn promises_of(id: Str) -> List<Moment> { published(id).posts.filter_map(post => post.next_due) }
+
+test "Ann is shown the post, publishes it from the desk, and Pat gets it once" with test_tabs {
+  play(() => {
+    (ann, _) = invited("ann")
+    first = Update { ..promising(15), stage: :identified, impact: :major_outage }
+    id = ann.send(Server.posting.open("Checkout", first))
+    follow("pat", id)
+    wait_until(nine(12))
+    (since, tab) = (checkpoint(), confirming(ann))
+    expect tab.texts(css("dialog :is(h2, p, strong, small, button)")) == [
+      "No news yet on “Checkout”",
+      no_news_text,
+      "Next update by 9:30 AM",
+      "Will be mailed to 1 address",
+      "Cancel",
+      "Publish",
+    ]
+
+    tab.click("Publish")
+    expect tab.address() == "/desk" and tab.is_visible("Published.")
+    expect tab.count(css("dialog")) == 0 and tab.texts(css(".due")) == ["9:30 AM"]
+
+    (heading, rest) = (
+      "Identified 9:12 AM · Major outage",
+      "{no_news_text} Promised by 9:15 AM, kept Next update by 9:30 AM",
+    )
+    tab.visit("/desk/incidents/{id}")
+    expect tab.texts(css(".timeline li"))[0] == "{heading} · ann {rest}"
+    expect open_tab("/incidents/{id}").texts(css(".timeline li"))[0] == "{heading} {rest}"
+
+    test_tabs.wait(nine(25) - 5s - Clock.now())
+    expect heard_by("pat", since) == ["Checkout: {no_news_text}"]
+    expect mail_to("ann", since).is_empty()
+    test_tabs.wait(10s)
+    expect mail_to("ann", since) is [reminder] and reminder.contains("is due in 5 min.")
+  })
+}
+
+test "Cancel publishes nothing, and mails nobody" with test_tabs {
+  play(() => {
+    (ann, _) = invited("ann")
+    id = opened(ann, 15, "Checkout")
+    follow("pat", id)
+    wait_until(nine(12))
+    (since, tab) = (checkpoint(), confirming(ann))
+    if each(true, false) { tab.click("Cancel") } else { tab.press("escape") }
+    test_tabs.wait(1m)
+    expect tab.count(css("dialog")) == 0 and tab.texts(css(".due")) == ["9:15 AM"]
+    expect promises_of(id) == [nine(15)] and mail_to("pat", since).is_empty()
+  })
+}
+
+test "no news on a colleague's incident moves it down the desk, and changes nothing else"
+    with test_tabs {
+  play(() => {
+    ((ann, _), (_, bo_id), (meg, _)) = (invited("ann"), invited("bo"), invited("meg", :manager))
+    (a, b) = (opened(ann, 15, "A"), opened(ann, 20, "B"))
+    hand(meg, a, bo_id)
+    wait_until(nine(10))
+    (b_before, tab) = (published(b), ann.open_tab("/desk"))
+    tab.click("No news yet on A")
+    tab.click("Publish")
+    expect tab.texts(css("article h2")) == ["B", "A"]
+    expect tab.texts(css(".owner")) == ["ann (you)", "bo"]
+    expect promises_of(a) == [nine(15), nine(30)] and published(b) == b_before
+  })
+}
+
+test "two tabs that both show 9:30 publish one post between them" with test_tabs {
+  play(() => {
+    (ann, _) = invited("ann")
+    id = opened(ann, 15, "Checkout")
+    wait_until(nine(10))
+    (first, second) = (confirming(ann), confirming(ann))
+    first.click("Publish")
+
+    // After the longer pause, the list behind the second dialog has the new post.
+    test_tabs.wait(each(0s, 5s))
+    expect second.texts(css("dialog time")) == ["9:30 AM"]
+    second.click("Publish")
+    expect second.has_text(css("dialog"), "has had another post since")
+    expect promises_of(id) == [nine(15), nine(30)]
+    second.click("Go to the incident")
+    expect second.address() == "/desk/incidents/{id}"
+  })
+}
+
+test "trying again after a lost request or reply publishes once, and says so" with test_tabs {
+  play(() => {
+    (ann, _) = invited("ann")
+    id = opened(ann, 15, "Checkout")
+    wait_until(nine(10))
+    tab = confirming(ann)
+    tab.set_network(each(:lost_reply(1_000), :lost_request(1_000)))
+    tab.click("Publish")
+
+    // It may have been published by now, so it's too late to cancel.
+    tab.press("escape")
+    expect tab.is_disabled("Cancel")
+    test_tabs.wait(1m)
+    expect tab.texts(css("dialog time")) == ["9:30 AM"] and tab.is_enabled("Cancel")
+    expect not tab.screen().contains("wasn't published")
+
+    tab.set_network(:ok)
+    tab.click("Publish")
+    expect tab.is_visible("Published.") and promises_of(id) == [nine(15), nine(30)]
+  })
+}
+
+test "a confirmation says so if its incident has been closed, or its time has passed"
+    with test_tabs {
+  play(() => {
+    (ann, _) = invited("ann")
+    id = opened(ann, 15, "Checkout")
+    (tab, is_closed) = (confirming(ann), each(true, false))
+    if is_closed { ann.send(Server.posting.publish(id, closing())) } else { move_clock(30m) }
+    test_tabs.wait(5s)
+    tab.click("Publish")
+    reason = if is_closed { "has been closed" } else { "a time that has passed" }
+    expect tab.has_text(css("dialog [role=alert]"), reason) and promises_of(id) == [nine(15)]
+    expect tab.attribute("Go to the incident", "href") == "/desk/incidents/{id}"
+  })
+}
+
+test "someone with a post to read is sent to read it, and can then say no news" with test_tabs {
+  play(() => {
+    ((ann, _), (bo, _)) = (invited("ann"), invited("bo"))
+    id = opened(ann, 15, "Checkout")
+    tab = confirming(bo)
+    expect tab.has_text(css("dialog"), "Read that before") and not tab.is_visible("Publish")
+    tab.click("Go to the incident")
+    tab.click("I've read this")
+    tab.click("Desk")
+    tab.click("No news yet on Checkout")
+    tab.click("Publish")
+    expect promises_of(id) == [nine(15), nine(30)]
+  })
+}
+
+test "the confirmation's count of addresses stays current" with test_tabs {
+  play(() => {
+    (ann, _) = invited("ann")
+    id = opened(ann, 15, "Checkout")
+    follow("kim", opened(ann, 15, "Search"))
+    tab = confirming(ann)
+    expect tab.is_visible("Will be mailed to 0 addresses")
+    follow("pat", id)
+    follow("sam")
+    test_tabs.wait(3s)
+    expect tab.is_visible("Will be mailed to 2 addresses")
+  })
+}
+
+test "no news can be said on a phone, even with a title that has no spaces" with test_tabs {
+  play(() => {
+    ((ann, _), title) = (invited("ann"), "w".repeat(120))
+    (id, tab) = (opened(ann, 15, title), ann.open_tab("/desk"))
+    tab.resize(360, 740)
+    tab.click("No news yet on {title}")
+    button = tab.bounding_box("Publish")
+    expect not tab.overflows_horizontally(css("html, dialog")) and button.y + button.height < 740.0
+    tab.click("Publish")
+    expect promises_of(id) == [nine(15), nine(30)]
   })
 }

@@ -3,9 +3,11 @@ import icons { Icon }
 import widgets/tabs
 import ../../share/promises { waited_until }
 import ../../src/desk { QueuedIncident }
+import ../../src/status { OpenIncident }
 import ./badges { ImpactBadge }
 import ./clock
 import ./layout { Shell }
+import ./no_news_dialog { NoNewsDialog }
 import ./ownership { Owner }
 import ./promise { PromiseClock, countdown }
 import ./times { Time }
@@ -18,6 +20,9 @@ table Scope | label: Str | when_empty: Str {
 view DeskScreen(edit scope: Scope = :everyone) at "/desk" in Shell {
   live queue = await Server.desk.queue()
   live shown = within(@queue, @scope)
+
+  // This isn't in the incident's row, which goes if it's closed while the dialog is open.
+  var no_news_on: OpenIncident? = none
 
   // The countdown is in the title, so that it can be seen from another tab.
   if @shown.first() is some(first) {
@@ -41,15 +46,20 @@ view DeskScreen(edit scope: Scope = :everyone) at "/desk" in Shell {
   </tabs.Tabs>
   <tabs.Panel id="scopes" class="stack">
     if @shown.is_empty() { <p class="empty">{@scope.when_empty}</p> }
-    for queued in @shown key queued.open.id { <QueueRow queued={queued}/> }
+    for queued in @shown key queued.open.id {
+      <QueueRow queued={queued} on.no_news={@no_news_on = queued.open}/>
+    }
   </tabs.Panel>
+  if @no_news_on is some(open) {
+    <NoNewsDialog id={open.id} title={open.title} on.close={@no_news_on = none}/>
+  }
 }
 
 fn within(queue: [QueuedIncident], scope: Scope) -> List<QueuedIncident> {
   queue.filter(queued => scope == :everyone or queued.ownership.is_mine)
 }
 
-view QueueRow(queued: QueuedIncident) {
+view QueueRow(queued: QueuedIncident, on.no_news) {
   live open = queued.open
 
   <article class="ticket">
@@ -66,13 +76,18 @@ view QueueRow(queued: QueuedIncident) {
       </p>
       <div class="row">
         <Owner id={@open.id} title={@open.title} ownership={queued.ownership}/>
-        <a
-          class="button small end"
-          href="/desk/incidents/{@open.id}"
-          aria-label="Post on {@open.title}"
-        >
-          "Post an update"
-        </a>
+        <div class="row end">
+          <button class="small" aria-label="No news yet on {@open.title}" on.click={on.no_news()}>
+            "No news yet"
+          </button>
+          <a
+            class="button small"
+            href="/desk/incidents/{@open.id}"
+            aria-label="Post on {@open.title}"
+          >
+            "Post an update"
+          </a>
+        </div>
       </div>
     </div>
     <PromiseClock made_at={@open.latest.at} due={@open.due} seen_late_at={@open.seen_late_at}/>
