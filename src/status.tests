@@ -127,6 +127,49 @@ test "the minutes that a visitor has watched mount up are still there after the 
   })
 }
 
+test "on a phone, an open incident's promise and latest post are on the first screen" {
+  play(() => {
+    (ann, _) = invited("ann")
+    id = ann.send(Server.posting.open("Checkout is failing for card payments", promising(15, "1")))
+    for number in 2..=5 {
+      ann.send(Server.posting.publish(id, promising(15, "{number}")))
+    }
+
+    for tab in [open_tab("/incidents/{id}"), ann.open_tab("/incidents/{id}")] {
+      tab.resize(390, 844)
+      expect tab.texts(css(".post-text")) == ["5", "4", "3", "2", "1"]
+      [promise, latest, score, form, earlier, ..] = tab.bounding_boxes(
+        css(".promise, .post-text, .stats, .follow")
+      ) else panic("one is missing")
+
+      // The nav covers the bottom of the screen.
+      expect 0.0 < promise.y < latest.y
+        and latest.y + latest.height < tab.bounding_box(css("nav")).y
+      expect latest.y < tab.bounding_box(css(".stats")).y and score.y < form.y < earlier.y
+    }
+  })
+}
+
+test "the latest post only comes first on a narrow screen, and while its incident is open" {
+  play(() => {
+    (ann, _) = invited("ann")
+    id = opened(ann, 15)
+    (tab, parts) = (open_tab("/incidents/{id}"), css("main :is(h2, .post-text)"))
+    expect tab.texts(parts) == ["Follow by mail", "Updates", "We're on it."]
+    tab.resize(390, 844)
+    expect tab.texts(parts) == ["Latest update", "We're on it.", "Follow by mail"]
+
+    ann.send(Server.posting.publish(id, promising(15, "Nearly.")))
+    wait(2s)
+    expect tab.texts(parts)
+      == ["Latest update", "Nearly.", "Follow by mail", "Earlier updates", "We're on it."]
+
+    ann.send(Server.posting.publish(id, closing()))
+    wait(2s)
+    expect tab.texts(parts) == ["Updates", "It's fixed.", "Nearly.", "We're on it."]
+  })
+}
+
 test "times are in the visitor's zone, and an earlier year's say which" {
   play(() => {
     (ann, _) = invited("ann")
