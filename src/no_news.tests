@@ -200,6 +200,7 @@ fn confirming(responder: TestClient) -> BrowserTab {
 fn promises_of(id: Str) -> List<Moment> { published(id).posts.filter_map(post => post.next_due) }
 
 test "Ann is shown the post, publishes it from the desk, and Pat gets it once" with test_tabs {
+  set_time_limit(2m)
   play(() => {
     (ann, _) = invited("ann")
     first = Update { ..promising(15), stage: :identified, impact: :major_outage }
@@ -226,12 +227,15 @@ test "Ann is shown the post, publishes it from the desk, and Pat gets it once" w
     )
     tab.visit("/desk/incidents/{id}")
     expect tab.texts(css(".timeline li"))[0] == "{heading} · ann {rest}"
-    expect open_tab("/incidents/{id}").texts(css(".timeline li"))[0] == "{heading} {rest}"
+    visitor = open_tab("/incidents/{id}")
+    expect visitor.texts(css(".timeline li"))[0] == "{heading} {rest}"
 
-    test_tabs.wait(nine(25) - 5s - Clock.now())
+    // An open tab makes a long wait slow.
+    for open in [tab, visitor] { open.close() }
+    wait_until(nine(25) - 5s)
     expect heard_by("pat", since) == ["Checkout: {no_news_text}"]
     expect mail_to("ann", since).is_empty()
-    test_tabs.wait(10s)
+    wait(10s)
     expect mail_to("ann", since) is [reminder] and reminder.contains("is due in 5 min.")
   })
 }
