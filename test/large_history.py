@@ -1,6 +1,7 @@
 #!/usr/bin/env python3
 """Gives the built server years' worth of incidents, kills it, and reads the record back."""
 from concurrent.futures import ThreadPoolExecutor
+from urllib.error import HTTPError
 
 from built_server import ADMIN, server
 
@@ -28,3 +29,22 @@ with server() as visitor:
     assert visitor.call("record/closed", query={})["total"] == INCIDENTS + 1
     assert len(visitor.call("status/incident", id=ids[0])["posts"]) == LONGEST
     assert visitor.call("status/open_incidents") == []
+
+# On top of all that, say "no news yet" as many times in a row as a promise's 7 days allow.
+with server() as admin:
+    admin.call("account/sign_in", **ADMIN)
+    first = {"text": "x" * 2000, "stage": "monitoring", "impact": "degraded"}
+    first["next"] = {"in_minutes": 15}
+    incident_id = admin.call("posting/open", title="x" * 120, update=first)
+    beats = 7 * 24 * 4
+    for _ in range(beats - 1):
+        shown = admin.call("no_news/offer", id=incident_id)
+        admin.call("no_news/publish", id=incident_id, shown=shown)
+
+    posts = admin.call("status/incident", id=incident_id)["posts"]
+    assert len(posts) == beats and posts[-1]["next_due"] == shown["next_due"]
+    try:
+        admin.call("no_news/offer", id=incident_id)
+        raise AssertionError("it offered a promise that's over 7 days off")
+    except HTTPError as refusal:
+        assert "more than 7 days off" in refusal.read().decode()
