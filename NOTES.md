@@ -5,6 +5,7 @@ Each says what the app does until the owner decides otherwise.
 
 - **What should "No news yet" do once an update is 15 minutes late or more?** It's refused, with a link to the form. 15 minutes after the outstanding promise has passed by then, and a post has to name a future time. It could skip to the next beat instead, promising 9:45 at 9:35 for 9:15.
 - **Should "No news yet" let someone read a colleague's posts without leaving the desk?** It doesn't. Nobody publishes over a post that they haven't read, so it's refused, with a link to the form, where they can read it. So it only works straight from the list for someone who is up to date on that incident.
+- **Should "No news yet" count from the clock after that's been set back?** It doesn't. Its promise is a set time, so it keeps the beat. After a step back of about a week, that time is over seven days off and is refused, as it would be on the form, which still takes a nearer one.
 
 ## Rules that always hold
 

@@ -3,7 +3,7 @@
 A public status page where every incident post promises the time of the next one, and the record of kept promises is public too.
 
 - **Visitors** see the latest word on each incident, a countdown to the next, and for every closed incident, how many promises were kept and how many minutes they waited beyond them. They can follow one incident by mail, or all of them, and are then sent each post, and a notice if an update is five minutes late.
-- **Responders** work from a desk that puts the soonest promise first. They can't publish over a colleague's post until they've read it, and an incident's owner is mailed five minutes before an update is due. If it's missed, they're mailed again, and so are the managers and admins.
+- **Responders** work from a desk that puts the soonest promise first. With nothing new to say, they can publish "No news yet" from there, which promises the next update 15 minutes after the outstanding one. They can't publish over a colleague's post until they've read it, and an incident's owner is mailed five minutes before an update is due. If it's missed, they're mailed again, and so are the managers and admins.
 - **Managers** hand incidents over and invite responders. **Admins** also give out roles, and can demote or disable each other.
 
 NOTES.md has the rules, and the open questions.
@@ -47,9 +47,11 @@ Open http://127.0.0.1:8081 and choose "Team sign-in". Name your service under Se
 - Mail is only queued for an address that follows its incident. Stopping leaves it no waiting mail and no unused link.
 - Each new post is queued for everyone who follows its incident. Short of a stop, an address's place in an incident's posts moves on by one at most, and never back.
 
-**Of the mutations that the page calls** (src/posting.stet, src/updates.stet and src/handovers.stet).
+**Of the mutations that the page calls** (src/posting.stet, src/updates.stet, src/no_news.stet and src/handovers.stet).
 - A responder can open an incident with any promise for a later minute in the next 7 days. Once they've read an open one, they can always close it or make such a promise. Nothing else is accepted.
 - A post is saved as it was written, for the minute that was asked, and earns a kept promise just when it's in time and no lateness was recorded.
+- "No news yet" offers its fixed text, the latest post's stage and impact, and a promise for 15 minutes after the outstanding one. It's offered and accepted just when the incident is open, the responder has read all of it, and that time is still to come and within 7 days.
+- It publishes just the offer that the page sends back, and only if no post has come since, so one confirmation publishes once at most. It never closes an incident, leaves it overdue or changes its owner. That it's accepted, and for the exact time, rests on the outstanding promise being a whole minute, which is proved above of every change.
 - "I've read this" is accepted just when the page had as many posts as are saved.
 - That and a post mark only their own incident as read, and a handover marks none. A mutation that's added later needs such a claim too, or it could mark posts for its caller unasked.
 - A manager's handover is accepted just when the incident is open, they knew of its latest handover, and it goes to someone else who has joined and isn't disabled. It's saved with that person and that note.
@@ -98,9 +100,10 @@ Open http://127.0.0.1:8081 and choose "Team sign-in". Name your service under Se
 - In the built server, 999 followers with a relay that refuses or holds their mail (test/many_followers.py), and a stop while the relay stalls (test/slow_relay.py). It takes 1,000 requests an hour, so the times for 5,000 were measured by hand.
 - Which roles may send which invitations, and that disabling or demoting someone withdraws just those that it should.
 - That no generated request makes the server panic.
+- That the "No news yet" dialog shows the offer that it sends back, and that the owner's reminder moves to the new promise.
 - Every screen: its figures, lists and drawings, and what happens with a stale page, two people at once, a lost reply or a restart.
 - That the page keeps the server's time on a device whose clock is wrong, or over a bad connection.
-- A history of 1,000 incidents in the built server (test/large_history.py).
+- A history of 1,000 incidents, and a week's worth of "No news yet" on one, in the built server (test/large_history.py).
 - That the longest text which a visitor can send to a query doesn't keep the server busy (test/long_requests.py).
 - Listing the people while invitations are sent and withdrawn, on several cores (test/busy_managers.py).
 
