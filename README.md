@@ -43,43 +43,44 @@ Open http://127.0.0.1:8081 and choose "Team sign-in". Name your service under Se
 - Each handover adds one entry to a log that's never edited, with its real manager, old owner, new owner and time. The log gets no other entries.
 - Only a manager or an admin renames the service, or sets someone else's name. No name is ever removed.
 - Nobody is given a name that another member has. Which spellings count as the same name is only tested.
-- An address only comes to follow something by using up a link that's to that address, for that incident or for all, and under 24 hours old. It keeps what it follows, and its stop link, until it stops.
-- Mail is only queued for an address that follows its incident. Stopping leaves it no waiting mail and no unused link.
-- Each new post is queued for everyone who follows its incident. Short of a stop, an address's place in an incident's posts moves on by one at most, and never back.
+- An address only comes to follow something by using up a link that was made for it, for that incident or for all, and is under 24 hours old. While it's a follower, it keeps what it follows and its stop link.
+- Mail is only queued for an address that follows its incident. A follower who is removed is left with no waiting mail and no unused link.
+- Each new post is queued for everyone who follows its incident. An incident's waiting posts leave an address's queue one at a time, oldest first, unless the address stops. That no post is queued a second time is only tested.
 
 **Of the mutations that the page calls** (src/posting.stet, src/updates.stet, src/no_news.stet and src/handovers.stet).
 - A responder can open an incident with any promise for a later minute in the next 7 days. Once they've read an open one, they can always close it or make such a promise. Nothing else is accepted.
 - A post is saved as it was written, for the minute that was asked, and earns a kept promise just when it's in time and no lateness was recorded.
 - "No news yet" offers its fixed text, the latest post's stage and impact, and a promise for 15 minutes after the outstanding one. It's offered and accepted just when the incident is open, the responder has read all of it, and that time is still to come and within 7 days.
-- It publishes just the offer that the page sends back, and only if no post has come since, so one confirmation publishes once at most. It never closes an incident, leaves it overdue or changes its owner. That it's accepted, and for the exact time, rests on the outstanding promise being a whole minute, which is proved above of every change.
+- "No news yet" publishes just that offer, and only if no post has come since, so one confirmation publishes once at most. It never closes an incident, leaves it overdue or changes its owner.
 - "I've read this" is accepted just when the page had as many posts as are saved.
-- That and a post mark only their own incident as read, and a handover marks none. A mutation that's added later needs such a claim too, or it could mark posts for its caller unasked.
+- Posting, or pressing "I've read this", marks only that incident as read, and a handover marks none. A mutation that's added later needs such a claim too, or it could mark posts for its caller unasked.
 - A manager's handover is accepted just when the incident is open, they knew of its latest handover, and it goes to someone else who has joined and isn't disabled. It's saved with that person and that note.
 
 **Of the job that records lateness** (src/lateness.stet and share/promises.stet).
-- The time that's worked out for its next step is no later than a millisecond into the first late minute that isn't recorded. A step records just what the incident's score is at that moment.
+- The time that's worked out for its next run skips no late minute. When it runs, it records just what the incident's score is at that moment.
 
 **Of following by mail** (src/following.stet, src/delivery.stet and src/desk.stet).
-- A link is accepted just when it's unused and within its 24 hours. Its address then follows what it was for, unless that has closed.
-- A stop link removes no follower but the one whose code has the same hash.
+- A confirmation link is accepted just when it's unused and within its 24 hours. Its address then follows what it was for, unless that has closed. That the link is mailed only to that address, when its 24 hours begin, and that it stays used, are only tested.
+- A stop link removes nobody but its own follower. That it does remove them, and that nothing else does, is only tested.
 - The next mail that's made for an address and an incident is the oldest post that's waiting, or else a late notice whose promise is still unanswered. It's written from the incident, the service's name and address, and that follower's own zone and stop link, and from nothing else.
-- A post stops waiting just when the job that sends it says that it has been dealt with. That the job runs, and really hands it to the relay, is only tested.
+- Short of a stop, a post leaves the queue just when the job that sends it says that it has been dealt with. That the job runs, and really hands it to the relay, is only tested.
 - The count beside the publish button is of the addresses that follow that incident or all of them, once each.
 
 **Of the queries that the page calls** (src/desk.stet, src/status.stet, src/record.stet and share/promises.stet).
 - The desk and the status page get each open incident once, with its saved title, latest post, promise and recorded lateness. The soonest promise is first, and in a tie, the lower id. The desk also gets the saved owner, and how many posts the user hasn't read.
 - An incident's page gets the incident as it's saved.
-- An incident's score is what comes of setting each promise beside the time of the next post, or the present if there's none yet, with each wait rounded up to whole minutes, or as it was recorded if that's more. Silence never improves it, and a closed incident's never changes.
+- An incident's score compares each promise with the time of the next post, or with the present if there's none yet. Each wait is rounded up to whole minutes, and is never less than what was recorded. Silence never improves the score, and a closed incident's never changes.
 - A closed incident's row has the title, closing time, length, worst impact and score of its saved posts. The status page leaves one out only for four that closed no earlier, and with no search or filter, the record's count is of all those closed since 1970.
 - The headline adds up the score of each incident that's open or was closed in the last 90 days, once. Its percentage is rounded down, and is never 100 if a promise was missed.
-- What the public queries tell a visitor, even in a refusal, doesn't depend on the team's names, or on owners, authors, reading, handovers or followers (src/privacy.stet).
+- The content of a public query's answer or refusal doesn't depend on the team's names, or on owners, authors, reading, handovers or followers (src/privacy.stet). **When the answers come does give some of that away,** as the next section says.
 
 ### Where the proofs stop
 
 - They trust Stet's store, its sign-in and the server's clock. They don't say when a job runs.
 - They end at what the server saves or returns, and say nothing of a call that panics. They can't tell whether someone who pressed "I've read this" did.
-- The score is right if each post answers the promise of the one before it. That's proved of every change. For rows that another release saved it's checked at run time, when the server starts, and no other rule in src/rules.stet is checked on those.
-- The privacy proof covers the queries in its table, and not how long they take. That no other query answers a visitor is only tested, by a test that finds every route by itself.
+- The score's proof needs each post to answer the promise of the one before it, and that of "No news yet" needs each promise to be a whole minute. Both are proved of every change. Data that another release saved is checked for the first when the server starts, and for no other rule in src/rules.stet.
+- The privacy proof doesn't cover when answers come. **Today a visitor who times the live updates can tell whether an address is on the team, and count the followers** (REVIEWS.md).
+- Nor does it cover what a visitor is told on signing in, resetting a password or following. That's only tested, and so is that no query outside its table answers a visitor.
 
 ## What's checked at every save, but not proved
 
@@ -92,7 +93,7 @@ Open http://127.0.0.1:8081 and choose "Team sign-in". Name your service under Se
 - The record's order, search and paging, that the status page's four are different and in order, and the marks under the headline.
 - That the team is shown the right names, authors and handovers, and that a refusal says why.
 - That the team's routes refuse visitors and people who've been disabled, even by an id that they know, and that the managers' routes refuse responders.
-- That signing in or asking for a link doesn't tell a visitor who is on the team, and everything else about accounts and mail.
+- That the reply to signing in or asking for a link doesn't tell a visitor who is on the team, and everything else about accounts and mail.
 - That each follower gets just their posts, once and in order, for generated histories of asking, confirming, stopping, outages and restarts, and which posts a confirmation brings.
 - What each mail says, the limits on links and requests, and that the form's answer gives away nobody.
 - Who is told of a missed promise, when, and only once.
