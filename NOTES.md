@@ -1,11 +1,7 @@
 # Notes
 
 ## Open questions
-Each says what the app does until the owner decides otherwise.
-
-- **What should "No news yet" do once an update is 15 minutes late or more?** It's refused, with a link to the form. 15 minutes after the outstanding promise has passed by then, and a post has to name a future time. It could skip to the next beat instead, promising 9:45 at 9:35 for 9:15.
-- **Should "No news yet" let someone read a colleague's posts without leaving the desk?** It doesn't. Nobody publishes over a post that they haven't read, so it's refused, with a link to the form, where they can read it. So it only works straight from the list for someone who is up to date on that incident.
-- **Should "No news yet" count from the clock after that's been set back?** It doesn't. Its promise is a set time, so it keeps the beat. After a step back of about a week, that time is over seven days off and is refused, as it would be on the form, which still takes a nearer one.
+There are none.
 
 ## Rules that always hold
 
@@ -41,6 +37,9 @@ Each says what the app does until the owner decides otherwise.
 - It's a post like one that was written by hand: signed, scored and mailed in the same way, and bound by every rule above.
 - What's published is just what its confirmation showed, with that promised time. One confirmation publishes once at most.
 - Nothing is published if the incident has been closed or has had another post since the confirmation was shown.
+- It's refused once the update is 15 minutes late or more, since that wait deserves a written post.
+- It's refused while there's a post that the responder hasn't read.
+- It keeps its beat after the clock is set back, and promises 15 minutes after the outstanding promise even then.
 
 ### Following by mail
 - Confirmation links aside, an address gets followers' mail only for what it has confirmed and not since stopped. Mail that's already being handed to the relay may arrive.
@@ -54,7 +53,7 @@ Each says what the app does until the owner decides otherwise.
 - A title has up to 120 characters, and a post or a handover's note up to 2,000.
 - Each incident on the desk has a "No news yet" button, for anyone on the team. It posts "We're still working on this, and have nothing new to report yet.", with the latest post's stage and impact, and promises 15 minutes after the outstanding promise.
 - That button first shows the title, the text, the time and how many addresses will be mailed, with Publish and Cancel. The count stays current, and the rest holds still. Afterwards the responder is still on the desk, and is told that it was published.
-- It's refused while there's a post that they haven't read, and if its time has passed or is over seven days off by the server's clock, like a set time on the form. That's checked at the button and again at Publish. A refusal says why, and links to the incident's form.
+- It's also refused if its time is over seven days off by the server's clock, like a set time on the form. Each refusal is checked at the button and again at Publish. It says why, and links to the incident's form.
 - A rename or an invitation with a taken name is refused with "Someone on the team already has that name.", and nothing is saved or mailed. An admin who is added at start-up gets the first that's free of "Admin", "Admin 2" and so on.
 - Names that already clash stay until they're changed. Saving such a name again, or sending its invitation again under it, is refused like any other.
 - The team's history shows people's present names.
