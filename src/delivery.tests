@@ -8,9 +8,10 @@ import ./main { play }
 import ./misses { miss_count }
 import ./people { invited }
 import ./posting { catch_up, opened }
+import ./scripted_relay { Relay, Script, play_with_relay, put_off_then_hold }
 import ./updates { closing, promising }
 
-with scenarios
+with scenarios, Relay = Script {}
 
 // For each of their mails as a follower, the title and the post's text, or "late" for a notice.
 pub fn heard_by(name: Str, since: Checkpoint) -> List<Text> {
@@ -233,6 +234,21 @@ test "a late notice that's held up comes after the posts before it" {
     start_relay()
     wait(2m)
     expect heard_by("pat", since) == ["A: 0", "A: 1", "A: late"]
+  })
+}
+
+test "a late notice that's put off and then kept waiting is dropped if a post comes meanwhile" {
+  play_with_relay(() => {
+    id = begin("A", 15)
+    follow("pat", id)
+    wait(19m)
+    (since, is_answered) = (checkpoint(), each(true, false))
+    put_off_then_hold("pat")
+    if is_answered { post(id, "1") }
+    wait(10s)
+    Relay.release()
+    wait(5m)
+    expect heard_by("pat", since) == [if is_answered { "A: 1" } else { "A: late" }]
   })
 }
 

@@ -4,13 +4,18 @@ import ./people { invited }  // so that stet eval has it
 
 // Starts the server and runs a scene. Put any settings that the server needs here, as in "LIMIT=5".
 pub fn play(scene: fn()) {
+  play_beside(scenarios.no_service, scenarios.mail_relay_address("smtp"), scene)
+}
+
+// The same, with a service of the test's own, and the address of a mail relay.
+pub fn play_beside(service: concurrent fn(), relay: Str, scene: fn()) {
   settings: [Str] = [
     "ADMIN_EMAIL=admin@example.com",
     "ADMIN_PASSWORD=a-password",
-    "SMTP={scenarios.mail_relay_address("smtp")}",
+    "SMTP={relay}",
     "MAIL_FROM=app@example.com",
     "SITE_URL=https://app.example",
   ]
 
-  scenarios.run(main, settings: settings, scene)
+  scenarios.run(main, settings: settings, beside: service, scene)
 }

@@ -5,9 +5,10 @@ import ./mailing { mail_to, start_relay, stop_relay }
 import ./main { play }
 import ./people { invited }
 import ./posting { opened }
+import ./scripted_relay { Relay, Script, play_with_relay, put_off_then_hold }
 import ./updates { closing, promising }
 
-with scenarios
+with scenarios, Relay = Script {}
 
 pub fn miss_count(name: Str, since: Checkpoint) -> Int {
   mail_to(name, since).count(text => text.starts_with("We've missed"))
@@ -68,6 +69,20 @@ test "mail about a miss is dropped if a post comes before it's sent" {
     expect ["ann", "admin"].all(
       name => miss_count(name, since) == (if answer is none { 1 } else { 0 })
     )
+  })
+}
+
+test "mail about a miss that's put off and then kept waiting is dropped if a post comes meanwhile" {
+  play_with_relay(() => {
+    (ann, _) = invited("ann")
+    (id, since, is_answered) = (opened(ann, 15), checkpoint(), each(true, false))
+    wait(14m)
+    put_off_then_hold("admin")
+    if is_answered { ann.send(Server.posting.publish(id, promising(30))) }
+    wait(10s)
+    Relay.release()
+    wait(5m)
+    expect miss_count("admin", since) == (if is_answered { 0 } else { 1 })
   })
 }
 
