@@ -188,6 +188,27 @@ test "a crash may repeat a mail, but loses none and keeps their order" {
   })
 }
 
+test "a post waits for a relay that's set up wrongly, and is only skipped for a bad address" {
+  play_with_relay(() => {
+    for name in ["pat", "kim", "joe", "lee"] { follow(name) }
+    Relay.answer("pat", "554 5.7.1 Relay access denied", :recipient)
+    Relay.answer("kim", "553 5.7.1 Sender address rejected", :recipient)
+    Relay.answer("joe", "550 5.1.1 No such user", :recipient)
+    (since, id) = (checkpoint(), begin("A", 60))
+    wait(1s)
+    expect heard_by("lee", since) == ["A: 0"]
+    wait(5m)
+    start([])
+    wait(5m)
+    Relay.mend()
+    wait(1m)
+    post(id, "1")
+    wait(2m)
+    expect ["pat", "kim", "lee"].all(name => heard_by(name, since) == ["A: 0", "A: 1"])
+    expect heard_by("joe", since) == ["A: 1"]
+  })
+}
+
 // ## Late notices
 
 test "a follower is told once, five minutes after the promised time, whatever the clock does" {
