@@ -1,8 +1,9 @@
 import server/scenarios { Behavior, Checkpoint, checkpoint, move_clock, wait }
+import ./delivery { begin, heard_by, post }
 import ./following { follow }
 import ./people { invited }
 import ./posting { opened }
-import ./scripted_relay { Relay, Script, play_with_relay, put_off_then_hold }
+import ./scripted_relay { Relay, Script, Step, everyone, play_with_relay, put_off_then_hold }
 import ./updates { closing, promising }
 
 with scenarios, Relay = Script {}
@@ -51,5 +52,77 @@ test "mail about a promise arrives just if that's unanswered when the relay is r
     wait(1m)
     expect mail_to(notice.name_to, since).count(text => text.contains(notice.words))
       == (if answer == :silence { 1 } else { 0 })
+  })
+}
+
+// ## Refusals
+
+// Each reply, and whether RFC 3463 says that its codes mean a bad address or a bad mail.
+const refusals: List<(Text, Bool)> = [
+  ("550 5.1.1 No such user", true),
+  ("550-5.1.1 No such user.\r\n550 5.1.1 Check for typos.", true),
+  ("550 5.1.2 No such domain", true),
+  ("553 5.1.3 Bad recipient address syntax", true),
+  ("551 5.1.6 User has moved", true),
+  ("556 5.1.10 Domain takes no mail", true),
+  ("550 5.2.1 Mailbox disabled", true),
+  ("552 5.2.3 Message too long for this mailbox", true),
+  ("552 5.3.4 Message too big", true),
+  ("554 5.6.0 Malformed message", true),
+  ("554 5.7.1 Relay access denied", false),
+  ("553 5.7.1 Sender address rejected", false),
+  ("550 5.1.0 Sender address rejected", false),
+  ("501 5.1.7 Bad sender address syntax", false),
+  ("553 5.1.8 Sender's domain not found", false),
+  ("530 5.7.0 Authentication required", false),
+  ("550 5.4.5 Daily sending quota exceeded", false),
+  ("552 5.2.2 Mailbox full", false),
+  ("550 5.0.0 Refused", false),
+  ("550 relay not permitted", false),
+  ("553 sorry, that domain isn't in my list of allowed rcpthosts", false),
+  ("550 Refused (550 5.1.1 at recipients)", false),
+  ("554 looks like spam", false),
+  ("450 4.1.1 Address not verified yet", false),
+  ("450 5.1.1 Not yet", false),
+  ("421 4.3.2 Shutting down", false),
+]
+
+test "a post is only lost if the relay has its recipient, and says that the address or mail is bad" {
+  set_time_limit(5m)
+  play_with_relay(() => {
+    follow("pat")
+    step = each(Step.all)
+    for (reply, is_bad) in refusals {
+      Relay.answer(everyone, reply, step)
+      (since, id) = (checkpoint(), begin("A"))
+      wait(20s)
+      Relay.mend()
+      post(id, "1")
+      wait(1m)
+      is_lost = is_bad and step is not :greeting | :sender
+      expected: List<Text> = if is_lost { ["A: 1"] } else { ["A: 0", "A: 1"] }
+      expect "{reply}: {heard_by("pat", since).join(", ")}" == "{reply}: {expected.join(", ")}"
+    }
+  })
+}
+
+test "addresses that are refused for days hold up nobody else, and then get every post" {
+  set_time_limit(5m)
+  play_with_relay(() => {
+    names = List.filled_by(20, number => "fan{number}")
+    for name in names + ["lee"] { follow(name) }
+    reply = each("554 5.7.1 Relay access denied", "550 denied", "530 5.7.0 Log in", "421 Busy")
+    for name in names { Relay.answer(name, reply, :recipient) }
+    (since, id) = (checkpoint(), begin("A"))
+    for count, pause in [0s, 7s, 100s, 25h, 100h] {
+      wait(pause, jumps: 5)
+      post(id, "{count + 1}")
+      wait(1s)
+      expect heard_by("lee", since).size == count + 2
+    }
+
+    Relay.mend()
+    wait(1m)
+    expect names.all(name => heard_by(name, since) == List.filled_by(6, number => "A: {number}"))
   })
 }
