@@ -17,24 +17,10 @@ pub const retries = jobs.Options { waits: jobs.doubling(1s, 30s), give_up: :not_
 pub fn send(to: Str, message: Message, is_wanted: fn() -> Bool) {
   if not is_wanted() { return }
 
-  (mailer, email) = (mail_settings.mailer(), addressed(to, message))
-  var verdict = mail.try_send_smtp_if(mailer.relay, "", copy email, () => is_wanted())
-
-  // That verdict is the same for "try later" as for some refusals. Only a receipt tells them apart.
-  if verdict is :retry(_) {
-    if not is_wanted() { return }
-    sent = mail.send(mailer.relay, email, mail.Options {})
-    if sent is :rejected(receipt) and receipt.stage != :sender {
-      logging.warn("a mail is skipped: the relay refused it with {receipt.code}")
-      return
-    }
-
-    verdict = mail.verdict(sent)
-  }
-
-  match verdict {
+  relay = mail_settings.mailer().relay
+  match mail.try_send_smtp_if(relay, "", addressed(to, message), () => is_wanted()) {
     :give_up(reason, _) => logging.warn("a mail is skipped: {reason}")
-    else => jobs.require_sent(verdict)
+    verdict => if is_wanted() { jobs.require_sent(verdict) }
   }
 }
 
