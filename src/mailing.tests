@@ -121,6 +121,7 @@ test "addresses that are refused for days hold up nobody else, and then get ever
       expect heard_by("lee", since).size == count + 2
     }
 
+    move_clock(each(0s, -24h))
     Relay.mend()
     wait(1m)
     expect names.all(name => heard_by(name, since) == List.filled_by(6, number => "A: {number}"))

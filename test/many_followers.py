@@ -15,10 +15,11 @@ POSTS = 5
 
 OBJECTIONS = {
     (FOLLOWERS[0], "RCPT"): "550 5.1.1 no such user",
-    (FOLLOWERS[1], "RCPT"): "554 5.7.1 not allowed",
-    (FOLLOWERS[2], "."): "554 looks like spam",
-} | {(address, "RCPT"): "451 try later" for address in FOLLOWERS[3:23]}
-REFUSED, ACCEPTED = FOLLOWERS[:3], FOLLOWERS[23:]
+    (FOLLOWERS[1], "."): "552 5.3.4 too big",
+    (FOLLOWERS[2], "RCPT"): "554 5.7.1 not allowed",
+    (FOLLOWERS[3], "."): "554 looks like spam",
+} | {(address, "RCPT"): "451 try later" for address in FOLLOWERS[4:24]}
+SKIPPED, PUT_OFF, ACCEPTED = FOLLOWERS[:2], FOLLOWERS[2:24], FOLLOWERS[24:]
 
 
 def update(number):
@@ -81,10 +82,10 @@ with mail_relay() as relay, server(**relay.settings) as admin:
     released.set()
     wait_until(lambda: all(len(relay.inboxes[address]) > POSTS for address in ACCEPTED))
 
-    # The mail that was refused has been skipped, so it doesn't hold up the next post.
+    # The mail that was called bad has been skipped, and the rest that was refused has waited.
     time.sleep(2)
     relay.objection = lambda address, step: None
     promptly("posting/publish", id=incident_id, update=update(POSTS))
-    wait_until(lambda: all(len(relay.inboxes[address]) > POSTS + 1 for address in ACCEPTED))
-    wait_until(lambda: all(posts_heard(address) == [POSTS] for address in REFUSED), seconds=10)
-    assert all(posts_heard(address) == list(range(POSTS + 1)) for address in ACCEPTED)
+    wait_until(lambda: all(len(relay.inboxes[address]) > POSTS + 1 for address in PUT_OFF + ACCEPTED))
+    wait_until(lambda: all(posts_heard(address) == [POSTS] for address in SKIPPED), seconds=10)
+    assert all(posts_heard(address) == list(range(POSTS + 1)) for address in PUT_OFF + ACCEPTED)
