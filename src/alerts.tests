@@ -4,9 +4,10 @@ import ./mailing { mail_to }
 import ./main { play }
 import ./people { invited }
 import ./posting { opened }
+import ./scripted_relay { Relay, Script, Step, everyone, play_with_relay }
 import ./updates { Update, closing, promising }
 
-with scenarios
+with scenarios, Relay = Script {}
 
 fn mail_count(since: Checkpoint, name: Str) -> Int {
   since.outgoing_calls("MAIL {name}@example.com").size
@@ -101,5 +102,26 @@ test "a reminder that the mail relay has held up is sent only if it's still owed
     wait(10m)
     expected: List<Text> = if is_answered { [] } else { [miss, reminder] }
     expect subjects(since, "ann").sorted() == expected
+  })
+}
+
+test "a reminder and a handover's mail come within a minute of the relay taking mail again" {
+  play_with_relay(() => {
+    ((bo, _), (_, cy_id), (meg, _)) = (invited("bo"), invited("cy"), invited("meg", :manager))
+    (_, other_id, since) = (opened(bo, 15), opened(meg, 120), checkpoint())
+    (reply, step, trouble_lasts) = each(
+      ("451 4.3.0 Try again later", Step.recipient, 10s),
+      ("421 4.3.2 Not now", Step.recipient, 140s),
+      ("421 4.3.2 Not now", Step.greeting, 140s),
+    )
+    wait(9m)
+    Relay.answer(everyone, reply, step)
+    wait(1m)
+    hand(meg, other_id, cy_id)
+    wait(trouble_lasts)
+    Relay.mend()
+    wait(1m)
+    expect subjects(since, "bo") == [reminder]
+    expect subjects(since, "cy") == ["An incident has been handed to you"]
   })
 }
