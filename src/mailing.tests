@@ -1,6 +1,8 @@
 import server/scenarios { Behavior, Checkpoint, checkpoint, move_clock, wait }
+import ./account { signed_in }
 import ./delivery { begin, heard_by, post }
-import ./following { follow }
+import ./following { ask_as, follow }
+import ./handovers { hand }
 import ./people { invited }
 import ./posting { opened }
 import ./scripted_relay { Relay, Script, Step, everyone, play_with_relay, put_off_then_hold }
@@ -125,5 +127,28 @@ test "addresses that are refused for days hold up nobody else, and then get ever
     Relay.mend()
     wait(1m)
     expect names.all(name => heard_by(name, since) == List.filled_by(6, number => "A: {number}"))
+  })
+}
+
+test "every kind of news comes once, within a minute of the relay taking mail again" {
+  set_time_limit(5m)
+  play_with_relay(() => {
+    ((ann, _), (_, bo_id), admin) = (invited("ann"), invited("bo"), signed_in("admin"))
+    follow("pat")
+    wait(5s)
+    since = checkpoint()
+    reply = each("451 4.3.0 Later", "421 4.3.2 Not now", "554 5.7.1 Denied", "550 Denied")
+    Relay.answer(everyone, reply, each(Step.all))
+    (_, other_id) = (opened(ann, 6), opened(admin, 600))
+    hand(admin, other_id, bo_id)
+    ask_as("kim")
+    move_clock(11m)
+    wait(each(5s, 65s, 125s, 8m))
+    Relay.mend()
+    wait(1m)
+
+    // Ann has a reminder and a miss, and Pat has two posts and a late notice.
+    expect ["ann", "bo", "admin", "pat", "kim"].map(name => mail_to(name, since).size)
+      == [2, 1, 1, 3, 1]
   })
 }

@@ -13,6 +13,8 @@ import server/http
 import server/private_rows
 import server/saved_state
 import ./access
+import ./account_mail
+import ./mailing
 import ./people
 import ./privacy  // so that its claim is proved
 import ./routes
@@ -21,6 +23,9 @@ import ./state { database }
 // Only these can look inside a handover. One takes someone who is signed in, and the other only
 // says whether a change may be saved.
 claim never uses private_rows.read_as except [access.handovers, state.State.rules]
+
+// Apart from the links to choose a password, mail has one way out, so it all keeps the same rules.
+claim never uses Net.connect except [mailing.send, account_mail.send_links]
 
 fn main() {
   system.private_file_modes()  // so that this machine's other users can't read what it saves
