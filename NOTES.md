@@ -47,7 +47,13 @@ There are none.
 - An address is sent three confirmation links in 24 hours at most. Each works once, within 24 hours. Opening a link does nothing until its button is pressed.
 - The form's answer doesn't depend on whose address it's given.
 - Every post or late notice has a stop link that can't be guessed, and works until that address stops. Stopping ends all that it follows, its waiting mail and its unused links, and leaves its team mail alone.
-- Mail about a missed promise goes once per person and promise, whatever the clock does, and is dropped if a post comes before it's sent.
+
+### Mail
+These leave out invitations and password resets.
+- A mail is only skipped if the reply's codes say that the address or the mail itself is bad. Otherwise it's tried for as long as it's wanted, and holds up no other address. So a relay that's set up wrongly for a while loses no post.
+- A reminder or a handover's mail that's put off arrives within a minute of the relay taking mail again.
+- Mail about a missed promise goes once per person and promise, whatever the clock does.
+- No reminder or mail about a miss is sent once its promise has been answered, however many tries came before. Only a mail that the relay already has in full may still arrive.
 
 ## Other rules that a user would notice
 - A title has up to 120 characters, and a post or a handover's note up to 2,000.

@@ -14,12 +14,19 @@ NOTES.md has the rules, and the open questions.
 - **Invitations from before senders were saved** stay when anyone is disabled or demoted, since their sender is unknown. So look under People after upgrading. Sending one again, or setting its role, makes it yours.
 - **Look-alike letters aren't caught** when names are compared, such as a Cyrillic "А" for a Latin "A", and nor are invisible characters. Names that already clashed stay until they're changed.
 
+### Mail
+
+These cover all mail but invitations and password resets, which can wait ten minutes between tries, and are given up sooner.
+
+- **A mail is only skipped if the reply's codes say that the address or the mail itself is bad.** That's a 5xx reply to its recipient or its text, with the code 5.1.1, 5.1.2, 5.1.3, 5.1.4, 5.1.6, 5.1.10, 5.2.1, 5.2.3, 5.3.4 or 5.6.x. It's logged and holds up nothing, and the address goes on following. After any other refusal, such as "554 5.7.1" or a bare "550", it's tried about every 30 seconds for as long as it's wanted. That holds up a follower's later mail on that incident, and no other address.
+- **A reply can't always say whose fault it is.** A relay that gives one of those codes for a wrong setting of its own still loses the mail. A dead address that's refused in other words, or a post that's refused as spam, is tried without end, until the relay takes it or the address stops. The log shows those tries.
+- **Mail that was put off comes within a minute of the relay taking mail again,** unless there's a long queue of it. A connection that hangs is given a minute, which can add to that.
+- **Mail that's no longer wanted is dropped up to its last line.** One that the relay already has in full may still arrive.
+
 ### Followers' mail
 
 - **Each incident's mail reaches the relay in order for each address,** through restarts, and a relay that's down or set up wrongly for a day. It's never given up, so a longer outage only delays it. There's no order between incidents, and what happens after the relay is up to the relay.
 - **A crash or a lost connection in mid-send may repeat a mail.** One that's already being handed to the relay may arrive after a stop.
-- **A mail is only skipped if the reply's codes say that the address or the mail itself is bad.** That's a 5xx reply to its recipient or its text, with the code 5.1.1, 5.1.2, 5.1.3, 5.1.4, 5.1.6, 5.1.10, 5.2.1, 5.2.3, 5.3.4 or 5.6.x. It's logged and holds up nothing, and the address goes on following. After any other refusal, such as "554 5.7.1" or a bare "550", it's tried about every 30 seconds for as long as it's wanted. That holds up the address's later mail on that incident, and no other address.
-- **A reply can't always say whose fault it is.** A relay that gives one of those codes for a wrong setting of its own still loses the mail. A dead address that's refused in other words, or a post that's refused as spam, is tried without end, until the relay takes it or the address stops. The log shows those tries.
 - **With 5,000 followers, publishing takes under a second,** lateness is still recorded in time, and neither team mail nor confirmation links wait behind theirs. We measured 0.07 s, during which other saves wait. Each late notice is queued in the same way, so dozens of incidents that are five minutes late at the same moment could take more than a late minute's five seconds. Eight mails are sent at a time, so the last of 5,000 may follow its post by a minute or more.
 - **A promise is judged by its post, never by its mail.**
 - **The site takes 1,000 requests to follow in an hour,** from everyone together, so one visitor can use them up. An address is sent three confirmation links in 24 hours at most, and each works once, within 24 hours.

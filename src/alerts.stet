@@ -2,7 +2,6 @@
 import json { Json }
 import server/backend { Tx }
 import server/jobs
-import server/mail
 import ../share/incident { Incident }
 import ../share/promises { minutes_beyond, waited_until, warning_time }
 import ./handovers { can_sign_in }
@@ -25,7 +24,9 @@ Alerts is jobs.Queue {
 
 pub fn add_jobs(edit router: backend.Router) {
   router.background(() => jobs.when_due(database, db => db.reminders.times(it => it.at), remind))
-  router.background(() => Alerts {}.run_calls(database, :one_peer, job => send(job.value)))
+  router.background(
+    () => Alerts {}.run_calls(database, :one_peer, job => send(job.value), options: mailing.retries)
+  )
 }
 
 // Replaces the incident's reminder. Someone who promises a post within minutes doesn't need one.
@@ -49,12 +50,9 @@ pub fn tell_new_owner(edit tx: Tx, id: Str) {
 
 // A failed send is tried again later, so this looks up the owner and the promise each time.
 fn send(alert: Alert) {
-  (db, id) = (database.state(), alert.incident_id)
-  incident = db.saved_incident(id)
-  due = incident.next_due() else return
-  if alert.reason is :due_soon(reminded_of) and reminded_of != due { return }
-
-  owner = database.members().get(db.owner_of(id)) else return
+  id = alert.incident_id
+  incident = still_relevant(alert) else return
+  owner = database.members().get(database.state().owner_of(id)) else return
   if not can_sign_in(owner) { return }
 
   subject = match alert.reason {
@@ -62,8 +60,15 @@ fn send(alert: Alert) {
     :due_soon(_) => "You owe customers an update"
   }
 
-  email = mailing.addressed(owner.name, about(id, incident, subject))
-  jobs.require_sent(mail.try_send_smtp(mail_settings.mailer().relay, "", email))
+  mailing.send(owner.name, about(id, incident, subject), () => still_relevant(alert) is not none)
+}
+
+// This is none once the incident has closed, or the reminder's promise has been answered.
+fn still_relevant(alert: Alert) -> Incident? {
+  incident = database.state().saved_incident(alert.incident_id)
+  due = try incident.next_due()
+  if alert.reason is :due_soon(reminded_of) and reminded_of != due { return none }
+  incident
 }
 
 // A mail for someone on the team.

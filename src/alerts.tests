@@ -125,3 +125,17 @@ test "a reminder and a handover's mail come within a minute of the relay taking 
     expect subjects(since, "cy") == ["An incident has been handed to you"]
   })
 }
+
+test "a dozen handovers all come within a minute of an outage's end, whenever that is" {
+  set_time_limit(5m)
+  play_with_relay(() => {
+    ((_, bo_id), (meg, _)) = (invited("bo"), invited("meg", :manager))
+    since = checkpoint()
+    Relay.answer(everyone, each("421 4.3.2 Not now", "554 5.7.1 Denied"), each(:greeting, :sender))
+    for _ in 0..12 { hand(meg, opened(meg, 600), bo_id) }
+    wait(13s * each(1..=16))
+    Relay.mend()
+    wait(1m)
+    expect mail_count(since, "bo") == 12
+  })
+}

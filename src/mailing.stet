@@ -58,7 +58,7 @@ fn means_bad_mail(codes: Str) -> Bool {
     and (bad_address.has(status) or too_large.has(status) or status.starts_with(bad_content_prefix))
 }
 
-pub fn addressed(to: Str, message: Message) -> smtp.Mail {
+fn addressed(to: Str, message: Message) -> smtp.Mail {
   sender = mail_settings.mailer().sender
   address = smtp.Address.parse_international(to) else fail jobs.give_up(error.other("bad address"))
   smtp.Mail {
