@@ -4,7 +4,7 @@ import ./mailing { mail_to }
 import ./main { play }
 import ./people { invited }
 import ./posting { opened }
-import ./scripted_relay { Relay, Script, Step, everyone, play_with_relay }
+import ./scripted_relay { Relay, Script, Step, everyone, play_with_relay, put_off_then_hold }
 import ./updates { Update, closing, promising }
 
 with scenarios, Relay = Script {}
@@ -137,5 +137,26 @@ test "a dozen handovers all come within a minute of an outage's end, whenever th
     Relay.mend()
     wait(1m)
     expect mail_count(since, "bo") == 12
+  })
+}
+
+test "a reminder that's kept waiting is dropped by a post, even one that promises the same time" {
+  play_with_relay(() => {
+    (ann, _) = invited("ann")
+    (id, since) = (opened(ann, 15), checkpoint())
+    wait(9m)
+    put_off_then_hold("ann")
+
+    // It's just after 9:10:30, so these promise 9:45 and 9:15.
+    minutes = each(35, 5)
+    ann.send(Server.posting.publish(id, promising(minutes)))
+    wait(10s)
+    Relay.release()
+    wait(4m)
+    expect subjects(since, "ann").is_empty()
+    wait(25m)
+    expect not subjects(since, "ann").has(reminder)
+    wait(30s)
+    expect subjects(since, "ann") == [if minutes == 35 { reminder } else { miss }]
   })
 }
