@@ -4,9 +4,9 @@ import ./delivery { begin, heard_by, post }
 import ./following { ask_as, follow }
 import ./handovers { hand }
 import ./people { invited }
-import ./posting { opened }
+import ./posting { opened, published }
 import ./scripted_relay { Relay, Script, Step, everyone, play_with_relay, put_off_then_hold }
-import ./updates { closing, promising }
+import ./updates { Update, closing, promising }
 
 with scenarios, Relay = Script {}
 
@@ -29,9 +29,10 @@ pub fn start_relay() {
 table Notice  | name_to: Str | words: Str     | comes_after: Duration {
   late_notice | "pat"        | "We're late"   | 20m
   miss        | "admin"      | "We've missed" | 15m
+  reminder    | "ann"        | "You owe"      | 10m
 }
 
-type Answer = silence | new_promise | close
+type Answer = silence | new_promise | same_promise | close
 
 test "mail about a promise arrives just if that's unanswered when the relay is ready for its text" {
   set_time_limit(5m)
@@ -46,6 +47,11 @@ test "mail about a promise arrives just if that's unanswered when the relay is r
     match answer {
       :silence => {}
       :new_promise => ann.send(Server.posting.publish(id, promising(60)))
+      :same_promise => {
+        due = published(id).next_due() else panic("it's open")
+        move_clock(due - 4m - Clock.now())  // so that it can be promised again
+        ann.send(Server.posting.publish(id, Update { ..promising(1), next: :at(due) }))
+      }
       :close => ann.send(Server.posting.publish(id, closing()))
     }
 
