@@ -9,10 +9,12 @@ import ./mail_settings
 import ./mailing { Message }
 import ./state { database, State }
 
-// A reminder names its promise, so that it can be dropped if that's answered before it goes out.
 type Reason = handed_over | due_soon(Moment)
 
-data Alert { incident_id: Text, reason: Reason }
+// A reminder is for the promise that was outstanding when the incident had `post_count` posts,
+// since a later post may promise the same time. One that an earlier release queued has only the
+// time.
+data Alert { incident_id: Text, reason: Reason, post_count: Int? = none }
 Alert is Json { is_saved = true }
 
 data Alerts {}
@@ -41,7 +43,8 @@ pub fn set_reminder(edit db: State, id: Text, next_due: Moment?, now: Moment) {
 fn remind(edit db: State, edit tx: Tx, id: Str) {
   due = db.reminders.get(id) else panic("a row that's due is there")
   db.reminders.remove(id)
-  Alerts {}.add(edit tx, id, Alert { incident_id: id, reason: :due_soon(due) })
+  post_count = db.saved_incident(id).posts.size
+  Alerts {}.add(edit tx, id, Alert { incident_id: id, reason: :due_soon(due), post_count })
 }
 
 pub fn tell_new_owner(edit tx: Tx, id: Str) {
@@ -68,6 +71,7 @@ fn still_relevant(alert: Alert) -> Incident? {
   incident = database.state().saved_incident(alert.incident_id)
   due = try incident.next_due()
   if alert.reason is :due_soon(reminded_of) and reminded_of != due { return none }
+  if alert.post_count is some(count) and count != incident.posts.size { return none }
   incident
 }
 
