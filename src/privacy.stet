@@ -25,6 +25,9 @@ pub table PublicQuery | route: Str {
 
 // If two States have the same incidents and service name, then a visitor gets the same answers from
 // both, whatever their names, owners, authors, reading and handovers.
+//
+// A followed query is run again after every save, so an answer that moved with the clock would show
+// when private things are saved. Only the headline may, and privacy.tests watches that one.
 pub fn visitors_learn_nothing_of_the_team(
   db: State,
   edit other: State,
@@ -32,13 +35,15 @@ pub fn visitors_learn_nothing_of_the_team(
   id: Text,
   query: Query,
   now: Now,
+  other_time: Now,
 ) -> ProofOnly<Bool> fails nothing {
   claim result
 
   other.incidents = copy db.incidents
   other.service_name = db.service_name
   one = answer(() => reply_to(asked, db, id, query, now))
-  another = answer(() => reply_to(asked, other, id, query, now))
+  then = if asked == :recent { now } else { other_time }
+  another = answer(() => reply_to(asked, other, id, query, then))
   proof_only(identical(one, another))
 }
 

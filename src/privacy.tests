@@ -7,7 +7,7 @@ import ./delivery { begin, end, heard_by, post }
 import ./following { ask_as, follow }
 import ./main { play }
 import ./people { invited }
-import ./posting { opened }
+import ./posting { opened, published }
 import ./updates { promising }
 import ./reset
 
@@ -99,5 +99,46 @@ test "a visitor's live updates bring a post at once, and are the same however ma
 
     expect seen[0].has("/_calls/status/incident 200 at 30")
     expect seen[1] == seen[0] and seen[2] == seen[0]
+  })
+}
+
+// The answers that change with nobody posting, and so could be brought forward by any save.
+type Moving = nothing | a_promise_is_missed | another_late_minute | an_incident_turns_90_days
+
+// Returns an incident's id, three seconds before that happens to it.
+fn just_before(moving: Moving) -> Text {
+  id = begin("A", 10)
+  due = published(id).next_due() else panic("it's open")
+  if moving == :an_incident_turns_90_days { end(id) }
+  happens_at = match moving {
+    :nothing => due - 7m
+    :a_promise_is_missed => due
+    :another_late_minute => due + 5m
+    :an_incident_turns_90_days => published(id).latest().at + 24h * 90
+  }
+
+  move_clock(happens_at - 10s - Clock.now())
+  wait(7s)
+  id
+}
+
+test "nothing that's private moves a visitor's live updates, even as the clock changes an answer" {
+  set_time_limit(5m)
+  play(() => {
+    _ = invited("ann")
+    (moving, pause) = (each(Moving.all), each(2_500ms, 3_300ms))
+    quiet_id = just_before(moving)
+    quiet = updates_around(quiet_id, () => {})
+    expect quiet.any(line => line.starts_with("/_calls/record/recent 200")) == (moving != :nothing)
+    if published(quiet_id).next_due() is not none { end(quiet_id) }
+
+    follow("pat")
+    busy = updates_around(just_before(moving), () => {
+      wait(pause)
+      ask_for_password("ann")
+      ask_as("kim")
+    })
+
+    expect busy == quiet
   })
 }
