@@ -1,13 +1,16 @@
 # Notes
 
 ## Open questions
-There are none.
+Each says what the app does until the owner decides otherwise.
+
+- **Is it acceptable that a private save can delay a visitor's live update by up to a quarter of a second?** It does, when a post or a late minute comes just after that save, and README.md says what that gives away. The pause is in Stet's live updates, and has no setting. To end it, visitors would need a feed of the app's own, or pages that poll.
 
 ## Rules that always hold
 
 ### Who may see and do what
 - A **visitor** needs no account. They see every incident, every post and the record of promises, and can change nothing but what their own address follows.
 - A visitor never learns who is on the team, who wrote or has read a post, who owns an incident, or what a handover said. Nor do they learn who follows, or how many do. That goes for a follower's mail too.
+- A visitor's live updates tell them only what's public. Neither their number nor their moments depend on anything else, within the limit in README.md.
 - The team sees how many addresses a post will go to, and never which.
 - A **responder** sees authors, owners and handovers, opens incidents, and posts on any open one, whoever owns it. The owner is who answers for the next promise.
 - A **manager** is a responder who can also hand an incident over, name the service, and invite or disable responders.

@@ -12,6 +12,7 @@ NOTES.md has the rules, and the open questions.
 
 - **If the server's clock is set back,** lateness that's on the record stays. A late minute may take five seconds to get there. Minutes that pass while the server is down, or can't save, only get there once it's back, so setting the clock back before then loses them. The app can't know which time was right, so lateness that's recorded under a fast clock stays too. NOTES.md says what a step of under a minute, or over 30 days, does to a post.
 - **Invitations from before senders were saved** stay when anyone is disabled or demoted, since their sender is unknown. So look under People after upgrading. Sending one again, or setting its role, makes it yours.
+- **The server's speed can still give something away.** A private save, as for a password link or a follower's mail, sends a visitor no live update. But it takes work, so other replies can be slower meanwhile. And after any save, Stet holds back live updates for up to a quarter of a second, which can delay a post or a late minute that comes just then. A visitor who times those can tell that something was being saved, and with care, whether an address is on the team or roughly how many follow.
 - **Look-alike letters aren't caught** when names are compared, such as a Cyrillic "А" for a Latin "A", and nor are invisible characters. Names that already clashed stay until they're changed.
 
 ### Mail
@@ -80,14 +81,14 @@ Open http://127.0.0.1:8081 and choose "Team sign-in". Name your service under Se
 - An incident's score compares each promise with the time of the next post, or with the present if there's none yet. Each wait is rounded up to whole minutes, and is never less than what was recorded. Silence never improves the score, and a closed incident's never changes.
 - A closed incident's row has the title, closing time, length, worst impact and score of its saved posts. The status page leaves one out only for four that closed no earlier, and with no search or filter, the record's count is of all those closed since 1970.
 - The headline adds up the score of each incident that's open or was closed in the last 90 days, once. Its percentage is rounded down, and is never 100 if a promise was missed.
-- The content of a public query's answer or refusal doesn't depend on the team's names, or on owners, authors, reading, handovers or followers (src/privacy.stet). **When the answers come does give some of that away,** as the next section says.
+- The content of a public query's answer or refusal doesn't depend on the team's names, or on owners, authors, reading, handovers or followers (src/privacy.stet). Nor does it depend on the time, apart from the headline's.
 
 ### Where the proofs stop
 
 - They trust Stet's store, its sign-in and the server's clock. They don't say when a job runs.
 - They end at what the server saves or returns, and say nothing of a call that panics. They can't tell whether someone who pressed "I've read this" did.
 - The score's proof needs each post to answer the promise of the one before it, and that of "No news yet" needs each promise to be a whole minute. Both are proved of every change. Data that another release saved is checked for the first when the server starts, and for no other rule in src/rules.stet.
-- The privacy proof doesn't cover when answers come. **Today a visitor who times the live updates can tell whether an address is on the team, and count the followers** (REVIEWS.md).
+- The privacy proof doesn't cover when answers come. That's only tested, and Limits says what timing can still give away.
 - Nor does it cover what a visitor is told on signing in, resetting a password or following. That's only tested, and so is that no query outside its table answers a visitor.
 
 ## What's checked at every save, but not proved
@@ -111,6 +112,7 @@ Open http://127.0.0.1:8081 and choose "Team sign-in". Name your service under Se
 - That no generated request makes the server panic.
 - That the "No news yet" dialog shows the offer that it sends back, and that the owner's reminder moves to the new promise.
 - Every screen: its figures, lists and drawings, and what happens with a stale page, two people at once, a lost reply or a restart.
+- That the number and the moments of a visitor's live updates are the same for a member's address and a stranger's, and with 0, 3 or 20 followers.
 - That the page keeps the server's time on a device whose clock is wrong, or over a bad connection.
 - A history of 1,000 incidents, and a week's worth of "No news yet" on one, in the built server (test/large_history.py).
 - That the longest text which a visitor can send to a query doesn't keep the server busy (test/long_requests.py).

@@ -15,7 +15,6 @@ import ./status
 pub table PublicQuery | route: Str {
   open                | "status/open_incidents"
   incident            | "status/incident"
-  time                | "status/time"
   recent              | "record/recent"
   last_closed         | "record/last_closed"
   closed              | "record/closed"
@@ -50,7 +49,6 @@ pub fn visitors_learn_nothing_of_the_team(
 type Reply =
   | open(List<status.OpenIncident>)
   | incident(Incident)
-  | time(Moment)
   | recent(record.Recent)
   | last_closed(List<record.ClosedIncident>)
   | closed(data_table.ServerPage<record.ClosedIncident>)
@@ -61,7 +59,6 @@ fn reply_to(asked: PublicQuery, db: State, id: Text, query: Query, now: Now) -> 
   match asked {
     :open => :open(status.open_incidents(db))
     :incident => :incident(status.incident(db, id))
-    :time => :time(status.time(now))
     :recent => :recent(record.recent(db, now))
     :last_closed => :last_closed(record.last_closed(db))
     :closed => :closed(record.closed(db, query))

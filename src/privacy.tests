@@ -20,7 +20,7 @@ const watch_time = 10s
 fn updates_around(id: Str, deed: fn()) -> List<Text> {
   (_, updates) = tasks.all(deed, () => {
     tasks.map(PublicQuery.all, asked => {
-      watch("/_calls/{asked.route}", arguments_for(asked, id))
+      watch("/_calls/{asked.route}", arguments_for(asked, id)) else panic("it can't be followed")
     })
   })
 
@@ -35,7 +35,8 @@ fn arguments_for(asked: PublicQuery, id: Str) -> Text {
   }
 }
 
-fn watch(path: Str, arguments: Str) -> List<Text> {
+// This is none if the server doesn't let that path be followed.
+fn watch(path: Str, arguments: Str) -> List<Text>? {
   var stamp = "none", digest = "0".repeat(32), lines = List<Text>()
   started = Clock.monotonic()
   while Clock.monotonic() - started < watch_time {
@@ -46,6 +47,7 @@ fn watch(path: Str, arguments: Str) -> List<Text> {
       .post("/_calls/live", "\{}")
     (next_stamp, some(answer)) = reply.body.cut('\u{1e}') else panic("it has no stamp")
     words = answer.words().list()
+    if words.is_empty() { return none }
     expect words[0] is "200" | "204"
     if stamp != "none" {
       lines.push("{path} {words[0]} at {((Clock.monotonic() - started).ms() + 50) / 100}")
@@ -126,6 +128,8 @@ test "nothing that's private moves a visitor's live updates, even as the clock c
   set_time_limit(5m)
   play(() => {
     _ = invited("ann")
+
+    // A save in the quarter of a second before an update can still delay it, as README.md says.
     (moving, pause) = (each(Moving.all), each(2_500ms, 3_300ms))
     quiet_id = just_before(moving)
     quiet = updates_around(quiet_id, () => {})
@@ -140,5 +144,14 @@ test "nothing that's private moves a visitor's live updates, even as the clock c
     })
 
     expect busy == quiet
+  })
+}
+
+test "anyone can ask for the server's time, but nobody can follow it" {
+  play(() => {
+    reply = anonymous().get("/api/time")
+    expect 0s <= Clock.now() - json.decode<Moment>(reply.body) < 100ms
+    expect reply.header("cache-control") == "no-store"
+    expect watch("/api/time", "\{}") is none
   })
 }

@@ -1,6 +1,8 @@
 // The server's routes.
+import json
 import server/backend
 import server/http
+import server/verbs { Verbs }
 import ./account
 import ./account_mail
 import ./alerts
@@ -41,12 +43,18 @@ pub fn add(edit router: backend.Router) {
   service.add_routes(edit router)
   status.add_routes(edit router)
   backend.add_sign_out(edit router, database)
+  router.read("GET /api/time", tell_time)
   alerts.add_jobs(edit router)
   delivery.add_jobs(edit router)
   lateness.add_jobs(edit router)
   links.add_jobs(edit router)
   misses.add_jobs(edit router)
   router.background(() => account_mail.send_links(database))
+}
+
+// This isn't a query, since anyone could follow that, and be sent a new time after each save.
+fn tell_time(_: http.Anyone) -> http.Response {
+  http.json(200, json.encode(Clock.now())).header("cache-control", "no-store")
 }
 
 // Says who sent each request.

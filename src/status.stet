@@ -1,5 +1,4 @@
 // What's happening now, for anyone who asks.
-import server/backend { Now }
 import ../share/incident { Incident, Post }
 import ./access
 import ./state { State }
@@ -36,8 +35,6 @@ export query incident(db: State, id: Text) -> Incident by anyone {
 
   access.incident(db, id)
 }
-
-export query time(now: Now) -> Moment by anyone { now }
 
 // The rows are the open incidents as they're saved, each of them once, with the soonest promise
 // first. A tie goes to the lower id, which the store gives to the older incident.

@@ -16,7 +16,6 @@ def requests_with(text):
     return {
         "status/open_incidents": [],
         "status/incident": [{"id": text}],
-        "status/time": [],
         "record/recent": [],
         "record/last_closed": [],
         "record/closed": [{"query": {part: text}} for part in ("search", "filter", "sort")],

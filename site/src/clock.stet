@@ -1,7 +1,10 @@
 // The time by the server's clock. That's the one that promises are judged by, so a device whose own
 // is wrong mustn't call a late update punctual. This goes on ticking if the server can't be
 // reached.
-import ../../src/status
+
+port ServerClock at "/api" {
+  time() -> Moment at "GET /time"
+}
 
 pub var now = Clock.now()
 
@@ -29,7 +32,7 @@ task synchronize {
 // Returns false if the server didn't answer.
 fn measure_offset() -> Bool {
   asked_at = Clock.now()
-  server_time = await Server.status.time() catch _ { return false }
+  server_time = await ServerClock.time() catch _ { return false }
   answered_at = Clock.now()
 
   // The server may have read its clock at any time between those two. If that fits the offset,

@@ -20,8 +20,8 @@ FakeServer is Server {
   fn handle(edit self, request: TestRequest) -> TestResponse? {
     server_time = Clock.now() + @ahead_by
     match request.path {
-      "/_calls/status/time" if @is_busy => text_response(503, "")
-      "/_calls/status/time" => json_response(json.encode(server_time)).after(@reply_delay)
+      "/api/time" if @is_busy => text_response(503, "")
+      "/api/time" => json_response(json.encode(server_time)).after(@reply_delay)
       "/_calls/status/incident" => json_response(json.encode(incident_due_at(@due)))
       "/_calls/service/name" => json_response(`"Acme"`)
       "/_calls/account/me" => json_response("null")
@@ -55,7 +55,7 @@ fn open_late_incident(server_ahead_by: Duration) -> BrowserTab {
 }
 
 test "lateness goes by the server's clock, and not the visitor's" {
-  tab = open_late_incident(each(20m, -20m))
+  tab = open_late_incident(each(10m, 20m, -20m))
   wait(1s)
   expect tab.texts(role(:timer)) == ["6 min late"]
 }
