@@ -178,3 +178,40 @@ test "the longest title can be searched for, and a search that's far longer is r
     expect becomes_true(2s, () => tab.texts(css(".row-link")) == [title])
   })
 }
+
+test "an incident's length keeps the time that it was late, after the clock is set back" {
+  play(() => {
+    (ann, _) = invited("ann")
+    id = opened(ann, 15, "Login")
+    wait(1530s)
+    scenarios.move_clock(-1h)
+    (posts_again, length, kept) = each((false, "25 min", "0 of 1"), (true, "45 min", "1 of 2"))
+    if posts_again {
+      ann.send(Server.posting.publish(id, promising(30)))
+      wait(1170s)
+    }
+
+    ann.send(Server.posting.publish(id, closing()))
+    tab = open_tab("/incidents/{id}")
+    expect tab.texts(css(".countdown")) == ["After {length}"]
+    expect tab.texts(css(".stats dd")) == [kept, "11"]
+    tab.visit("/")
+    expect tab.texts(css(".last-closed li"))
+      == ["Login Mar 1, 2027 · Degraded · lasted {length} {kept} kept · 11 min late"]
+    tab.visit("/record")
+    expect tab.texts(css("tbody tr")) == ["Login Degraded Mar 1, 2027 {length} {kept} 11"]
+  })
+}
+
+test "an incident's length ignores seconds" {
+  play(() => {
+    (ann, _) = invited("ann")
+    wait(40s)
+    id = opened(ann, 15)
+    wait(1210s)
+    ann.send(Server.posting.publish(id, promising(30)))
+    wait(1160s)
+    ann.send(Server.posting.publish(id, closing()))
+    expect open_tab("/incidents/{id}").texts(css(".promise")) == ["Resolved 9:40 AM After 40 min"]
+  })
+}
