@@ -200,15 +200,22 @@ spec fn is_as_saved(db: State, row: ClosedIncident) -> Bool {
 
 spec fn describes(row: ClosedIncident, incident: Incident) -> Bool {
   opaque
-  (first, last) = (incident.posts[0], incident.posts[incident.posts.size - 1])
+  last = incident.posts[incident.posts.size - 1]
   score = tally(incident, last.at)
   row.title == incident.title
     and row.closed_at == last.at
-    and row.minutes_open == max(0, minute_of(last.at) - minute_of(first.at))
+    and row.minutes_open == range_list(1, incident.posts.size).sum(i => gap_before(incident, i))
     and row.kept == score.kept
     and row.promise_count == score.kept + score.missed
     and row.minutes_late == score.minutes_late
     and row.impact == incident.impact()
+}
+
+// A gap ends at the next post, or when its promise was last recorded as late if that's later.
+spec fn gap_before(incident: Incident, i: Int) -> Int {
+  (start, next) = (minute_of(incident.posts[i - 1].at), incident.posts[i])
+  late_until = if next.seen_late_at is some(seen) { minute_of(seen) } else { start }
+  max(0, max(minute_of(next.at), late_until) - start)
 }
 
 spec fn minute_of(time: Moment) -> Int { time.micros().floor_div(60_000_000) }
