@@ -73,6 +73,7 @@ These leave out invitations and password resets.
 - Each missed promise's wait is rounded up to a whole minute, and an incident's minutes are the sum of those.
 - In the timeline, a post that missed its promise shows its seconds, and no other time does. Fractions are dropped, so one that's under a second late for 9:15 shows 9:15:00.
 - A promised time is a whole minute. "In 15 minutes", sent at 9:00:40, promises 9:15.
+- An incident's length, wherever it's shown or sorted, is the sum of the gaps between its posts, ignoring seconds. README.md says where a gap ends.
 - A closed incident is listed with the worst impact that any of its posts gave it while it was open. The closing post gives none.
 - Open incidents are listed by the promise that falls due soonest, for visitors too. In a tie, the older incident is first. So after the clock is set back, a new promise can be listed above one that's late.
 - Only an open incident can be handed over, and only to someone who has joined and isn't disabled. Its new owner still has to read it before posting.

@@ -11,6 +11,7 @@ NOTES.md has the rules, and the open questions.
 ## Limits
 
 - **If the server's clock is set back,** lateness that's on the record stays. A late minute may take five seconds to get there. Minutes that pass while the server is down, or can't save, only get there once it's back, so setting the clock back before then loses them. The app can't know which time was right, so lateness that's recorded under a fast clock stays too. NOTES.md says what a step of under a minute, or over 30 days, does to a post.
+- **An incident's true length can't always be known after the clock is set back.** It's the sum of the gaps between its posts. A gap ends at the next post, or when its promise was last recorded as late if that's later, and is never below zero. So the gap in which the clock was set back can come out short, or as nothing if its promise wasn't late yet, and one in which it was set forward comes out long.
 - **Invitations from before senders were saved** stay when anyone is disabled or demoted, since their sender is unknown. So look under People after upgrading. Sending one again, or setting its role, makes it yours.
 - **The server's speed can still give something away.** A private save, as for a password link or a follower's mail, sends a visitor no live update. But it takes work, so other replies can be slower meanwhile. And after any save, Stet holds back live updates for up to a quarter of a second, which can delay a post or a late minute that comes just then. A visitor who times those can tell that something was being saved, and with care, whether an address is on the team or roughly how many follow.
 - **Look-alike letters aren't caught** when names are compared, such as a Cyrillic "А" for a Latin "A", and nor are invisible characters. Names that already clashed stay until they're changed.
@@ -79,6 +80,7 @@ Open http://127.0.0.1:8081 and choose "Team sign-in". Name your service under Se
 - The desk and the status page get each open incident once, with its saved title, latest post, promise and recorded lateness. The soonest promise is first, and in a tie, the lower id. The desk also gets the saved owner, and how many posts the user hasn't read.
 - An incident's page gets the incident as it's saved.
 - An incident's score compares each promise with the time of the next post, or with the present if there's none yet. Each wait is rounded up to whole minutes, and is never less than what was recorded. Silence never improves the score, and a closed incident's never changes.
+- An incident's length is the sum of its gaps, as under Limits, and a closed one's is never less than its minutes late (share/incident.stet).
 - A closed incident's row has the title, closing time, length, worst impact and score of its saved posts. The status page leaves one out only for four that closed no earlier, and with no search or filter, the record's count is of all those closed since 1970.
 - The headline adds up the score of each incident that's open or was closed in the last 90 days, once. Its percentage is rounded down, and is never 100 if a promise was missed.
 - The content of a public query's answer or refusal doesn't depend on the team's names, or on owners, authors, reading, handovers or followers (src/privacy.stet). Nor does it depend on the time, apart from the headline's.
@@ -87,7 +89,7 @@ Open http://127.0.0.1:8081 and choose "Team sign-in". Name your service under Se
 
 - They trust Stet's store, its sign-in and the server's clock. They don't say when a job runs.
 - They end at what the server saves or returns, and say nothing of a call that panics. They can't tell whether someone who pressed "I've read this" did.
-- The score's proof needs each post to answer the promise of the one before it, and that of "No news yet" needs each promise to be a whole minute. Both are proved of every change. Data that another release saved is checked for the first when the server starts, and for no other rule in src/rules.stet.
+- The score's proof needs each post to answer the promise of the one before it, and that of "No news yet" needs each promise to be a whole minute. That a length covers the minutes late needs both. Both are proved of every change. Data that another release saved is checked for the first when the server starts, and for no other rule in src/rules.stet.
 - The privacy proof doesn't cover when answers come. That's only tested, and Limits says what timing can still give away.
 - Nor does it cover what a visitor is told on signing in, resetting a password or following. That's only tested, and so is that no query outside its table answers a visitor.
 
@@ -106,6 +108,7 @@ Open http://127.0.0.1:8081 and choose "Team sign-in". Name your service under Se
 - That each follower gets just their posts, once and in order, for generated histories of asking, confirming, stopping, outages and restarts, and which posts a confirmation brings.
 - What each mail says, the limits on links and requests, and that the form's answer gives away nobody.
 - Who is told of a missed promise, when, and only once.
+- Which of the relay's refusals skip a mail, how soon the rest are tried again, and that a reminder or mail about a miss is dropped in mid-send. The compiler checks that all such mail goes through src/mailing.stet.
 - That 5,000 followers each get a post once, with team mail and links going out meanwhile.
 - In the built server, 999 followers with a relay that refuses or holds their mail (test/many_followers.py), and a stop while the relay stalls (test/slow_relay.py). It takes 1,000 requests an hour, so the times for 5,000 were measured by hand.
 - Which roles may send which invitations, and that disabling or demoting someone withdraws just those that it should.

@@ -1,5 +1,6 @@
 // An incident and its posts, as they're saved and as everyone sees them. All of this is public.
 import json { Json }
+import ./promises { minutes_late, waited_until }
 
 // A form shows the message that follows each `where`.
 pub type Title = Text
@@ -65,9 +66,30 @@ pub fn Incident.closed_at(self) -> Moment? {
   if @next_due() is none { @latest().at } else { none }
 }
 
-// From its first post to its latest. This ignores seconds, as the times that are shown do.
+// From its first post to its latest. The clock may have been set back in between, so this adds up
+// the gaps.
 pub fn Incident.minutes_open(self) -> Int {
-  max(0, @latest().at.seconds().floor_div(60) - @opened_at().seconds().floor_div(60))
+  claim result == range_list(1, @posts.size).sum(i => gap_before(self, i))
+
+  // Whatever the clock did, it lasted at least as long as customers were kept waiting.
+  spec is_sound = @is_unbroken() and every post in @posts { promises_a_whole_minute(post) }
+  claim if is_sound { result >= @posts.sum(minutes_late) }
+
+  var minutes = 0
+  for i in 1..@posts.size {
+    invariant minutes == range_list(1, i).sum(j => gap_before(self, j))
+    invariant if is_sound { minutes >= @posts[..i].sum(minutes_late) }
+
+    minutes += minutes_between(@posts[i - 1], @posts[i])
+  }
+
+  minutes
+}
+
+// This ignores seconds, as the times that are shown do.
+fn minutes_between(post: Post, next: Post) -> Int {
+  end = waited_until(next.at, next.seen_late_at)
+  max(0, end.seconds().floor_div(60) - post.at.seconds().floor_div(60))
 }
 
 // How bad it is now. Once it's closed, it goes on the record as the worst that it got.
@@ -83,4 +105,19 @@ pub fn Incident.impact(self) -> Impact {
   if @closed_at() is none { return @latest().impact }
   while_open = @posts.filter(post => post.stage != :resolved)
   while_open.max_by(post => Int(post.impact))?.impact else panic("an incident begins open")
+}
+
+// ## What the claims mean
+
+// A gap ends at the next post, or when its promise was last recorded as late if that's later.
+spec fn gap_before(incident: Incident, i: Int) -> Int {
+  (start, next) = (minute_of(incident.posts[i - 1].at), incident.posts[i])
+  late_until = if next.seen_late_at is some(seen) { minute_of(seen) } else { start }
+  max(0, max(minute_of(next.at), late_until) - start)
+}
+
+spec fn minute_of(time: Moment) -> Int { time.micros().floor_div(60_000_000) }
+
+spec fn promises_a_whole_minute(post: Post) -> Bool {
+  (post.next_due?.micros() else 0) % 60_000_000 == 0
 }

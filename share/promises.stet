@@ -144,13 +144,6 @@ pub proof fn no_clock_lowers_the_record(incident: Incident, now: Moment) {
   claim tally(incident, now).missed >= on_record(incident).missed
 }
 
-// Whatever the clock did, an incident lasted at least as long as customers were kept waiting.
-pub proof fn lasted_while_late(incident: Incident) {
-  require incident.is_unbroken()
-  require every post in incident.posts { (post.next_due?.micros() else 0) % 60_000_000 == 0 }
-  claim incident.minutes_open() >= incident.posts.sum(minutes_late)
-}
-
 // As soon as the clock gives more than is on the record, it's time to record it.
 pub proof fn no_minute_is_skipped(incident: Incident, now: Moment) {
   claim if tally(incident, now) != on_record(incident) {

@@ -201,5 +201,6 @@ test "each promise is as late as it has ever been, whatever the clock does" (eve
     ann.send(Server.posting.publish(id, closing()))
     closed = anonymous().send(Server.record.last_closed())
     expect closed[0].minutes_late == worst.sum() and closed[0].kept == worst.count(it => it == 0)
+    expect closed[0].minutes_open >= worst.sum()
   })
 }

@@ -183,7 +183,7 @@ fn sort(edit rows: List<ClosedIncident>, order: data_table.Sort) {
 }
 
 // ## What the claims mean
-// These rest on `tally`, whose own claim says what its figures are.
+// These rest on `tally` and `minutes_open`, whose own claims say what their figures are.
 
 // It's open, or was closed in the last 90 days.
 spec fn is_recent(incident: Incident, now: Moment) -> Bool {
@@ -204,18 +204,9 @@ spec fn describes(row: ClosedIncident, incident: Incident) -> Bool {
   score = tally(incident, last.at)
   row.title == incident.title
     and row.closed_at == last.at
-    and row.minutes_open == range_list(1, incident.posts.size).sum(i => gap_before(incident, i))
+    and row.minutes_open == incident.minutes_open()
     and row.kept == score.kept
     and row.promise_count == score.kept + score.missed
     and row.minutes_late == score.minutes_late
     and row.impact == incident.impact()
 }
-
-// A gap ends at the next post, or when its promise was last recorded as late if that's later.
-spec fn gap_before(incident: Incident, i: Int) -> Int {
-  (start, next) = (minute_of(incident.posts[i - 1].at), incident.posts[i])
-  late_until = if next.seen_late_at is some(seen) { minute_of(seen) } else { start }
-  max(0, max(minute_of(next.at), late_until) - start)
-}
-
-spec fn minute_of(time: Moment) -> Int { time.micros().floor_div(60_000_000) }

@@ -215,3 +215,10 @@ test "an incident's length ignores seconds" {
     expect open_tab("/incidents/{id}").texts(css(".promise")) == ["Resolved 9:40 AM After 40 min"]
   })
 }
+
+test "the record sorts by the gaps between posts, and not by the first and last times" {
+  set_back = incident_with([(60, 90), (80, 100), (10, 30), (20, none)])
+  incidents: List<(Text, Incident)> = [("a", set_back), ("b", incident_with([(0, 30), (25, none)]))]
+  rows = page_of(incidents, Query { sort: "minutes_open" }).rows
+  expect rows.map(row => (row.id, row.minutes_open)) == [("b", 25), ("a", 30)]
+}
