@@ -11,7 +11,7 @@ NOTES.md has the rules, and the open questions.
 ## Limits
 
 - **If the server's clock is set back,** lateness that's on the record stays. A late minute may take five seconds to get there. Minutes that pass while the server is down, or can't save, only get there once it's back, so setting the clock back before then loses them. The app can't know which time was right, so lateness that's recorded under a fast clock stays too. NOTES.md says what a step of under a minute, or over 30 days, does to a post.
-- **An incident's true length can't always be known after the clock is set back.** It's the sum of the gaps between its posts. A gap ends at the next post, or when its promise was last recorded as late if that's later, and is never below zero. So the gap in which the clock was set back can come out short, or as nothing if its promise wasn't late yet, and one in which it was set forward comes out long.
+- **An incident's true length can't always be known after the clock is set back.** It's the sum of the gaps between its posts. A gap ends at the next post, or when its promise was last recorded as late if that's later, and is never below zero. So the gap in which the clock was set back can come out short, even as nothing, and one in which it was set forward comes out long.
 - **Invitations from before senders were saved** stay when anyone is disabled or demoted, since their sender is unknown. So look under People after upgrading. Sending one again, or setting its role, makes it yours.
 - **The server's speed can still give something away.** A private save, as for a password link or a follower's mail, sends a visitor no live update. But it takes work, so other replies can be slower meanwhile. And after any save, Stet holds back live updates for up to a quarter of a second, which can delay a post or a late minute that comes just then. A visitor who times those can tell that something was being saved, and with care, whether an address is on the team or roughly how many follow.
 - **Look-alike letters aren't caught** when names are compared, such as a Cyrillic "А" for a Latin "A", and nor are invisible characters. Names that already clashed stay until they're changed.
@@ -20,7 +20,7 @@ NOTES.md has the rules, and the open questions.
 
 These cover all mail but invitations and password resets, which can wait ten minutes between tries, and are given up sooner.
 
-- **A mail is only skipped if the reply's codes say that the address or the mail itself is bad.** That's a 5xx reply to its recipient or its text, with the code 5.1.1, 5.1.2, 5.1.3, 5.1.4, 5.1.6, 5.1.10, 5.2.1, 5.2.3, 5.3.4 or 5.6.x. It's logged and holds up nothing, and the address goes on following. After any other refusal, such as "554 5.7.1" or a bare "550", it's tried about every 30 seconds for as long as it's wanted. That holds up a follower's later mail on that incident, and no other address.
+- **A mail is only skipped if the reply's codes say that the address or the mail itself is bad.** That's a 5xx reply to its recipient or its text, with the code 5.1.1, 5.1.2, 5.1.3, 5.1.4, 5.1.6, 5.1.10, 5.2.1, 5.2.3, 5.3.4 or 5.6.x. It's logged and holds up nothing, and the address goes on following. After any other refusal, such as "554 5.7.1" or a bare "550", it's tried about every 30 seconds for as long as it's wanted. That holds up a follower's later mail on that incident, and no other address, though each try takes its turn among the eight that are sent at a time.
 - **A reply can't always say whose fault it is.** A relay that gives one of those codes for a wrong setting of its own still loses the mail. A dead address that's refused in other words, or a post that's refused as spam, is tried without end, until the relay takes it or the address stops. The log shows those tries.
 - **Mail that was put off comes within a minute of the relay taking mail again,** unless there's a long queue of it. A connection that hangs is given a minute, which can add to that.
 - **Mail that's no longer wanted is dropped up to its last line.** One that the relay already has in full may still arrive.

@@ -25,7 +25,7 @@ pub table PublicQuery | route: Str {
 // If two States have the same incidents and service name, then a visitor gets the same answers from
 // both, whatever their names, owners, authors, reading and handovers.
 //
-// A followed query is run again after every save, so an answer that moved with the clock would show
+// Any save can make a followed query run again, so an answer that moved with the clock could show
 // when private things are saved. Only the headline may, and privacy.tests watches that one.
 pub fn visitors_learn_nothing_of_the_team(
   db: State,

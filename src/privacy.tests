@@ -2,8 +2,8 @@
 import json
 import tasks
 import server/scenarios { anonymous, checkpoint, move_clock, wait }
-import ./account { mailed_code, signed_in }
-import ./delivery { begin, end, heard_by, post }
+import ./account { mailed_code }
+import ./delivery { begin, end }
 import ./following { ask_as, follow }
 import ./main { play }
 import ./people { invited }
