@@ -5,16 +5,17 @@ import server/scenarios { Reply, TestClient, anonymous }
 import server/two_worlds
 import ../share/incident { Impact, Stage }
 import ./account { signed_in }
-import ./following { asked, follow, stop_code, use_stop_link }
+import ./following { asked, follow, use_stop_link }
 import ./handovers { hand }
+import ./helpers/inbox { mailed_code }
 import ./main { play }
 import ./no_news { say_no_news }
 import ./people { id_of, invited }
 import ./posting { catch_up, opened }
 import ./privacy { PublicQuery }
-import ./updates { Update, closing, promising }
-import ./service
 import ./reset
+import ./service
+import ./updates { Update, closing, promising }
 
 // The whole team works on the same incidents, so those routes are listed as shared. This finds each
 // export by itself, and fails if a visitor or a lower role can use one that isn't listed for them.
@@ -46,7 +47,7 @@ fn set_up_search(name: Str) -> Customer {
   since = scenarios.checkpoint()
   follow("fan-{name}", id)
   follow("ex-{name}")
-  expect use_stop_link(stop_code("ex-{name}", since))
+  expect use_stop_link(mailed_code("stop", "ex-{name}", since))
   hand(admin, id, user_id)
   catch_up(user, id)
   user.send(Server.posting.publish(id, promising(30)))

@@ -1,28 +1,13 @@
-import server/scenarios { Behavior, Checkpoint, checkpoint, kill, last_as_reply, start, wait }
+import server/scenarios { Behavior, checkpoint, kill, start, wait }
 import ./handovers { hand }
-import ./mailing { mail_to }
+import ./helpers/inbox { handover, mail_to, miss, reminder, subjects_to }
+import ./helpers/relay { Relay, Script, Step, everyone, play_with_relay, put_off_then_hold }
 import ./main { play }
 import ./people { invited }
 import ./posting { opened }
-import ./scripted_relay { Relay, Script, Step, everyone, play_with_relay, put_off_then_hold }
 import ./updates { Update, closing, promising }
 
 with scenarios, Relay = Script {}
-
-fn mail_count(since: Checkpoint, name: Str) -> Int {
-  since.outgoing_calls("MAIL {name}@example.com").size
-}
-
-const reminder = "You owe customers an update"
-const miss = "We've missed a promised update"
-
-fn subjects(since: Checkpoint, name: Str) -> List<Text> {
-  since.outgoing_calls("MAIL {name}@example.com").map(call => call.header("subject"))
-}
-
-fn last_mail(since: Checkpoint, name: Str) -> Text {
-  copy last_as_reply(since.outgoing_calls("MAIL {name}@example.com")).body
-}
 
 test "the owner is reminded once, five minutes ahead, even after a restart" {
   play(() => {
@@ -31,9 +16,9 @@ test "the owner is reminded once, five minutes ahead, even after a restart" {
     kill()
     start([])
     wait(170s)
-    expect mail_count(since, "ann") == 0
+    expect mail_to("ann", since).is_empty()
     wait(9m)
-    expect subjects(since, "ann") == [reminder, miss]
+    expect subjects_to("ann", since) == [reminder, miss]
     expect mail_to("ann", since)[0].lines().filter(line => not line.is_blank()) == [
       "You owe customers an update: Login",
       "The next update is due in 5 min.",
@@ -50,7 +35,7 @@ test "there's no reminder of a promise that's been answered, or was only just ma
       each((promising(60), []), (promising(4), [miss]), (closing(), []))
     ann.send(Server.posting.publish(id, update))
     wait(9m)
-    expect subjects(since, "ann") == expected
+    expect subjects_to("ann", since) == expected
   })
 }
 
@@ -60,10 +45,10 @@ test "a new owner is told of the handover, and gets the reminders" {
     (id, since) = (opened(ann, 60, "Login"), checkpoint())
     hand(meg, id, bo_id)
     wait(10s)
-    expect last_mail(since, "bo").starts_with("An incident has been handed to you: Login")
+    expect mail_to("bo", since) is [only] and only.starts_with("{handover}: Login")
     ann.send(Server.posting.publish(id, promising(8)))
     wait(4m)
-    expect mail_count(since, "bo") == 2 and mail_count(since, "ann") == 0
+    expect mail_to("bo", since).size == 2 and mail_to("ann", since).is_empty()
   })
 }
 
@@ -74,7 +59,7 @@ test "a reminder that an outage has held up says how late the update is by now" 
     wait(10m)
     start([])
     wait(10s)
-    expect last_mail(since, "ann").contains("The next update is 3 min late.")
+    expect mail_to("ann", since).last()?.contains("The next update is 3 min late.") == true
   })
 }
 
@@ -84,7 +69,7 @@ test "someone who has left gets no reminder" {
     (_, since) = (opened(ann, 8), checkpoint())
     meg.send(Server.people.set_disabled(ann_id, true))
     wait(4m)
-    expect mail_count(since, "ann") == 0
+    expect mail_to("ann", since).is_empty()
   })
 }
 
@@ -101,7 +86,7 @@ test "a reminder that the mail relay has held up is sent only if it's still owed
     scenarios.set_peer_behavior("smtp", Behavior {}, optional: true)
     wait(10m)
     expected: List<Text> = if is_answered { [] } else { [miss, reminder] }
-    expect subjects(since, "ann").sorted() == expected
+    expect subjects_to("ann", since).sorted() == expected
   })
 }
 
@@ -121,8 +106,8 @@ test "a reminder and a handover's mail come within a minute of the relay taking 
     wait(trouble_lasts)
     Relay.mend()
     wait(1m)
-    expect subjects(since, "bo") == [reminder]
-    expect subjects(since, "cy") == ["An incident has been handed to you"]
+    expect subjects_to("bo", since) == [reminder]
+    expect subjects_to("cy", since) == [handover]
   })
 }
 
@@ -136,7 +121,7 @@ test "a dozen handovers all come within a minute of an outage's end, whenever th
     wait(13s * each(1..=16))
     Relay.mend()
     wait(1m)
-    expect mail_count(since, "bo") == 12
+    expect mail_to("bo", since).size == 12
   })
 }
 
@@ -153,10 +138,10 @@ test "a reminder that's kept waiting is dropped by a post, even one that promise
     wait(10s)
     Relay.release()
     wait(4m)
-    expect subjects(since, "ann").is_empty()
+    expect subjects_to("ann", since).is_empty()
     wait(25m)
-    expect not subjects(since, "ann").has(reminder)
+    expect not subjects_to("ann", since).has(reminder)
     wait(30s)
-    expect subjects(since, "ann") == [if minutes == 35 { reminder } else { miss }]
+    expect subjects_to("ann", since) == [if minutes == 35 { reminder } else { miss }]
   })
 }

@@ -1,26 +1,18 @@
 import test_tabs
-import server/scenarios { Checkpoint, anonymous, checkpoint, kill, move_clock, start, wait }
-import ./account { mailed_code, signed_in }
+import server/scenarios { anonymous, checkpoint, kill, move_clock, start, wait }
+import ./account { signed_in }
 import ./following { ask_as, asked, follow, use_link }
 import ./handovers { hand }
-import ./mailing { mail_to, start_relay, stop_relay }
+import ./helpers/inbox { heard_by, mail_to, mailed_code, miss }
+import ./helpers/relay {
+  Relay, Script, play_with_relay, put_off_then_hold, start_relay, stop_relay,
+}
 import ./main { play }
-import ./misses { miss_count }
 import ./people { invited }
 import ./posting { catch_up, opened }
-import ./scripted_relay { Relay, Script, play_with_relay, put_off_then_hold }
 import ./updates { closing, promising }
 
 with scenarios, Relay = Script {}
-
-// For each of their mails as a follower, the title and the post's text, or "late" for a notice.
-pub fn heard_by(name: Str, since: Checkpoint) -> List<Text> {
-  mail_to(name, since).filter(text => text.contains("/stop#")).map(text => {
-    lines = text.lines()
-    title = lines[0].strip_prefix("Next Update By: ") else panic("it doesn't name the service")
-    "{title}: {if lines[2].starts_with("We're late") { "late" } else { lines[5] }}"
-  })
-}
 
 // Opens an incident whose first post is "0", and returns its id.
 pub fn begin(title: Str, minutes: Int = 10_000) -> Text {
@@ -45,7 +37,7 @@ test "Pat follows one incident from Berlin, and gets its three posts" with test_
     tab.type("Your email", "pat@example.com")
     tab.click("Follow")
     move_clock(5m)
-    tab.visit("/follow#{mailed_code("pat", since)}")
+    tab.visit("/follow#{mailed_code("follow", "pat", since)}")
     tab.click("Confirm")
     tab.close()
     wait(570s)
@@ -110,7 +102,7 @@ test "someone who follows an incident both ways gets each post once" {
     wait(5s)
     asking_again = checkpoint()
     anonymous().send(Server.following.ask(none, " PAT@example.com "))
-    use_link(mailed_code("pat", asking_again))
+    use_link(mailed_code("follow", "pat", asking_again))
     wait(5s)
     expect heard_by("pat", since) == ["A: 0", "B: 1"]
     post(a, "1")
@@ -230,7 +222,7 @@ test "a follower is told once, five minutes after the promised time, whatever th
     start([])
     wait(15m)
     expect heard_by("pat", since) == ["A: late"] and heard_by("sam", since).is_empty()
-    expect miss_count("meg", since) == 1
+    expect mail_to("meg", since, miss).size == 1
 
     catch_up(signed_in("admin"), id)
     post(id, "1", 1)

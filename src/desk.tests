@@ -6,8 +6,8 @@ import ./following { asked, follow }
 import ./main { play }
 import ./people { invited }
 import ./posting { catch_up, opened, published }
-import ./updates { Update, closing, promising }
 import ./service
+import ./updates { Update, closing, promising }
 
 with scenarios, test_tabs
 

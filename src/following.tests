@@ -1,26 +1,20 @@
 import tasks
 import test_tabs { css, open_tab, role }
-import server/scenarios { Checkpoint, anonymous, becomes_true, checkpoint, move_clock, wait }
-import ./account { mailed_code, signed_in }
-import ./delivery { begin, end, heard_by, post }
-import ./mailing { mail_to, start_relay, stop_relay }
+import server/scenarios { anonymous, checkpoint, move_clock, wait }
+import ./account { signed_in }
+import ./delivery { begin, end, post }
+import ./desk
+import ./helpers/inbox { heard_by, mail_to, mailed_code, newest_code }
+import ./helpers/relay { start_relay, stop_relay }
 import ./main { play }
 import ./posting { opened }
 import ./updates { closing }
-import ./desk
 
 // Returns the code in the link that's mailed to them. With no `id`, it's for all incidents.
 pub fn asked(name: Str, id: Text? = none) -> Text {
   since = checkpoint()
   ask_as(name, id)
-  expect becomes_true(20s, () => code_for("follow", name, since) is not none)
-  code_for("follow", name, since) else panic("it has just come")
-}
-
-// The code in the newest link to this screen that they've been mailed.
-pub fn code_for(screen: Str, name: Str, since: Checkpoint) -> Text? {
-  text = mail_to(name, since).join("\n")
-  copy text.lines().filter_map(line => line.cut_text("/{screen}#").1.map(code => Text(code))).last()
+  mailed_code("follow", name, since)
 }
 
 pub fn ask_as(name: Str, id: Text? = none) {
@@ -124,18 +118,13 @@ test "of several requests at once, three send links, and of several presses, one
     wait(5s)
     expect replies.all(it => it.status() == 200) and mail_to("pat", since).size == 3
 
-    confirming = Server.following.confirm(mailed_code("pat", since), none)
+    confirming = Server.following.confirm(mailed_code("follow", "pat", since), none)
     presses = tasks.map_index(3, _ => anonymous().post_call(confirming))
     expect presses.count(it => it.status() == 200) == 1
   })
 }
 
 // ## Stopping
-
-pub fn stop_code(name: Str, since: Checkpoint) -> Text {
-  expect becomes_true(20s, () => code_for("stop", name, since) is not none)
-  code_for("stop", name, since) else panic("it has just come")
-}
 
 pub fn use_stop_link(code: Str) -> Bool { anonymous().send(Server.following.stop(code)) }
 
@@ -144,7 +133,7 @@ test "a month-old link stops waiting mail and unused links, once its button is p
   play(() => {
     (since, first) = (checkpoint(), begin("A"))
     for name in ["pat", "sam"] { follow(name) }
-    code = stop_code("pat", since)
+    code = mailed_code("stop", "pat", since)
     end(first)
     wait(5s)
     move_clock(24h * 31)
@@ -176,7 +165,7 @@ test "stopping leaves team mail and the day's count of links alone" with scenari
   play(() => {
     (since, id) = (checkpoint(), begin("A", 1))
     for _ in 0..2 { follow("admin", id) }
-    code = stop_code("admin", since)
+    code = mailed_code("stop", "admin", since)
     stop_relay()
     ask_as("admin")
     wait(2m)
@@ -194,7 +183,7 @@ test "a stop that races a post and a confirmation leaves nothing followed" with 
     (since, id, admin) = (checkpoint(), begin("A"), signed_in("admin"))
     follow("pat", id)
     racing = [
-      anonymous().new_call(Server.following.stop(stop_code("pat", since))),
+      anonymous().new_call(Server.following.stop(mailed_code("stop", "pat", since))),
       anonymous().new_call(Server.following.confirm(asked("pat"), none)),
       admin.new_call(Server.posting.publish(id, closing())),
     ]
@@ -282,7 +271,7 @@ test "each address gets just the posts that it follows, once and in order" (even
         :confirm(who, which) => people[Int(who)].press(which, incidents)
         :stop(who) => {
           edit person = people[Int(who)]
-          code = code_for("stop", who.name, since) else continue
+          code = newest_code("stop", who.name, since) else continue
           expect use_stop_link(code) == person.has_stop_link
           if person.has_stop_link {
             person = Model {

@@ -3,8 +3,8 @@ import test_tabs { becomes_true, css, wait }
 import server/scenarios { TestClient, anonymous }
 import ./main { play }
 import ./people { id_of, invited }
-import ./posting { catch_up, opened, published }
-import ./updates { closing, promising }
+import ./posting { catch_up, opened }
+import ./updates { closing }
 
 with scenarios, test_tabs
 

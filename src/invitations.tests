@@ -1,7 +1,8 @@
 import tasks
 import test_tabs { css }
 import server/scenarios { TestClient, anonymous, checkpoint }
-import ./account { mailed_code, signed_in }
+import ./account { signed_in }
+import ./helpers/inbox { mailed_code }
 import ./main { play }
 import ./people { id_of, invited }
 import ./reset
@@ -11,7 +12,7 @@ import ./roles { Role }
 fn send_invitation(sender: TestClient, name: Str, role: Role) -> Text {
   since = checkpoint()
   sender.send(Server.people.invite(name, "{name}@example.com", role))
-  mailed_code(name, since)
+  mailed_code("reset", name, since)
 }
 
 fn accept(code: Str) {

@@ -1,9 +1,10 @@
 import tasks
 import test_tabs { css, open_tab, role, wait }
-import server/scenarios { anonymous, checkpoint, kill, last_as_reply, move_clock, start }
+import server/scenarios { anonymous, checkpoint, kill, move_clock, start }
 import ../share/promises { Tally }
 import ./account { sign_in_by_form }
 import ./handovers { hand }
+import ./helpers/inbox { mail_to }
 import ./main { play }
 import ./people { invited }
 import ./posting { opened, published }
@@ -89,8 +90,7 @@ test "a mail says how late an update is, even once the clock has been set back"
     move_clock(-1h)
     hand(meg, id, bo_id)
     wait(10s)
-    mail = last_as_reply(since.outgoing_calls("MAIL bo@example.com"))
-    expect mail.body.contains("The next update is 2 min late.")
+    expect mail_to("bo", since) is [only] and only.contains("The next update is 2 min late.")
   })
 }
 

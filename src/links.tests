@@ -1,9 +1,9 @@
 import server/saved_state
 import server/scenarios { checkpoint, move_clock, wait }
 import ../share/incident { minute }
-import ./account { mailed_code }
 import ./following { ask_as, asked, follow, use_link }
-import ./mailing { mail_to, start_relay, stop_relay }
+import ./helpers/inbox { mail_to, mailed_code }
+import ./helpers/relay { start_relay, stop_relay }
 import ./main { play }
 
 test "a link works for 24 hours, and its address is then forgotten" with scenarios {
@@ -45,7 +45,7 @@ test "a link that an outage has held up counts from when it's sent" with scenari
     ask_as("pat")
     wait(5s)
     expect mail_to("pat", since).size == 3
-    use_link(mailed_code("pat", since))
+    use_link(mailed_code("follow", "pat", since))
   })
 }
 

@@ -1,28 +1,15 @@
-import server/scenarios { Behavior, Checkpoint, checkpoint, move_clock, wait }
+import server/scenarios { checkpoint, move_clock, wait }
 import ./account { signed_in }
-import ./delivery { begin, heard_by, post }
+import ./delivery { begin, post }
 import ./following { ask_as, follow }
 import ./handovers { hand }
+import ./helpers/inbox { heard_by, mail_to, miss, reminder }
+import ./helpers/relay { Relay, Script, Step, everyone, play_with_relay, put_off_then_hold }
 import ./people { invited }
 import ./posting { opened, published }
-import ./scripted_relay { Relay, Script, Step, everyone, play_with_relay, put_off_then_hold }
 import ./updates { Update, closing, promising }
 
 with scenarios, Relay = Script {}
-
-// ## Scenes read their mail with these
-
-pub fn mail_to(name: Str, since: Checkpoint) -> List<Text> {
-  since.outgoing_calls("MAIL {name}@example.com").map(call => call.body.lines().join("\n"))
-}
-
-pub fn stop_relay() {
-  scenarios.set_peer_behavior("smtp", Behavior { response: :down }, optional: true)
-}
-
-pub fn start_relay() {
-  scenarios.set_peer_behavior("smtp", Behavior {}, optional: true)
-}
 
 // ## Mail that goes stale
 

@@ -1,18 +1,16 @@
-import server/scenarios { Checkpoint, checkpoint, kill, move_clock, start, wait }
+import server/scenarios { checkpoint, kill, move_clock, start, wait }
 import ./account { signed_in }
 import ./handovers { hand }
-import ./mailing { mail_to, start_relay, stop_relay }
+import ./helpers/inbox { mail_to, miss }
+import ./helpers/relay {
+  Relay, Script, play_with_relay, put_off_then_hold, start_relay, stop_relay,
+}
 import ./main { play }
 import ./people { invited }
 import ./posting { opened }
-import ./scripted_relay { Relay, Script, play_with_relay, put_off_then_hold }
 import ./updates { closing, promising }
 
 with scenarios, Relay = Script {}
-
-pub fn miss_count(name: Str, since: Checkpoint) -> Int {
-  mail_to(name, since).count(text => text.starts_with("We've missed"))
-}
 
 test "a miss is mailed once to its owner and each manager who can sign in, whatever the clock does" {
   play(() => {
@@ -25,9 +23,9 @@ test "a miss is mailed once to its owner and each manager who can sign in, whate
     (team, expected) =
       (["admin", "meg", "ann", "mo", "cy"], [1, 1, if is_anns { 1 } else { 0 }, 0, 0])
     wait(890s)
-    expect team.all(name => miss_count(name, since) == 0)
+    expect team.all(name => mail_to(name, since, miss).size == 0)
     wait(20s)
-    expect team.map(name => miss_count(name, since)) == expected
+    expect team.map(name => mail_to(name, since, miss).size) == expected
     expect mail_to("admin", since)[0].lines().filter(line => not line.is_blank()) == [
       "We've missed a promised update: Login",
       "The next update is 1 min late.",
@@ -39,7 +37,7 @@ test "a miss is mailed once to its owner and each manager who can sign in, whate
     move_clock(-12m)
     start([])
     wait(15m)
-    expect team.map(name => miss_count(name, since)) == expected
+    expect team.map(name => mail_to(name, since, miss).size) == expected
   })
 }
 
@@ -51,7 +49,7 @@ test "a second promise has its own mail, even for the same time" {
     move_clock(-2m)
     admin.send(Server.posting.publish(id, promising(1)))
     wait(2m)
-    expect miss_count("admin", since) == 2
+    expect mail_to("admin", since, miss).size == 2
   })
 }
 
@@ -67,7 +65,7 @@ test "mail about a miss is dropped if a post comes before it's sent" {
     start_relay()
     wait(1m)
     expect ["ann", "admin"].all(
-      name => miss_count(name, since) == (if answer is none { 1 } else { 0 })
+      name => mail_to(name, since, miss).size == (if answer is none { 1 } else { 0 })
     )
   })
 }
@@ -82,7 +80,7 @@ test "mail about a miss that's put off and then kept waiting is dropped if a pos
     wait(10s)
     Relay.release()
     wait(5m)
-    expect miss_count("admin", since) == (if is_answered { 0 } else { 1 })
+    expect mail_to("admin", since, miss).size == (if is_answered { 0 } else { 1 })
   })
 }
 
@@ -103,7 +101,7 @@ test "mail about a miss that's held up goes to those whom it concerns by then" {
     admin.send(Server.people.set_disabled(mo_id, true))
     start_relay()
     wait(1m)
-    expect ["admin", "ann", "bo", "meg", "mo"].map(name => miss_count(name, since))
+    expect ["admin", "ann", "bo", "meg", "mo"].map(name => mail_to(name, since, miss).size)
       == [1, 0, 1, 0, 0]
   })
 }

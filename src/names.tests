@@ -2,7 +2,8 @@ import calls { Edit }
 import tasks
 import test_tabs
 import server/scenarios { TestClient, anonymous, checkpoint, consistently, start }
-import ./account { UserName, mailed_code, signed_in }
+import ./account { UserName, signed_in }
+import ./helpers/inbox { mailed_code }
 import ./main { play }
 import ./people { id_of, invited }
 import ./reset
@@ -68,7 +69,7 @@ test "an invitation that's refused for its name leaves the earlier link working"
   play(() => {
     (admin, since) = (signed_in("admin"), checkpoint())
     admin.send(Server.people.invite("Cy", "cy@example.com", :responder))
-    code = mailed_code("cy", since)
+    code = mailed_code("reset", "cy", since)
     expect admin.send(Server.people.invite("admin", "cy@example.com", :manager)) fails e
       and e.message == refusal
     anonymous().send(Server.reset.set_password(code, "a-password"))

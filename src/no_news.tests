@@ -3,15 +3,14 @@ import test_tabs { BrowserTab, css, open_tab }
 import time
 import server/scenarios { TestClient, anonymous, checkpoint, kill, move_clock, start, wait }
 import ../share/promises { Tally, tally }
-import ./delivery { heard_by }
+import ./desk
 import ./following { follow }
 import ./handovers { hand }
-import ./mailing { mail_to }
+import ./helpers/inbox { heard_by, mail_to }
 import ./main { play }
 import ./people { invited }
 import ./posting { catch_up, opened, published }
 import ./updates { closing, promising }
-import ./desk
 
 with scenarios
 
@@ -236,7 +235,7 @@ test "Ann is shown the post, publishes it from the desk, and Pat gets it once" w
     expect heard_by("pat", since) == ["Checkout: {no_news_text}"]
     expect mail_to("ann", since).is_empty()
     wait(10s)
-    expect mail_to("ann", since) is [reminder] and reminder.contains("is due in 5 min.")
+    expect mail_to("ann", since) is [only] and only.contains("is due in 5 min.")
   })
 }
 

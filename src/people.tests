@@ -1,9 +1,10 @@
 import calls { Seen }
-import test_tabs { becomes_true, open_tab, wait }
+import test_tabs { becomes_true, wait }
 import server/scenarios { TestClient, anonymous, checkpoint, kill, start }
-import ./account { mailed_code, signed_in }
+import ./account { signed_in }
 import ./desk
 import ./handovers { hand }
+import ./helpers/inbox { mail_to, mailed_code }
 import ./main { play }
 import ./people
 import ./posting { opened }
@@ -14,7 +15,7 @@ import ./roles { Role }
 pub fn invited(name: Str, role: Role = :responder) -> (TestClient, Text) {
   (admin, since) = (signed_in("admin"), checkpoint())
   admin.send(Server.people.invite(name, "{name}@example.com", role))
-  anonymous().send(Server.reset.set_password(mailed_code(name, since), "a-password"))
+  anonymous().send(Server.reset.set_password(mailed_code("reset", name, since), "a-password"))
   (signed_in(name), id_of(admin, name))
 }
 
@@ -32,7 +33,9 @@ test "an admin invites someone as a manager, demotes them, and disables them"
     office.type("Their email", "ann@example.com")
     office.type("Their role", "manager")
     office.click("Invite")
-    anonymous().send(Server.reset.set_password(mailed_code("ann", since), "a-password"))
+    code = mailed_code("reset", "ann", since)
+    expect mail_to("ann", since)[0].starts_with("https://app.example/reset#{code}\n")
+    anonymous().send(Server.reset.set_password(code, "a-password"))
 
     ann = signed_in("ann")
     expect ann.send(Server.people.list()).size == 2
@@ -120,7 +123,7 @@ test "someone who is disabled can't get back in by their password or a mailed li
   play(() => {
     ((_, ann_id), since) = (invited("ann"), checkpoint())
     anonymous().send(Server.reset.send_link("ann@example.com"))
-    code = mailed_code("ann", since)
+    code = mailed_code("reset", "ann", since)
     signed_in("admin").send(Server.people.set_disabled(ann_id, true))
 
     expect anonymous().send(Server.reset.set_password(code, "another-password")) fails _

@@ -2,14 +2,14 @@
 import json
 import tasks
 import server/scenarios { anonymous, checkpoint, move_clock, wait }
-import ./account { mailed_code }
 import ./delivery { begin, end }
 import ./following { ask_as, follow }
+import ./helpers/inbox { mailed_code }
 import ./main { play }
 import ./people { invited }
 import ./posting { opened, published }
-import ./updates { promising }
 import ./reset
+import ./updates { promising }
 
 with scenarios
 
@@ -75,7 +75,7 @@ test "a visitor's live updates are the same whoever's address they ask a passwor
     }) else panic("there are two")
 
     expect for_ann == for_a_stranger
-    expect mailed_code("ann", since) != ""
+    expect mailed_code("reset", "ann", since) != ""
   })
 }
 

@@ -1,6 +1,7 @@
 import test_tabs { open_tab }
 import server/scenarios { anonymous, checkpoint }
-import ./account { mailed_code, sign_in_by_form }
+import ./account { sign_in_by_form }
+import ./helpers/inbox { mail_to, mailed_code }
 import ./main { play }
 import ./people { invited }
 
@@ -10,7 +11,8 @@ test "a mailed link replaces a forgotten password, and works once" with scenario
     tab.click("Forgot your password?")
     tab.type("Email", "ann@example.com")
     tab.click("Send a link")
-    code = mailed_code("ann", since)
+    code = mailed_code("reset", "ann", since)
+    expect mail_to("ann", since)[0].starts_with("https://app.example/reset#{code}\n")
 
     tab.visit("/reset#{code}")
     tab.type("Password", "another-password")

@@ -1,10 +1,21 @@
-// A mail relay that a scene can have refuse mail, or keep it waiting. It passes what it accepts to
-// the usual fake relay, so scenes read their mail as they always do.
+// What a scene can do to the mail relay.
 import net
 import streams
 import tasks
-import server/scenarios
-import ./main { play_beside }
+import server/scenarios { Behavior }
+import ../main { play_beside }
+
+pub fn stop_relay() {
+  scenarios.set_peer_behavior("smtp", Behavior { response: :down }, optional: true)
+}
+
+pub fn start_relay() {
+  scenarios.set_peer_behavior("smtp", Behavior {}, optional: true)
+}
+
+// ## A scripted relay
+// This one can refuse mail, or keep it waiting. It passes what it accepts to the usual fake relay,
+// so scenes read their mail as they always do.
 
 // Where a reply is given. The relay only knows the recipient at the last three.
 pub type Step = greeting | sender | recipient | data | end_of_text
