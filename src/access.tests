@@ -4,18 +4,21 @@ import server/request_search
 import server/scenarios { Reply, TestClient, anonymous }
 import server/two_worlds
 import ../share/incident { Impact, Stage }
-import ./account { signed_in }
-import ./following { asked, follow, use_stop_link }
-import ./handovers { hand }
+import ./account
+import ./following
+import ./handovers
+import ./helpers/followers { asked, follow, use_stop_link }
 import ./helpers/inbox { mailed_code }
+import ./helpers/incidents { catch_up, closing, hand, opened, promising, say_no_news }
+import ./helpers/team { id_of, invited, signed_in }
 import ./main { play }
-import ./no_news { say_no_news }
-import ./people { id_of, invited }
-import ./posting { catch_up, opened }
+import ./no_news
+import ./people
+import ./posting
 import ./privacy { PublicQuery }
 import ./reset
 import ./service
-import ./updates { Update, closing, promising }
+import ./updates { Update }
 
 // The whole team works on the same incidents, so those routes are listed as shared. This finds each
 // export by itself, and fails if a visitor or a lower role can use one that isn't listed for them.

@@ -1,11 +1,12 @@
 import server/scenarios { Behavior, checkpoint, kill, start, wait }
-import ./handovers { hand }
 import ./helpers/inbox { handover, mail_to, miss, reminder, subjects_to }
+import ./helpers/incidents { closing, hand, opened, promising }
 import ./helpers/relay { Relay, Script, Step, everyone, play_with_relay, put_off_then_hold }
+import ./helpers/team { invited }
 import ./main { play }
-import ./people { invited }
-import ./posting { opened }
-import ./updates { Update, closing, promising }
+import ./people
+import ./posting
+import ./updates { Update }
 
 with scenarios, Relay = Script {}
 

@@ -1,31 +1,19 @@
 import test_tabs
 import server/scenarios { anonymous, checkpoint, kill, move_clock, start, wait }
-import ./account { signed_in }
-import ./following { ask_as, asked, follow, use_link }
-import ./handovers { hand }
+import ./following
+import ./helpers/followers { ask_as, asked, follow, use_link }
 import ./helpers/inbox { heard_by, mail_to, mailed_code, miss }
+import ./helpers/incidents {
+  admin_closes, admin_opens, admin_posts, catch_up, closing, hand, opened, promising,
+}
 import ./helpers/relay {
   Relay, Script, play_with_relay, put_off_then_hold, start_relay, stop_relay,
 }
+import ./helpers/team { invited, signed_in }
 import ./main { play }
-import ./people { invited }
-import ./posting { catch_up, opened }
-import ./updates { closing, promising }
+import ./posting
 
 with scenarios, Relay = Script {}
-
-// Opens an incident whose first post is "0", and returns its id.
-pub fn begin(title: Str, minutes: Int = 10_000) -> Text {
-  signed_in("admin").send(Server.posting.open(title, promising(minutes, "0")))
-}
-
-pub fn post(id: Str, text: Str, minutes: Int = 10_000) {
-  signed_in("admin").send(Server.posting.publish(id, promising(minutes, text)))
-}
-
-pub fn end(id: Str) {
-  signed_in("admin").send(Server.posting.publish(id, closing("end")))
-}
 
 test "Pat follows one incident from Berlin, and gets its three posts" with test_tabs {
   play(() => {
@@ -68,7 +56,7 @@ test "times are in the zone of the browser that last confirmed, or else UTC" {
       (none, "09:15 UTC"),
     )
     use_link(asked("pat"), zone)
-    (since, _) = (checkpoint(), begin("A", 15))
+    (since, _) = (checkpoint(), admin_opens("A", 15))
     wait(5s)
     expect mail_to("pat", since)[0].contains("Next update by 1 March 2027, {expected}.")
   })
@@ -76,11 +64,11 @@ test "times are in the zone of the browser that last confirmed, or else UTC" {
 
 test "only someone who confirms in time gets a post, which is the closing one if it's over" {
   play(() => {
-    (id, since) = (begin("A"), checkpoint())
+    (id, since) = (admin_opens("A"), checkpoint())
     (_, lees, sams, spare) =
       (asked("kim", id), asked("lee", id), asked("sam", id), asked("sam", id))
-    post(id, "1")
-    end(id)
+    admin_posts(id, "1")
+    admin_closes(id)
     move_clock(1h)
     use_link(sams)
     wait(5s)
@@ -95,8 +83,8 @@ test "only someone who confirms in time gets a post, which is the closing one if
 
 test "someone who follows an incident both ways gets each post once" {
   play(() => {
-    (a, b) = (begin("A"), begin("B"))
-    post(b, "1")
+    (a, b) = (admin_opens("A"), admin_opens("B"))
+    admin_posts(b, "1")
     since = checkpoint()
     follow("pat", a)
     wait(5s)
@@ -105,8 +93,8 @@ test "someone who follows an incident both ways gets each post once" {
     use_link(mailed_code("follow", "pat", asking_again))
     wait(5s)
     expect heard_by("pat", since) == ["A: 0", "B: 1"]
-    post(a, "1")
-    _ = begin("C")
+    admin_posts(a, "1")
+    _ = admin_opens("C")
     wait(5s)
     expect heard_by("pat", since)[2..].sorted() == ["A: 1", "C: 0"]
   })
@@ -116,11 +104,11 @@ test "a link to a closed incident leaves them with one closing post, whenever th
   play(() => {
     (since, turn) = (checkpoint(), each(0..5))
     if turn == 0 { follow("pat") }
-    id = begin("A")
+    id = admin_opens("A")
     if turn == 1 { follow("pat") }
     code = asked("pat", id)
     if turn == 2 { follow("pat") }
-    end(id)
+    admin_closes(id)
     if turn == 3 { follow("pat") }
     wait(5s)
     use_link(code)
@@ -132,17 +120,17 @@ test "a link to a closed incident leaves them with one closing post, whenever th
 
 test "posts that an outage has held up come in order, with nothing about the miss between them" {
   play(() => {
-    id = begin("A", 15)
+    id = admin_opens("A", 15)
     follow("pat", id)
     wait(5m)
     stop_relay()
     since = checkpoint()
     wait(5m)
-    post(id, "1", 10)
+    admin_posts(id, "1", 10)
     wait(1170s)
-    post(id, "2", 16)
+    admin_posts(id, "2", 16)
     wait(630s)
-    end(id)
+    admin_closes(id)
     wait(10m)
     kill()
     start([])
@@ -157,12 +145,12 @@ test "posts that an outage has held up come in order, with nothing about the mis
 
 test "a crash may repeat a mail, but loses none and keeps their order" {
   play(() => {
-    (id, admin) = (begin("A"), signed_in("admin"))
+    (id, admin) = (admin_opens("A"), signed_in("admin"))
     follow("pat", id)
     wait(5s)
     since = checkpoint()
     stop_relay()
-    post(id, "1")
+    admin_posts(id, "1")
     (same_call, publishing) = (
       admin.with_header("idempotency-key", "second-post"),
       Server.posting.publish(id, promising(600, "2")),
@@ -186,7 +174,7 @@ test "a post waits for a relay that's set up wrongly, and is only skipped for a 
     Relay.answer("pat", "554 5.7.1 Relay access denied", :recipient)
     Relay.answer("kim", "553 5.7.1 Sender address rejected", :recipient)
     Relay.answer("joe", "550 5.1.1 No such user", :recipient)
-    (since, id) = (checkpoint(), begin("A", 60))
+    (since, id) = (checkpoint(), admin_opens("A", 60))
     wait(1s)
     expect heard_by("lee", since) == ["A: 0"]
     wait(5m)
@@ -194,7 +182,7 @@ test "a post waits for a relay that's set up wrongly, and is only skipped for a 
     wait(5m)
     Relay.mend()
     wait(1m)
-    post(id, "1")
+    admin_posts(id, "1")
     wait(2m)
     expect ["pat", "kim", "lee"].all(name => heard_by(name, since) == ["A: 0", "A: 1"])
     expect heard_by("joe", since) == ["A: 1"]
@@ -207,7 +195,7 @@ test "a follower is told once, five minutes after the promised time, whatever th
   play(() => {
     id = opened(invited("meg", :manager).0, 15, "A")
     follow("pat", id)
-    follow("sam", begin("B"))
+    follow("sam", admin_opens("B"))
     wait(5s)
     since = checkpoint()
     wait(1185s)
@@ -225,7 +213,7 @@ test "a follower is told once, five minutes after the promised time, whatever th
     expect mail_to("meg", since, miss).size == 1
 
     catch_up(signed_in("admin"), id)
-    post(id, "1", 1)
+    admin_posts(id, "1", 1)
     wait(7m)
     expect heard_by("pat", since) == ["A: late", "A: 1", "A: late"]
   })
@@ -236,9 +224,9 @@ test "a late notice that's held up comes after the posts before it" {
     follow("pat")
     since = checkpoint()
     stop_relay()
-    id = begin("A", 1)
+    id = admin_opens("A", 1)
     wait(7m)
-    post(id, "1", 1)
+    admin_posts(id, "1", 1)
     kill()
     wait(9m)
     start([])
@@ -252,12 +240,12 @@ test "a late notice that's held up comes after the posts before it" {
 
 test "a late notice that's put off and then kept waiting is dropped if a post comes meanwhile" {
   play_with_relay(() => {
-    id = begin("A", 15)
+    id = admin_opens("A", 15)
     follow("pat", id)
     wait(19m)
     (since, is_answered) = (checkpoint(), each(true, false))
     put_off_then_hold("pat")
-    if is_answered { post(id, "1") }
+    if is_answered { admin_posts(id, "1") }
     wait(10s)
     Relay.release()
     wait(5m)
@@ -269,8 +257,8 @@ test "mail that the relay puts off or drops is tried again, in order" {
   play(() => {
     follow("pat")
     scenarios.set_peer("smtp", each(:status(451), :drop, :stall))
-    id = begin("A")
-    post(id, "1")
+    id = admin_opens("A")
+    admin_posts(id, "1")
     wait(3m)
     since = checkpoint()
     start_relay()
@@ -288,7 +276,7 @@ test "5,000 followers each get a post once, and hold up neither team mail nor a 
       if number % 100 == 99 { move_clock(1h) }
     }
 
-    (since, id) = (checkpoint(), begin("A"))
+    (since, id) = (checkpoint(), admin_opens("A"))
     hand(signed_in("admin"), id, bo_id)
     ask_as("kim")
     wait(9m)

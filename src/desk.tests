@@ -1,13 +1,13 @@
 import calls { Edit }
 import test_tabs { becomes_true, css, open_tab, wait }
 import server/scenarios { anonymous }
-import ./account { sign_in_by_form }
-import ./following { asked, follow }
+import ./helpers/followers { asked, follow }
+import ./helpers/incidents { catch_up, closing, opened, promising, published }
+import ./helpers/team { invited, sign_in_by_form }
 import ./main { play }
-import ./people { invited }
-import ./posting { catch_up, opened, published }
+import ./posting
 import ./service
-import ./updates { Update, closing, promising }
+import ./updates { Update }
 
 with scenarios, test_tabs
 

@@ -1,31 +1,14 @@
 import tasks
 import test_tabs { css, open_tab, role }
 import server/scenarios { anonymous, checkpoint, move_clock, wait }
-import ./account { signed_in }
-import ./delivery { begin, end, post }
 import ./desk
+import ./helpers/followers { ask_as, asked, follow, use_link, use_stop_link }
 import ./helpers/inbox { heard_by, mail_to, mailed_code, newest_code }
+import ./helpers/incidents { admin_closes, admin_opens, admin_posts, closing, opened }
 import ./helpers/relay { start_relay, stop_relay }
+import ./helpers/team { signed_in }
 import ./main { play }
-import ./posting { opened }
-import ./updates { closing }
-
-// Returns the code in the link that's mailed to them. With no `id`, it's for all incidents.
-pub fn asked(name: Str, id: Text? = none) -> Text {
-  since = checkpoint()
-  ask_as(name, id)
-  mailed_code("follow", name, since)
-}
-
-pub fn ask_as(name: Str, id: Text? = none) {
-  anonymous().send(Server.following.ask(id, "{name}@example.com"))
-}
-
-pub fn use_link(code: Str, zone: Text? = none) {
-  anonymous().send(Server.following.confirm(code, zone))
-}
-
-pub fn follow(name: Str, id: Text? = none) { use_link(asked(name, id)) }
+import ./posting
 
 const answer = "Check your mail for a link to confirm."
 
@@ -126,23 +109,21 @@ test "of several requests at once, three send links, and of several presses, one
 
 // ## Stopping
 
-pub fn use_stop_link(code: Str) -> Bool { anonymous().send(Server.following.stop(code)) }
-
 test "a month-old link stops waiting mail and unused links, once its button is pressed"
     with scenarios, test_tabs {
   play(() => {
-    (since, first) = (checkpoint(), begin("A"))
+    (since, first) = (checkpoint(), admin_opens("A"))
     for name in ["pat", "sam"] { follow(name) }
     code = mailed_code("stop", "pat", since)
-    end(first)
+    admin_closes(first)
     wait(5s)
     move_clock(24h * 31)
 
     (unused, tab, today) = (asked("pat"), open_tab("/stop#{code}"), checkpoint())
-    id = begin("B")
+    id = admin_opens("B")
     wait(5s)
     stop_relay()
-    post(id, "1")
+    admin_posts(id, "1")
     tab.click(role(:button, "Stop following"))
     expect tab.has_text(css("main"), "You've stopped following")
     start_relay()
@@ -155,7 +136,7 @@ test "a month-old link stops waiting mail and unused links, once its button is p
     tab.visit("/stop#{code}")
     tab.click(role(:button, "Stop following"))
     expect tab.has_text(css("main"), "This link has nothing left to stop.")
-    post(id, "2")
+    admin_posts(id, "2")
     wait(5s)
     expect heard_by("pat", today) == ["B: 0", "B: 1", "B: 2"]
   })
@@ -163,7 +144,7 @@ test "a month-old link stops waiting mail and unused links, once its button is p
 
 test "stopping leaves team mail and the day's count of links alone" with scenarios {
   play(() => {
-    (since, id) = (checkpoint(), begin("A", 1))
+    (since, id) = (checkpoint(), admin_opens("A", 1))
     for _ in 0..2 { follow("admin", id) }
     code = mailed_code("stop", "admin", since)
     stop_relay()
@@ -180,7 +161,7 @@ test "stopping leaves team mail and the day's count of links alone" with scenari
 
 test "a stop that races a post and a confirmation leaves nothing followed" with scenarios {
   play(() => {
-    (since, id, admin) = (checkpoint(), begin("A"), signed_in("admin"))
+    (since, id, admin) = (checkpoint(), admin_opens("A"), signed_in("admin"))
     follow("pat", id)
     racing = [
       anonymous().new_call(Server.following.stop(mailed_code("stop", "pat", since))),
@@ -190,7 +171,7 @@ test "a stop that races a post and a confirmation leaves nothing followed" with 
     replies = simulate(only: [], () => tasks.map_index(3, i => racing[i].send()))
     expect replies[0].body == "true" and replies[1].status() < 500 and replies[2].status() == 200
     wait(5s)
-    (stopped, _) = (checkpoint(), begin("B"))
+    (stopped, _) = (checkpoint(), admin_opens("B"))
     wait(1m)
     expect mail_to("pat", stopped).is_empty()
   })
@@ -238,7 +219,7 @@ test "each address gets just the posts that it follows, once and in order" (even
       match event {
         :open => {
           number = incidents.size
-          incidents.push(ModelIncident { id: begin("{number}") })
+          incidents.push(ModelIncident { id: admin_opens("{number}") })
           for edit person in people {
             if person.follows_all { person.take_up(number, incidents) }
           }
@@ -250,7 +231,12 @@ test "each address gets just the posts that it follows, once and in order" (even
           count = signed_in("admin").send(Server.desk.follower_count(incident.id))
           expect count == people.count(it => it.followed.has(number))
           incident.latest = if event is :close(_) { "end" } else { "{turn}" }
-          if event is :close(_) { end(incident.id) } else { post(incident.id, incident.latest) }
+          if event is :close(_) {
+            admin_closes(incident.id)
+          } else {
+            admin_posts(incident.id, incident.latest)
+          }
+
           for edit person in people {
             if person.followed.has(number) { person.waiting.push("{number}: {incident.latest}") }
           }

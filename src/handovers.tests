@@ -1,17 +1,13 @@
 import tasks
 import test_tabs { becomes_true, css, wait }
-import server/scenarios { TestClient, anonymous }
+import server/scenarios { anonymous }
+import ./helpers/incidents { catch_up, closing, hand, opened }
+import ./helpers/team { id_of, invited }
 import ./main { play }
-import ./people { id_of, invited }
-import ./posting { catch_up, opened }
-import ./updates { closing }
+import ./people
+import ./posting
 
 with scenarios, test_tabs
-
-// Hands over an incident that hasn't been handed over before.
-pub fn hand(manager: TestClient, id: Str, to_id: Str, note: HandoverNote = "") {
-  manager.send(Server.handovers.hand_over(id, Seen.of(0), to_id, note))
-}
 
 test "a manager hands a late incident over, and it's just as late for its new owner" {
   play(() => {

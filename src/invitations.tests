@@ -1,23 +1,12 @@
 import tasks
 import test_tabs { css }
-import server/scenarios { TestClient, anonymous, checkpoint }
-import ./account { signed_in }
-import ./helpers/inbox { mailed_code }
+import server/scenarios { TestClient, anonymous }
+import ./account
+import ./helpers/team { accept, id_of, invited, send_invitation, signed_in }
 import ./main { play }
-import ./people { id_of, invited }
+import ./people
 import ./reset
 import ./roles { Role }
-
-// Returns the code in the link that's mailed to them.
-fn send_invitation(sender: TestClient, name: Str, role: Role) -> Text {
-  since = checkpoint()
-  sender.send(Server.people.invite(name, "{name}@example.com", role))
-  mailed_code("reset", name, since)
-}
-
-fn accept(code: Str) {
-  anonymous().send(Server.reset.set_password(code, "a-password"))
-}
 
 fn still_invited(staff: TestClient) -> List<Text> {
   staff.send(Server.people.list()).filter(it => it.is_invited).map(it => it.name)
@@ -138,7 +127,7 @@ test "an invitation lasts just as long as its sender could send it" (steps: [Ste
         continue
       }
 
-      follow(edit team, by, step.deed, name)
+      apply_to_model(edit team, by, step.deed, name)
       listed = admin.send(Server.people.list())[1..].map(it => (it.name, it.role, it.is_invited))
       expect listed.sorted_by(it => it.0)
         == team.map((who, it) => (who, it.role, it.sender is not none)).sorted_by(it => it.0)
@@ -162,7 +151,7 @@ fn take_step(step: Step, edit codes: Map<Text, Text>) {
 }
 
 // What NOTES.md says of a step that was allowed.
-fn follow(edit team: Map<Text, Listed>, by: Text, deed: Deed, name: Text) {
+fn apply_to_model(edit team: Map<Text, Listed>, by: Text, deed: Deed, name: Text) {
   if deed is :restart { return }
   if deed is :invite(role) { team[name] = Listed { role, sender: by } }
   var person = copy team.get(name) else panic("{name} was withdrawn")

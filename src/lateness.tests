@@ -2,14 +2,12 @@ import tasks
 import test_tabs { css, open_tab, role, wait }
 import server/scenarios { anonymous, checkpoint, kill, move_clock, start }
 import ../share/promises { Tally }
-import ./account { sign_in_by_form }
-import ./handovers { hand }
 import ./helpers/inbox { mail_to }
+import ./helpers/incidents { closing, hand, opened, promising, published }
+import ./helpers/team { invited, sign_in_by_form }
 import ./main { play }
-import ./people { invited }
-import ./posting { opened, published }
+import ./posting
 import ./record
-import ./updates { closing, promising }
 
 test "lateness that nobody watched outlasts a clock that's set back, a restart and a post"
     with scenarios, test_tabs {

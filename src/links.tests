@@ -1,7 +1,7 @@
 import server/saved_state
 import server/scenarios { checkpoint, move_clock, wait }
 import ../share/incident { minute }
-import ./following { ask_as, asked, follow, use_link }
+import ./helpers/followers { ask_as, asked, follow, use_link }
 import ./helpers/inbox { mail_to, mailed_code }
 import ./helpers/relay { start_relay, stop_relay }
 import ./main { play }

@@ -1,13 +1,11 @@
 import server/scenarios { checkpoint, move_clock, wait }
-import ./account { signed_in }
-import ./delivery { begin, post }
-import ./following { ask_as, follow }
-import ./handovers { hand }
+import ./helpers/followers { ask_as, follow }
 import ./helpers/inbox { heard_by, mail_to, miss, reminder }
+import ./helpers/incidents { admin_opens, admin_posts, closing, hand, opened, promising, published }
 import ./helpers/relay { Relay, Script, Step, everyone, play_with_relay, put_off_then_hold }
-import ./people { invited }
-import ./posting { opened, published }
-import ./updates { Update, closing, promising }
+import ./helpers/team { invited, signed_in }
+import ./posting
+import ./updates { Update }
 
 with scenarios, Relay = Script {}
 
@@ -89,10 +87,10 @@ test "a post is only lost if the relay has its recipient, and says that the addr
     step = each(Step.all)
     for (reply, is_bad) in refusals {
       Relay.answer(everyone, reply, step)
-      (since, id) = (checkpoint(), begin("A"))
+      (since, id) = (checkpoint(), admin_opens("A"))
       wait(20s)
       Relay.mend()
-      post(id, "1")
+      admin_posts(id, "1")
       wait(1m)
       is_lost = is_bad and step is not :greeting | :sender
       expected: List<Text> = if is_lost { ["A: 1"] } else { ["A: 0", "A: 1"] }
@@ -108,10 +106,10 @@ test "addresses that are refused for days hold up nobody else, and then get ever
     for name in names + ["lee"] { follow(name) }
     reply = each("554 5.7.1 Relay access denied", "550 denied", "530 5.7.0 Log in", "421 Busy")
     for name in names { Relay.answer(name, reply, :recipient) }
-    (since, id) = (checkpoint(), begin("A"))
+    (since, id) = (checkpoint(), admin_opens("A"))
     for count, pause in [0s, 7s, 100s, 25h, 100h] {
       wait(pause, jumps: 5)
-      post(id, "{count + 1}")
+      admin_posts(id, "{count + 1}")
       wait(1s)
       expect heard_by("lee", since).size == count + 2
     }

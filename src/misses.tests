@@ -1,14 +1,13 @@
 import server/scenarios { checkpoint, kill, move_clock, start, wait }
-import ./account { signed_in }
-import ./handovers { hand }
 import ./helpers/inbox { mail_to, miss }
+import ./helpers/incidents { closing, hand, opened, promising }
 import ./helpers/relay {
   Relay, Script, play_with_relay, put_off_then_hold, start_relay, stop_relay,
 }
+import ./helpers/team { invited, signed_in }
 import ./main { play }
-import ./people { invited }
-import ./posting { opened }
-import ./updates { closing, promising }
+import ./people
+import ./posting
 
 with scenarios, Relay = Script {}
 

@@ -1,12 +1,12 @@
 import calls { Edit }
 import tasks
 import test_tabs
-import server/scenarios { TestClient, anonymous, checkpoint, consistently, start }
-import ./account { UserName, signed_in }
+import server/scenarios { TestClient, checkpoint, consistently, start }
+import ./account { UserName }
 import ./helpers/inbox { mailed_code }
+import ./helpers/team { accept, id_of, invited, signed_in }
 import ./main { play }
-import ./people { id_of, invited }
-import ./reset
+import ./people
 
 const refusal = "Someone on the team already has that name."
 
@@ -72,7 +72,7 @@ test "an invitation that's refused for its name leaves the earlier link working"
     code = mailed_code("reset", "cy", since)
     expect admin.send(Server.people.invite("admin", "cy@example.com", :manager)) fails e
       and e.message == refusal
-    anonymous().send(Server.reset.set_password(code, "a-password"))
+    accept(code)
     expect signed_in("cy").send(Server.account.my_role()) == :responder
   })
 }

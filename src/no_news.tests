@@ -4,25 +4,18 @@ import time
 import server/scenarios { TestClient, anonymous, checkpoint, kill, move_clock, start, wait }
 import ../share/promises { Tally, tally }
 import ./desk
-import ./following { follow }
-import ./handovers { hand }
+import ./helpers/followers { follow }
 import ./helpers/inbox { heard_by, mail_to }
+import ./helpers/incidents {
+  catch_up, closing, hand, opened, promising, published, say_no_news, shown_to,
+}
+import ./helpers/team { invited }
 import ./main { play }
-import ./people { invited }
-import ./posting { catch_up, opened, published }
-import ./updates { closing, promising }
+import ./people
 
 with scenarios
 
 const no_news_text = "We're still working on this, and have nothing new to report yet."
-
-fn shown_to(responder: TestClient, id: Str) -> Seen<Offer> {
-  Seen.of(responder.send(Server.no_news.offer(id)))
-}
-
-pub fn say_no_news(responder: TestClient, id: Str) {
-  responder.send(Server.no_news.publish(id, shown_to(responder, id)))
-}
 
 // That many minutes past 9:00 on the day that a scene starts.
 fn nine(minutes: Int) -> Moment {

@@ -1,28 +1,15 @@
 import calls { Seen }
 import test_tabs { becomes_true, wait }
-import server/scenarios { TestClient, anonymous, checkpoint, kill, start }
-import ./account { signed_in }
+import server/scenarios { anonymous, checkpoint, kill, start }
 import ./desk
-import ./handovers { hand }
+import ./handovers
 import ./helpers/inbox { mail_to, mailed_code }
+import ./helpers/incidents { hand, opened }
+import ./helpers/team { accept, id_of, invited, signed_in }
 import ./main { play }
 import ./people
-import ./posting { opened }
 import ./reset
 import ./roles { Role }
-
-// Returns someone whom the admin has invited, and their account's id.
-pub fn invited(name: Str, role: Role = :responder) -> (TestClient, Text) {
-  (admin, since) = (signed_in("admin"), checkpoint())
-  admin.send(Server.people.invite(name, "{name}@example.com", role))
-  anonymous().send(Server.reset.set_password(mailed_code("reset", name, since), "a-password"))
-  (signed_in(name), id_of(admin, name))
-}
-
-pub fn id_of(staff: TestClient, name: Str) -> Text {
-  everyone = staff.send(Server.people.list())
-  copy (everyone.first_where(it => it.email == "{name}@example.com") else panic("not listed")).id
-}
 
 test "an admin invites someone as a manager, demotes them, and disables them"
     with scenarios, test_tabs {
@@ -35,7 +22,7 @@ test "an admin invites someone as a manager, demotes them, and disables them"
     office.click("Invite")
     code = mailed_code("reset", "ann", since)
     expect mail_to("ann", since)[0].starts_with("https://app.example/reset#{code}\n")
-    anonymous().send(Server.reset.set_password(code, "a-password"))
+    accept(code)
 
     ann = signed_in("ann")
     expect ann.send(Server.people.list()).size == 2

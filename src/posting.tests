@@ -1,25 +1,14 @@
 // These call the server directly, as anyone could.
 import tasks
-import server/scenarios { TestClient, anonymous, kill, start, wait }
+import server/scenarios { anonymous, kill, start, wait }
 import ../share/promises { Tally, tally }
+import ./helpers/incidents { catch_up, closing, opened, promising, published }
+import ./helpers/team { invited }
 import ./main { play }
-import ./people { invited }
+import ./people
 import ./status
-import ./updates { closing, promising }
 
 with scenarios
-
-// Opens an incident whose next update is due in `minutes`, and returns its id.
-pub fn opened(responder: TestClient, minutes: Int, title: Title = "Checkout is failing") -> Text {
-  responder.send(Server.posting.open(title, promising(minutes)))
-}
-
-// What a visitor is sent.
-pub fn published(id: Str) -> Incident { anonymous().send(Server.status.incident(id)) }
-
-pub fn catch_up(responder: TestClient, id: Str) {
-  responder.send(Server.posting.mark_read(id, Seen.of(Int(published(id).posts.size))))
-}
 
 test "a late post stays on the record, whatever follows it" {
   play(() => {

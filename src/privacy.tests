@@ -2,14 +2,13 @@
 import json
 import tasks
 import server/scenarios { anonymous, checkpoint, move_clock, wait }
-import ./delivery { begin, end }
-import ./following { ask_as, follow }
+import ./helpers/followers { ask_as, follow }
 import ./helpers/inbox { mailed_code }
+import ./helpers/incidents { admin_closes, admin_opens, opened, promising, published }
+import ./helpers/team { invited }
 import ./main { play }
-import ./people { invited }
-import ./posting { opened, published }
+import ./posting
 import ./reset
-import ./updates { promising }
 
 with scenarios
 
@@ -66,7 +65,7 @@ fn ask_for_password(name: Str) {
 
 test "a visitor's live updates are the same whoever's address they ask a password link for" {
   play(() => {
-    (_, id, since) = (invited("ann"), begin("A"), checkpoint())
+    (_, id, since) = (invited("ann"), admin_opens("A"), checkpoint())
     [for_ann, for_a_stranger] = ["ann", "sam"].map(name => {
       updates_around(id, () => {
         wait(3s)
@@ -109,9 +108,9 @@ type Moving = nothing | a_promise_is_missed | another_late_minute | an_incident_
 
 // Returns an incident's id, three seconds before that happens to it.
 fn just_before(moving: Moving) -> Text {
-  id = begin("A", 10)
+  id = admin_opens("A", 10)
   due = published(id).next_due() else panic("it's open")
-  if moving == :an_incident_turns_90_days { end(id) }
+  if moving == :an_incident_turns_90_days { admin_closes(id) }
   happens_at = match moving {
     :nothing => due - 7m
     :a_promise_is_missed => due
@@ -134,7 +133,7 @@ test "nothing that's private moves a visitor's live updates, even as the clock c
     quiet_id = just_before(moving)
     quiet = updates_around(quiet_id, () => {})
     expect quiet.any(line => line.starts_with("/_calls/record/recent 200")) == (moving != :nothing)
-    if published(quiet_id).next_due() is not none { end(quiet_id) }
+    if published(quiet_id).next_due() is not none { admin_closes(quiet_id) }
 
     follow("pat")
     busy = updates_around(just_before(moving), () => {

@@ -1,10 +1,11 @@
 import test_tabs { becomes_true, css, open_tab, role, wait }
 import server/scenarios { anonymous }
 import ../share/incident { incident_with, minute }
+import ./helpers/incidents { closing, opened, promising }
+import ./helpers/team { invited }
 import ./main { play }
-import ./people { invited }
-import ./posting { opened }
-import ./updates { Update, closing, promising }
+import ./posting
+import ./updates { Update }
 
 with scenarios, test_tabs
 

@@ -1,7 +1,7 @@
 import test_tabs { css, open_tab }
 import server/scenarios
+import ./helpers/team { invited }
 import ./main { play }
-import ./people { invited }
 
 with scenarios, test_tabs
 

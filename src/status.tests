@@ -1,10 +1,11 @@
 // What a visitor sees.
 import test_tabs { becomes_true, css, open_tab, role, wait }
 import server/scenarios
+import ./helpers/incidents { closing, opened, promising }
+import ./helpers/team { invited }
 import ./main { play }
-import ./people { invited }
-import ./posting { opened }
-import ./updates { Update, closing, promising }
+import ./posting
+import ./updates { Update }
 
 with scenarios, test_tabs
 

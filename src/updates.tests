@@ -1,12 +1,5 @@
 import ../share/incident { incident_with, minute }
-
-pub fn promising(minutes: Int, text: PostText = "We're on it.") -> Update {
-  Update { text, stage: :investigating, impact: :degraded, next: :in_minutes(minutes) }
-}
-
-pub fn closing(text: PostText = "It's fixed.") -> Update {
-  Update { text, stage: :resolved, impact: :degraded, next: none }
-}
+import ./helpers/incidents { closing, promising }
 
 // Why this can't be posted 40 seconds into minute 10 of an open incident, or "" if it can.
 fn refusal_of(update: Update) -> Text {
