@@ -10,6 +10,15 @@ from contextlib import contextmanager
 ADMIN = {"email": "admin@example.com", "password": "a-password"}
 
 
+def promising(minutes, text):
+    """An update for posting/open or posting/publish, whose next is due in this many minutes."""
+    return closing(text) | {"stage": "monitoring", "next": {"in_minutes": minutes}}
+
+
+def closing(text):
+    return {"text": text, "stage": "resolved", "impact": "degraded"}
+
+
 @contextmanager
 def server(**more_settings):
     settings = {

@@ -3,16 +3,16 @@
 from concurrent.futures import ThreadPoolExecutor
 from urllib.error import HTTPError
 
-from built_server import ADMIN, server
+from built_server import ADMIN, closing, promising, server
 
 INCIDENTS, POSTS_EACH, LONGEST = 1000, 5, 200
+LONGEST_TEXT = "x" * 2000
 
 
 def run_incident(client, post_count):
-    closing = {"text": "x" * 2000, "stage": "resolved", "impact": "degraded"}
-    promising = closing | {"stage": "monitoring", "next": {"in_minutes": 60}}
-    incident_id = client.call("posting/open", title="Checkout is failing", update=promising)
-    for update in [promising] * (post_count - 2) + [closing]:
+    hourly = promising(60, LONGEST_TEXT)
+    incident_id = client.call("posting/open", title="Checkout is failing", update=hourly)
+    for update in [hourly] * (post_count - 2) + [closing(LONGEST_TEXT)]:
         client.call("posting/publish", id=incident_id, update=update)
     return incident_id
 
@@ -33,9 +33,7 @@ with server() as visitor:
 # On top of all that, say "no news yet" as many times in a row as a promise's 7 days allow.
 with server() as admin:
     admin.call("account/sign_in", **ADMIN)
-    first = {"text": "x" * 2000, "stage": "monitoring", "impact": "degraded"}
-    first["next"] = {"in_minutes": 15}
-    incident_id = admin.call("posting/open", title="x" * 120, update=first)
+    incident_id = admin.call("posting/open", title="x" * 120, update=promising(15, LONGEST_TEXT))
     beats = 7 * 24 * 4
     for _ in range(beats - 1):
         shown = admin.call("no_news/offer", id=incident_id)

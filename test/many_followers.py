@@ -6,7 +6,7 @@ import time
 from concurrent.futures import ThreadPoolExecutor
 from urllib.error import HTTPError
 
-from built_server import ADMIN, Client, server
+from built_server import ADMIN, Client, promising, server
 from mail_relay import mail_relay, wait_until
 
 # With the one who asks later, that's all that the site takes in an hour.
@@ -22,9 +22,8 @@ OBJECTIONS = {
 SKIPPED, PUT_OFF, ACCEPTED = FOLLOWERS[:2], FOLLOWERS[2:24], FOLLOWERS[24:]
 
 
-def update(number):
-    text = f"Post {number}. ".ljust(2000, "é")
-    return {"text": text, "stage": "monitoring", "impact": "degraded", "next": {"in_minutes": 60}}
+def numbered(number):
+    return promising(60, f"Post {number}. ".ljust(2000, "é"))
 
 
 def posts_heard(address):
@@ -62,9 +61,9 @@ with mail_relay() as relay, server(**relay.settings) as admin:
 
     released = threading.Event()
     relay.objection = hold_followers_mail
-    incident_id = promptly("posting/open", title="Two\nlines".ljust(120, "é"), update=update(0))
+    incident_id = promptly("posting/open", title="Two\nlines".ljust(120, "é"), update=numbered(0))
     for number in range(1, POSTS):
-        promptly("posting/publish", id=incident_id, update=update(number))
+        promptly("posting/publish", id=incident_id, update=numbered(number))
     assert admin.call("desk/follower_count", id=incident_id) == len(FOLLOWERS)
 
     # Neither team mail nor a link waits for the followers' mail.
@@ -85,7 +84,7 @@ with mail_relay() as relay, server(**relay.settings) as admin:
     # The mail that was called bad has been skipped, and the rest that was refused has waited.
     time.sleep(2)
     relay.objection = lambda address, step: None
-    promptly("posting/publish", id=incident_id, update=update(POSTS))
+    promptly("posting/publish", id=incident_id, update=numbered(POSTS))
     wait_until(lambda: all(len(relay.inboxes[address]) > POSTS + 1 for address in PUT_OFF + ACCEPTED))
     wait_until(lambda: all(posts_heard(address) == [POSTS] for address in SKIPPED), seconds=10)
     assert all(posts_heard(address) == list(range(POSTS + 1)) for address in PUT_OFF + ACCEPTED)

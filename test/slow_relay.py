@@ -2,14 +2,10 @@
 """Checks that mail which is dropped while the relay keeps the server waiting isn't sent."""
 import threading
 
-from built_server import ADMIN, server
+from built_server import ADMIN, promising, server
 from mail_relay import mail_relay, wait_until
 
 PAT = "pat@example.com"
-
-
-def update(text):
-    return {"text": text, "stage": "monitoring", "impact": "degraded", "next": {"in_minutes": 60}}
 
 
 def keep_waiting(address, step):
@@ -19,14 +15,14 @@ def keep_waiting(address, step):
 
 with mail_relay() as relay, server(**relay.settings) as client:
     client.call("account/sign_in", **ADMIN)
-    incident_id = client.call("posting/open", title="Login", update=update("First"))
+    incident_id = client.call("posting/open", title="Login", update=promising(60, "First"))
     client.call("following/ask", email=PAT)
     client.call("following/confirm", code=relay.code_for("follow", PAT))
     stop_code = relay.code_for("stop", PAT)
 
     reached, released = threading.Event(), threading.Event()
     relay.objection = keep_waiting
-    client.call("posting/publish", id=incident_id, update=update("Second"))
+    client.call("posting/publish", id=incident_id, update=promising(60, "Second"))
     wait_until(reached.is_set)
     assert client.call("following/stop", code=stop_code)
     reached.clear()
