@@ -1,8 +1,11 @@
 import server/scenarios { Behavior, checkpoint, kill, start, wait }
 import ./helpers/inbox { handover, mail_to, miss, reminder, subjects_to }
 import ./helpers/incidents { closing, hand, opened, promising }
-import ./helpers/relay { Relay, Script, Step, everyone, play_with_relay, put_off_then_hold }
+import ./helpers/relay {
+  Relay, Script, Step, everyone, play_with_relay, put_off_then_hold, start_relay, stop_relay,
+}
 import ./helpers/team { invited }
+import ./helpers/times { nine, wait_until }
 import ./main { play }
 import ./people
 import ./posting
@@ -144,5 +147,50 @@ test "a reminder that's kept waiting is dropped by a post, even one that promise
     expect not subjects_to("ann", since).has(reminder)
     wait(30s)
     expect subjects_to("ann", since) == [if minutes == 35 { reminder } else { miss }]
+  })
+}
+
+test "a handover's mail that's held up counts to the latest promise, and is dropped by a close" {
+  play(() => {
+    ((ann, _), (_, bo_id), (meg, _)) = (invited("ann"), invited("bo"), invited("meg", :manager))
+    (login, search, since) = (opened(ann, 15, "Login"), opened(ann, 15, "Search"), checkpoint())
+    wait_until(nine(1))
+    stop_relay()
+    for id in [login, search] { hand(meg, id, bo_id) }
+    wait_until(nine(2))
+    ann.send(Server.posting.publish(login, promising(58)))
+    ann.send(Server.posting.publish(search, closing()))
+    wait_until(nine(3))
+    start_relay()
+    wait_until(nine(4))
+    expect mail_to("bo", since) is [only]
+      and only.starts_with("{handover}: Login\n\nThe next update is due in 57 min.")
+    expect mail_to("ann", since).is_empty()
+  })
+}
+
+test "a reminder that's held up goes to whoever owns the incident by then" {
+  play(() => {
+    ((ann, _), (_, bo_id), (meg, _)) = (invited("ann"), invited("bo"), invited("meg", :manager))
+    (id, since) = (opened(ann, 15, "Login"), checkpoint())
+    wait_until(nine(9))
+    stop_relay()
+    wait_until(nine(11))
+    hand(meg, id, bo_id)
+    wait_until(nine(12))
+    start_relay()
+    wait_until(nine(13))
+    expect subjects_to("bo", since).sorted() == [handover, reminder]
+    expect mail_to("ann", since).is_empty()
+  })
+}
+
+test "a promise that's made with six minutes to go has a reminder, and one with five has none" {
+  play(() => {
+    (ann, _) = invited("ann")
+    (_, _, since) = (opened(ann, 5, "Login"), opened(ann, 6, "Search"), checkpoint())
+    wait_until(nine(4) + 50s)
+    expect mail_to("ann", since) is [only]
+      and only.starts_with("{reminder}: Search\n\nThe next update is due in 5 min.")
   })
 }

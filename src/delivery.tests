@@ -10,6 +10,7 @@ import ./helpers/relay {
   Relay, Script, play_with_relay, put_off_then_hold, start_relay, stop_relay,
 }
 import ./helpers/team { invited, signed_in }
+import ./helpers/times { nine, wait_until }
 import ./main { play }
 import ./posting
 
@@ -216,6 +217,22 @@ test "a follower is told once, five minutes after the promised time, whatever th
     admin_posts(id, "1", 1)
     wait(7m)
     expect heard_by("pat", since) == ["A: late", "A: 1", "A: late"]
+  })
+}
+
+test "someone who confirms after a late notice doesn't get that one, but gets the next" {
+  play(() => {
+    (id, since) = (admin_opens("A", 15), checkpoint())
+    follow("pat", id)
+    wait_until(nine(22))
+    expect heard_by("pat", since) == ["A: 0", "A: late"]
+    follow("kim", id)
+    wait_until(nine(25))
+    admin_posts(id, "1", 5)
+    wait_until(nine(36))
+    expect heard_by("kim", since) == ["A: 0", "A: 1", "A: late"]
+    expect mail_to("kim", since)[1].contains("Next update by 1 March 2027, 09:15 UTC.")
+    expect heard_by("pat", since) == ["A: 0", "A: late", "A: 1", "A: late"]
   })
 }
 

@@ -49,6 +49,21 @@ test "a link that an outage has held up counts from when it's sent" with scenari
   })
 }
 
+test "a link that the relay hasn't taken within 24 hours is dropped" with scenarios {
+  play(() => {
+    since = checkpoint()
+    stop_relay()
+    ask_as("pat")
+    wait(23h)
+    ask_as("kim")
+    wait(2h)
+    start_relay()
+    wait(1m)
+    expect mail_to("kim", since) is [only] and only.starts_with("https://app.example/follow#")
+    expect mail_to("pat", since).is_empty()
+  })
+}
+
 test "the site takes 1,000 requests in any hour" {
   var db = State {}
   for (at, tries, expected) in [

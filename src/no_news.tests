@@ -1,6 +1,5 @@
 import tasks
 import test_tabs { BrowserTab, css, open_tab }
-import time
 import server/scenarios { TestClient, anonymous, checkpoint, kill, move_clock, start, wait }
 import ../share/promises { Tally, tally }
 import ./desk
@@ -10,19 +9,13 @@ import ./helpers/incidents {
   catch_up, closing, hand, opened, promising, published, say_no_news, shown_to,
 }
 import ./helpers/team { invited }
+import ./helpers/times { nine, wait_until }
 import ./main { play }
 import ./people
 
 with scenarios
 
 const no_news_text = "We're still working on this, and have nothing new to report yet."
-
-// That many minutes past 9:00 on the day that a scene starts.
-fn nine(minutes: Int) -> Moment {
-  (time.parse("2027-03-01T09:00:00Z") else panic("that's a time")) + 1m * minutes
-}
-
-fn wait_until(at: Moment) { wait(at - Clock.now()) }
 
 test "no news keeps the beat whether it's late or early, and is scored like any post" {
   play(() => {

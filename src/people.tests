@@ -1,6 +1,6 @@
 import calls { Seen }
-import test_tabs { becomes_true, wait }
-import server/scenarios { anonymous, checkpoint, kill, start }
+import test_tabs { becomes_true, css, wait }
+import server/scenarios { TestClient, anonymous, checkpoint, kill, start }
 import ./desk
 import ./handovers
 import ./helpers/inbox { mail_to, mailed_code }
@@ -71,6 +71,44 @@ test "an admin can disable another, even the first, but not themselves" with sce
     ann.send(Server.people.set_disabled(id_of(ann, "admin"), true))
     expect first.send(Server.people.list()) fails e and e.kind is :signed_out
     expect ann.send(Server.people.set_disabled(ann_id, true)) fails e and e.kind is :forbidden
+  })
+}
+
+test "People offers a manager and an admin just the roles and the menus that they may use"
+    with scenarios, test_tabs {
+  play(() => {
+    ((dee, _), (meg, _), _, _) =
+      (invited("dee", :admin), invited("meg", :manager), invited("mo", :manager), invited("ann"))
+    (viewer, offered, changeable): (TestClient, List<Text>, List<Text>) = each(
+      (meg, ["responder"], ["ann"]),
+      (dee, ["responder", "manager", "admin"], ["admin", "meg", "mo", "ann"]),
+    )
+    tab = viewer.open_tab("/people")
+    expect tab.texts(css("select[name=role] option")) == offered
+    expect ["admin", "dee", "meg", "mo", "ann"].all(name => {
+      tab.is_enabled("Change {name}@example.com") == changeable.has(name)
+    })
+  })
+}
+
+test "a manager who is demoted loses a manager's controls, with no reload"
+    with scenarios, test_tabs {
+  play(() => {
+    (meg, meg_id) = invited("meg", :manager)
+    _ = opened(meg, 15, "Login")
+    (desk_tab, settings) = (meg.open_tab("/desk"), meg.open_tab("/account"))
+    controls = [
+      (desk_tab, "People"),
+      (desk_tab, "Hand over Login"),
+      (settings, "People"),
+      (settings, "Rename the service"),
+    ]
+    expect controls.all(((tab, label)) => tab.is_visible(label))
+
+    signed_in("admin").send(Server.people.set_role(meg_id, :responder))
+    wait(5s)
+    expect controls.all(((tab, label)) => not tab.is_visible(label))
+    expect settings.is_visible("Your role is responder.") and desk_tab.is_visible("Login")
   })
 }
 
