@@ -1,4 +1,5 @@
 import server/scenarios { Behavior, checkpoint, kill, start, wait }
+import ../share/incident { incident_with }
 import ./helpers/inbox { handover, mail_to, miss, reminder, subjects_to }
 import ./helpers/incidents { closing, hand, opened, promising }
 import ./helpers/relay {
@@ -193,4 +194,22 @@ test "a promise that's made with six minutes to go has a reminder, and one with 
     expect mail_to("ann", since) is [only]
       and only.starts_with("{reminder}: Search\n\nThe next update is due in 5 min.")
   })
+}
+
+test "a saved reminder goes by its count of posts, and by its time only if it has no count" {
+  (counted, uncounted) = (
+    json.decode<Alert>(
+      `{"incident_id":"a","reason":{"due_soon":"1970-01-01T00:15:00Z"},"post_count":1}`
+    ),
+    json.decode<Alert>(`{"incident_id":"a","reason":{"due_soon":"1970-01-01T00:15:00Z"}}`),
+  )
+  (times, expected): (List<(Int, Int?)>, (Bool, Bool)) = each(
+    ([(0, 15)], (true, true)),
+    ([(0, 15), (11, 15)], (false, true)),
+    ([(0, 15), (11, 30)], (false, false)),
+    ([(0, 15), (11, none)], (false, false)),
+  )
+  incident = incident_with(times)
+  expect (counted.mail().lifetime.covers(incident), uncounted.mail().lifetime.covers(incident))
+    == expected
 }

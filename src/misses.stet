@@ -1,22 +1,25 @@
-// Mail to the owner, the managers and the admins, when a promise is missed.
+// Queues mail to the owner, the managers and the admins, when a promise is missed.
 import json { Json }
 import server/backend { Tx }
 import server/jobs
-import server/members { Member }
 import ../share/incident { Incident }
-import ./alerts
 import ./handovers { can_sign_in }
 import ./mailing
-import ./roles { Role }
 import ./state { database }
+import ./team_mail { Recipient, TeamMail, is_manager }
 
-// The owner is looked up as their mail is sent, and gets none if they're one of those managers.
-type Recipient = manager(id: Text) | owner(unless_among: List<Text>)
-Recipient is Json
-
-// The promise is the one that was outstanding when the incident had `post_count` posts.
+// A mail as it waits in the queue.
 data Miss { incident_id: Text, post_count: Int, recipient: Recipient }
 Miss is Json { is_saved = true }
+
+fn Miss.mail(self) -> TeamMail {
+  TeamMail {
+    incident_id: @incident_id,
+    subject: "We've missed a promised update",
+    recipient: @recipient,
+    lifetime: :until_answered(@post_count),
+  }
+}
 
 data Misses {}
 
@@ -27,7 +30,12 @@ Misses is jobs.Queue {
 
 pub fn add_jobs(edit router: backend.Router) {
   router.background(() => {
-    Misses {}.run_calls(database, :one_peer, job => send(job.value), options: mailing.retries)
+    Misses {}.run_calls(
+      database,
+      :one_peer,
+      job => team_mail.send(job.value.mail()),
+      options: mailing.retries,
+    )
   })
 }
 
@@ -42,30 +50,4 @@ pub fn tell_team(edit tx: Tx, incident_id: Str, incident: Incident) {
       recipient,
     })
   }
-}
-
-fn is_manager(member: Member) -> Bool { member.role >= Role.manager.rank() }
-
-fn send(miss: Miss) {
-  incident = still_unanswered(miss) else return
-  member = recipient_of(miss) else return
-  message = alerts.about(miss.incident_id, incident, "We've missed a promised update")
-  mailing.send(member.name, message, () => still_unanswered(miss) is not none)
-}
-
-fn still_unanswered(miss: Miss) -> Incident? {
-  incident = database.state().saved_incident(miss.incident_id)
-  if incident.posts.size == miss.post_count { incident } else { none }
-}
-
-// This is none if they've left, or it's no longer their concern.
-fn recipient_of(miss: Miss) -> Member? {
-  owner_id = database.state().owner_of(miss.incident_id)
-  member_id = match miss.recipient {
-    :manager(id) => id
-    :owner(managers) => if managers.has(owner_id) { return none } else { owner_id }
-  }
-
-  member = try database.members().get(member_id)
-  if can_sign_in(member) and (is_manager(member) or member.id == owner_id) { member } else { none }
 }

@@ -1,7 +1,9 @@
 import server/scenarios { checkpoint, kill, move_clock, start, wait }
 import ./helpers/inbox { mail_to, miss }
 import ./helpers/incidents { closing, hand, opened, promising }
-import ./helpers/relay { Relay, Script, play_with_relay, put_off_then_hold, start_relay, stop_relay }
+import ./helpers/relay {
+  Relay, Script, play_with_relay, put_off_then_hold, start_relay, stop_relay,
+}
 import ./helpers/team { invited, signed_in }
 import ./main { play }
 import ./people
