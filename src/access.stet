@@ -1,7 +1,13 @@
-// Who may see and do what. Queries and mutations get their rows from these functions, and don't
-// test the user themselves.
+// Who may see and do what. Queries, mutations and mail ask here, and compare no roles themselves.
+// These are decided elsewhere:
+// - An export that takes `User` is only for the team, and one that takes `Staff` for managers.
+// - server/members says whose account a manager may change, and `may_change` only tells the page.
+// - A follower has no account, so following.stet finds their rows by the secret in a link.
+// - invitations.stet works out whose invitations have lapsed.
+// - rules.stet checks every change by tests of its own, so that a slip here can't change those too.
 import calls
-import server/backend { Tx, User }
+import server/backend { Staff, Tx, User }
+import server/members { Member }
 import server/private_rows
 import ../share/incident { Incident }
 import ./lemmas
@@ -97,5 +103,25 @@ pub fn read_count(db: State, user_id: Str, id: Str) -> Int {
   db.read_counts.get((id, user_id)) else 0
 }
 
-// This only decides whether the page offers it. `hand_over` takes a Staff, which is the same test.
-pub fn may_hand_over(user: User) -> Bool { user.role >= Role.manager.rank() }
+// Only someone who can is handed an incident, or mailed about one.
+pub fn can_sign_in(member: Member) -> Bool { not member.invited and not member.disabled }
+
+// ## What managers and admins may do
+
+// An admin is a manager too. This is the test that an export makes by taking a Staff.
+pub fn is_manager(rank: Int) -> Bool { rank >= Role.manager.rank() }
+
+// Each can change those of a lower rank, and admins can also demote or disable each other. Nobody
+// can change their own account, so an admin is always left.
+pub fn may_change(staff: Staff, member: Member) -> Bool {
+  member.role < staff.role
+    or (member.role == staff.role and staff.role >= Role.admin.rank() and member.id != staff.id)
+}
+
+pub fn check_may_invite(staff: Staff, role: Role) { check_at_least(staff, role.lowest_inviter()) }
+
+pub fn check_may_set_roles(staff: Staff) { check_at_least(staff, :admin) }
+
+fn check_at_least(staff: Staff, least: Role) {
+  if staff.role < least.rank() { fail calls.forbidden("You aren't allowed to do that.") }
+}

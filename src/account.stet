@@ -2,6 +2,7 @@
 // publish.
 import calls { Edit }
 import server/backend { Password, Session, Tx, User }
+import ./access
 import ./names
 import ./roles { Role }
 import ./state { database, State }
@@ -17,7 +18,7 @@ pub data Me { name: UserName, is_manager: Bool }
 // This is none for a visitor.
 export query me(user: User?, db: State) -> Me? by anyone {
   member = try user
-  Me { name: name_of(db, member.id), is_manager: member.role >= Role.manager.rank() }
+  Me { name: name_of(db, member.id), is_manager: access.is_manager(member.role) }
 }
 
 export query my_role(user: User) -> Role { roles.with_rank(user.role) }

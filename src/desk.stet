@@ -81,6 +81,6 @@ fn ownership_of(db: State, user: User, id: Str, incident: Incident) -> Ownership
     owner: Colleague { id: owner_id, name: name_of(db, owner_id) },
     is_mine: owner_id == user.id,
     handover_count: access.handovers(db, user, id).size,
-    may_hand_over: access.may_hand_over(user) and incident.closed_at() is none,
+    may_hand_over: access.is_manager(user.role) and incident.closed_at() is none,
   }
 }

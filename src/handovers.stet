@@ -1,9 +1,8 @@
 // Handing an incident to another responder.
 import calls { Seen }
 import server/backend { Staff, Tx, User }
-import server/members { Member }
 import server/private_rows { Private }
-import ./access
+import ./access { can_sign_in }
 import ./account
 import ./alerts
 import ./desk { Colleague }
@@ -18,8 +17,6 @@ export query colleagues(_: User) -> List<Colleague> {
     .filter(can_sign_in)
     .map(member => Colleague { id: member.id, name: account.name_of(database.state(), member.id) })
 }
-
-pub fn can_sign_in(member: Member) -> Bool { not member.invited and not member.disabled }
 
 // `shown` is how many handovers the manager knew of, so they can't undo another's unawares.
 export mutation hand_over(

@@ -3,10 +3,10 @@ import json { Json }
 import server/backend { Tx }
 import server/jobs
 import ../share/incident { Incident }
-import ./handovers { can_sign_in }
+import ./access { can_sign_in, is_manager }
 import ./mailing
 import ./state { database }
-import ./team_mail { Recipient, TeamMail, is_manager }
+import ./team_mail { Recipient, TeamMail }
 
 // A mail as it waits in the queue.
 data Miss { incident_id: Text, post_count: Int, recipient: Recipient }
@@ -42,7 +42,7 @@ pub fn add_jobs(edit router: backend.Router) {
 // Each person has a job of their own, so that trying again for one repeats nobody else's mail.
 pub fn tell_team(edit tx: Tx, incident_id: Str, incident: Incident) {
   managers =
-    tx.members.list().items.filter(it => is_manager(it) and can_sign_in(it)).map(it => it.id)
+    tx.members.list().items.filter(it => is_manager(it.role) and can_sign_in(it)).map(it => it.id)
   for recipient in managers.map(id => Recipient.manager(id)) + [Recipient.owner(managers)] {
     Misses {}.add(edit tx, incident_id, Miss {
       incident_id,

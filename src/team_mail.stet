@@ -3,10 +3,9 @@ import json { Json }
 import server/members { Member }
 import ../share/incident { Incident }
 import ../share/promises { minutes_beyond, waited_until }
-import ./handovers { can_sign_in }
+import ./access { can_sign_in, is_manager }
 import ./mail_settings
 import ./mailing { Message }
-import ./roles { Role }
 import ./state { database }
 
 pub data TeamMail { incident_id: Text, subject: Text, recipient: Recipient, lifetime: Lifetime }
@@ -52,10 +51,9 @@ fn recipient_of(mail: TeamMail) -> Member? {
   }
 
   member = try database.members().get(member_id)
-  if can_sign_in(member) and (is_manager(member) or member.id == owner_id) { member } else { none }
+  is_concerned = is_manager(member.role) or member.id == owner_id
+  if can_sign_in(member) and is_concerned { member } else { none }
 }
-
-pub fn is_manager(member: Member) -> Bool { member.role >= Role.manager.rank() }
 
 fn write(mail: TeamMail, incident: Incident) -> Message {
   link: Href = "{mail_settings.site_url()}/desk/incidents/{mail.incident_id}"
