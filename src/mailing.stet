@@ -5,6 +5,7 @@ import smtp
 import server/jobs
 import server/mail
 import ./mail_settings
+import ./refusals { refusal_in }
 
 pub data Message { subject: Text, text: Text }
 
@@ -20,42 +21,17 @@ pub fn send(to: Str, message: Message, is_wanted: fn() -> Bool) {
 
   relay = mail_settings.mailer().relay
   verdict = mail.try_send_smtp_if(relay, "", addressed(to, message), () => is_wanted())
-  reason = match verdict {
-    :done(_) => return
-    :give_up(why, _) | :retry(why) | :busy(why) | :outcome_unknown(why) => why
-  }
-
+  refusal = refusal_in(verdict) else return
   if not is_wanted() { return }
 
-  codes = codes_for_recipient("{reason}")
-  if codes is some(given) and means_bad_mail(given) {
-    logging.warn("a mail is skipped: {reason}")
-  } else if codes is not none or verdict is :give_up(_, _) {
-    // This may be about just one address, and an ordinary failure would slow the whole queue.
-    logging.warn("a mail will be tried again: {reason}")
-    fail jobs.again_in(longest_wait)
-  } else {
-    jobs.require_sent(verdict)
+  match refusal.remedy {
+    :skip => logging.warn("a mail is skipped: {refusal.reason}")
+    :retry_alone => {
+      logging.warn("a mail will be tried again: {refusal.reason}")
+      fail jobs.again_in(longest_wait)
+    }
+    :retry_with_queue => jobs.require_sent(verdict)
   }
-}
-
-// The codes of a reply that came once the relay knew the recipient. The only send that has a last
-// check gives them just in its reason, as in "the mail was refused (550 5.1.1 at recipients)".
-fn codes_for_recipient(reason: Str) -> Str? {
-  (codes, some(step)) = (try reason.cut('(').1).cut_text(" at ") else return none
-  if ["recipients", "data", "end_of_data"].any(it => step.starts_with(it)) { codes } else { none }
-}
-
-// From RFC 3463 and 7505. The library's verdict won't do, since it also gives up at a bare 550 or
-// 553, which is how some relays say that they're set up wrongly.
-const bad_address = ["5.1.1", "5.1.2", "5.1.3", "5.1.4", "5.1.6", "5.1.10", "5.2.1"]
-const too_large = ["5.2.3", "5.3.4"]
-const bad_content_prefix = "5.6."
-
-fn means_bad_mail(codes: Str) -> Bool {
-  (code, some(status)) = codes.cut(' ') else return false
-  code.starts_with("5")
-    and (bad_address.has(status) or too_large.has(status) or status.starts_with(bad_content_prefix))
 }
 
 fn addressed(to: Str, message: Message) -> smtp.Mail {

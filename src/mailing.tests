@@ -51,7 +51,7 @@ test "mail about a promise arrives just if that's unanswered when the relay is r
 // ## Refusals
 
 // Each reply, and whether RFC 3463 says that its codes mean a bad address or a bad mail.
-const refusals: List<(Text, Bool)> = [
+const replies: List<(Text, Bool)> = [
   ("550 5.1.1 No such user", true),
   ("550-5.1.1 No such user.\r\n550 5.1.1 Check for typos.", true),
   ("550 5.1.2 No such domain", true),
@@ -85,7 +85,7 @@ test "a post is only lost if the relay has its recipient, and says that the addr
   play_with_relay(() => {
     follow("pat")
     step = each(Step.all)
-    for (reply, is_bad) in refusals {
+    for (reply, is_bad) in replies {
       Relay.answer(everyone, reply, step)
       (since, id) = (checkpoint(), admin_opens("A"))
       wait(20s)
