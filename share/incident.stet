@@ -1,6 +1,6 @@
 // An incident and its posts, as they're saved and as everyone sees them. All of this is public.
 import json { Json }
-import ./promises { minutes_late, waited_until }
+import ./promises { gap_end, minutes_late }
 
 // A form shows the message that follows each `where`.
 pub type Title = Text
@@ -88,8 +88,7 @@ pub fn Incident.minutes_open(self) -> Int {
 
 // This ignores seconds, as the times that are shown do.
 fn minutes_between(post: Post, next: Post) -> Int {
-  end = waited_until(next.at, next.seen_late_at)
-  max(0, end.seconds().floor_div(60) - post.at.seconds().floor_div(60))
+  max(0, gap_end(next).seconds().floor_div(60) - post.at.seconds().floor_div(60))
 }
 
 // How bad it is now. Once it's closed, it goes on the record as the worst that it got.

@@ -51,19 +51,30 @@ pub fn waited_until(by_clock: Moment, seen_late_at: Moment?) -> Moment {
   max(by_clock, seen_late_at else by_clock)
 }
 
-pub fn minutes_late(post: Post) -> Int {
-  minutes_beyond(post.was_due, waited_until(post.at, post.seen_late_at))
+// Where the gap before this post ends.
+pub fn gap_end(answer: Post) -> Moment { waited_until(answer.at, answer.seen_late_at) }
+
+// How far the gap after the latest post has run.
+pub fn open_gap_end(incident: Incident, now: Moment) -> Moment {
+  waited_until(now, incident.seen_late_at)
 }
+
+pub fn minutes_late(post: Post) -> Int { minutes_beyond(post.was_due, gap_end(post)) }
 
 // How late the outstanding promise is.
 pub fn minutes_overdue(incident: Incident, now: Moment) -> Int {
-  minutes_beyond(incident.next_due(), waited_until(now, incident.seen_late_at))
+  minutes_beyond(incident.next_due(), open_gap_end(incident, now))
+}
+
+// How many of those minutes are on the record, where no clock can lower them.
+pub fn minutes_recorded(incident: Incident) -> Int {
+  minutes_beyond(incident.next_due(), incident.seen_late_at else return 0)
 }
 
 // When the first late minute that isn't on the record yet has begun. A closed incident has none.
 pub fn next_late_minute(incident: Incident) -> Moment? {
   due = try incident.next_due()
-  due + 1m * minutes_overdue(incident, due) + 1ms
+  due + 1m * minutes_recorded(incident) + 1ms
 }
 
 fn kept_promise(post: Post) -> Bool { post.was_due is not none and minutes_late(post) == 0 }

@@ -49,7 +49,7 @@ pub fn queue_for_followers(edit db: State, edit tx: Tx, id: Text, position: Int)
         == after_queueing(old db, key, key.1 == id and addresses[..done].has(key.0), position)
     }
 
-    queue(edit db, edit tx, address, id, position)
+    ensure_backlog(edit db, edit tx, address, id, position)
   }
 }
 
@@ -74,19 +74,20 @@ pub fn queue_latest_posts(edit db: State, edit tx: Tx, address: Text, ids: [Text
     }
 
     latest = db.saved_incident(id).posts.size - 1
-    queue(edit db, edit tx, address, id, latest)
+    ensure_backlog(edit db, edit tx, address, id, latest)
   }
 }
 
-// A backlog that's there already will come to this post by itself.
-fn queue(edit db: State, edit tx: Tx, address: Text, id: Text, position: Int) {
+// Starts a backlog and its job, which skip the incident's first `posts_skipped` posts. One that's
+// there already will come to the later posts by itself.
+fn ensure_backlog(edit db: State, edit tx: Tx, address: Text, id: Text, posts_skipped: Int) {
   if db.backlogs.has((address, id)) { return }
-  db.backlogs.insert((address, id), Backlog { next_post: position })
+  db.backlogs.insert((address, id), Backlog { next_post: posts_skipped })
   Deliveries {}.add(edit tx, address, Delivery { address, incident_id: id })
 }
 
-// `position` is that of the incident's latest post, whose promise is late.
-pub fn queue_late_notices(edit db: State, edit tx: Tx, id: Text, position: Int) {
+// For the promise in the last of the incident's `post_count` posts.
+pub fn queue_late_notices(edit db: State, edit tx: Tx, id: Text, post_count: Int) {
   for address in db.followers_of(id) {
     invariant every key: (Text, Text) {
       if (old db).backlogs.row(key) is some(was) {
@@ -96,8 +97,9 @@ pub fn queue_late_notices(edit db: State, edit tx: Tx, id: Text, position: Int) 
       }
     }
 
-    queue(edit db, edit tx, address, id, position + 1)
-    _ = db.backlogs.update((address, id), backlog => { backlog.late_post = position })
+    // A follower with no backlog is owed none of those posts, so theirs holds just the notice.
+    ensure_backlog(edit db, edit tx, address, id, posts_skipped: post_count)
+    _ = db.backlogs.update((address, id), backlog => { backlog.late_post = post_count - 1 })
   }
 }
 

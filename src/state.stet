@@ -93,7 +93,8 @@ pub LinkIndexes is store.Indexes<Text, Link> {
   }
 }
 
-// An address's place in an incident's mail, for as long as any of that is waiting.
+// An address's place in an incident's mail, for as long as any of that is waiting. If that's only a
+// late notice, `next_post` is the number of posts.
 pub data Backlog {
   next_post: Int,          // This post is still to be sent, and so is each one after it.
   late_post: Int? = none,  // a post whose promise is owed a late notice, unless another follows it

@@ -2,7 +2,7 @@
 import json { Json }
 import server/members { Member }
 import ../share/incident { Incident }
-import ../share/promises { minutes_beyond, waited_until }
+import ../share/promises { minutes_beyond, open_gap_end }
 import ./access { can_sign_in, is_manager }
 import ./mail_settings
 import ./mailing { Message }
@@ -58,7 +58,7 @@ fn recipient_of(mail: TeamMail) -> Member? {
 fn write(mail: TeamMail, incident: Incident) -> Message {
   link: Href = "{mail_settings.site_url()}/desk/incidents/{mail.incident_id}"
   due = incident.next_due() else panic("the team is only mailed about an open incident")
-  now = waited_until(Clock.now(), incident.seen_late_at)
+  now = open_gap_end(incident, Clock.now())
   Message {
     subject: mail.subject,
     text: "{mail.subject}: {incident.title}\n\n{urgency(due, now)}\n\n{link}\n",

@@ -1,6 +1,6 @@
 // How well an incident's promises were kept, in figures and as a bar.
 import ../../share/incident { Incident }
-import ../../share/promises { Tally, tally, waited_until }
+import ../../share/promises { Tally, gap_end, open_gap_end, tally }
 import ./clock
 import ./times { Time }
 
@@ -38,12 +38,8 @@ fn waits(incident: Incident, now: Moment) -> List<Wait> {
   var found = List<Wait>()
   for i, post in incident.posts {
     due = post.next_due else continue
-    end = if incident.posts.get(i + 1) is some(answer) {
-      waited_until(answer.at, answer.seen_late_at)
-    } else {
-      waited_until(now, incident.seen_late_at)
-    }
-
+    answer = incident.posts.get(i + 1)
+    end = if answer is some(next) { gap_end(next) } else { open_gap_end(incident, now) }
     found.push(Wait { promised: max(min(end, due) - post.at, 0s), beyond: max(end - due, 0s) })
   }
 
