@@ -102,8 +102,8 @@ pub fn tally(incident: Incident, now: Moment) -> Tally {
 // The score with nothing added by the clock, since a promise isn't late at the time that it's made.
 pub fn on_record(incident: Incident) -> Tally { tally(incident, incident.latest().at) }
 
-// These say how the promise in post `i` went, from NOTES.md. They go by when the next post
-// really came, and share neither `was_due` nor a helper with `tally`.
+// These say how the promise in post `i` went, from NOTES.md and README.md. They go by when the
+// next post really came, and share neither `was_due` nor a helper with `tally`.
 spec fn was_kept(incident: Incident, i: Int, now: Moment) -> Bool {
   incident.posts.get(i)?.next_due is not none
     and i + 1 < incident.posts.size

@@ -18,19 +18,7 @@ import ./state { Handover, State }
 
 // The open incidents and their ids, starting with the one whose promise falls due soonest.
 pub fn open_incidents(db: State) -> List<(Text, Incident)> {
-  claim every row in result { row.1.next_due() is not none }
-  claim every id: Text {
-    if db.incidents.row(id) is some(saved) and saved.next_due() is not none {
-      any row in result { row.0 == id }
-    }
-  }
-
-  claim every i in 1..result.size {
-    result[i - 1].1.next_due() is some(sooner)
-      and result[i].1.next_due() is some(later)
-      and sooner <= later
-  }
-
+  claim is_permutation(result, db.incidents.entries().filter(row => row.1.next_due() is not none))
   claim every j in 0..result.size {
     every i in 0..j {
       result[i].1.next_due() is some(sooner)
@@ -38,10 +26,6 @@ pub fn open_incidents(db: State) -> List<(Text, Incident)> {
         and (sooner, result[i].0) < (later, result[j].0)
     }
   }
-
-  claim every (id, incident) in result { db.incidents.row(id) == incident }
-  claim result.all_distinct(row => row.0)
-  claim is_permutation(result, db.incidents.entries().filter(row => row.1.next_due() is not none))
 
   // The index already gives each row once, with ties in the order of their ids, but the store's
   // claims don't show that. The Map and the sort let it be proved.

@@ -2,7 +2,7 @@
 import server/scenarios
 import ./helpers/team { invited }  // so that stet eval has it
 
-// Starts the server and runs a scene. Put any settings that the server needs here, as in "LIMIT=5".
+// Starts the server with its first admin and a fake mail relay, and runs a scene.
 pub fn play(scene: fn()) {
   play_beside(scenarios.no_service, scenarios.mail_relay_address("smtp"), scene)
 }

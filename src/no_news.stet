@@ -105,7 +105,7 @@ fn check_allowed(offered: Offer, read_count: Int, now: Moment) {
 }
 
 // ## What the claims mean
-// These are written from NOTES.md, and share no helper or limit with the code above.
+// These are written from NOTES.md and README.md, and share no helper or limit with the code above.
 
 const quarter_hour = 15 * 60_000_000  // in microseconds
 

@@ -1,4 +1,4 @@
-// A proof that the public queries give away nothing about the team. Nothing calls this.
+// A proof that the public queries give away nothing that's private. Nothing calls this.
 import calls
 import error
 import extra/data_table { Query }
@@ -23,11 +23,11 @@ pub table PublicQuery | route: Str {
 }
 
 // If two States have the same incidents and service name, then a visitor gets the same answers from
-// both, whatever their names, owners, authors, reading and handovers.
+// both, whatever their names, owners, authors, reading, handovers and followers.
 //
 // Any save can make a followed query run again, so an answer that moved with the clock could show
 // when private things are saved. Only the headline may, and privacy.tests watches that one.
-pub fn visitors_learn_nothing_of_the_team(
+pub fn answers_depend_only_on_what_is_public(
   db: State,
   edit other: State,
   asked: PublicQuery,

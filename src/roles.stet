@@ -3,7 +3,7 @@
 
 pub type Role = responder | manager | admin
 
-// The gap is for roles that you add later, since a saved rank can't change its meaning.
+// Accounts are saved with these numbers, so they can't be changed.
 pub table Role.rank(self) -> Int {
   :responder => 0
   :manager   => 1

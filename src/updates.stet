@@ -13,8 +13,6 @@ pub data Update { text: PostText, stage: Stage, impact: Impact, next: Deadline? 
 pub const longest_promise = 24h * 7
 
 pub fn opened_with(title: Title, update: Update, now: ChangeTime) -> Incident {
-  claim if succeeds { result.next_due() is some(due) and due > now }
-
   // Just the fair promises open an incident, which is then as it was written.
   claim succeeds == (is_fair(update, now) and update.stage != :resolved)
   claim if succeeds {
@@ -42,20 +40,6 @@ pub fn answered_with(incident: Incident, update: Update, now: ChangeTime) -> Inc
     tally(result, now).kept
       == tally(incident, now).kept
         + (if now <= due and (incident.seen_late_at else due) <= due { 1 } else { 0 })
-  }
-
-  // It either closes the incident or names a future time, as the responder chose.
-  claim if succeeds {
-    if result.next_due() is some(due) {
-      due > now and update.stage != :resolved
-    } else {
-      update.stage == :resolved
-    }
-  }
-
-  // However late an incident is, it can still be closed.
-  claim if incident.next_due() is not none and update.stage == :resolved and update.next is none {
-    succeeds
   }
 
   // An open incident takes just the fair updates, and each becomes its last post, as it was

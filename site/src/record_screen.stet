@@ -17,21 +17,10 @@ view RecordScreen(
   edit page_size: Int = 25,
 ) at "/record" in Shell {
   live recent = await Server.record.recent()
-  live found = await Server.record.closed(Query {
-    search: @search,
-    filter: @filter,
-    sort: @sort,
-    page: @page,
-    page_size: @page_size,
-  })
 
-  live query = Query {
-    search: @search,
-    filter: @filter,
-    sort: @sort,
-    page: @page,
-    page_size: @page_size,
-  }
+  // An awaited call may only use the view's parameters, so it can't be given @query.
+  live found = await Server.record.closed(query_of(@search, @filter, @sort, @page, @page_size))
+  live query = query_of(@search, @filter, @sort, @page, @page_size)
 
   live table = data_table.table(
     @found.rows,
@@ -61,6 +50,10 @@ view RecordScreen(
       cell={Cell}
     />
   </section>
+}
+
+fn query_of(search: Text, filter: Text, sort: Text, page: Int, page_size: Int) -> Query {
+  Query { search, filter, sort, page, page_size }
 }
 
 fn columns() -> List<data_table.Column> {
