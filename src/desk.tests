@@ -124,6 +124,30 @@ test "a responder opens an incident, follows it up and closes it" {
   })
 }
 
+test "the example in README.md runs as it's written" {
+  play(() => {
+    tab = open_tab("/")
+    tab.click("Team sign-in")
+    sign_in_by_form(tab, "admin", "a-password")
+    tab.click("Open an incident")
+    tab.type("What's wrong?", "Checkout is failing")
+    for (text, presses) in [
+      ("We're looking into it.", ["15 min", "Publish"][..]),
+      ("A certificate expired.", ["Identified", "Publish"]),
+      ("It's fixed.", ["Resolved", "Publish and close", "Close it"]),
+    ] {
+      tab.type(text_field, text)
+      for label in presses { tab.click(label) }
+      wait(1m)
+    }
+
+    tab.click("Public page")
+    expect tab.texts(css(".stats div")) == ["Promises kept 2 of 2", "Minutes waited beyond them 0"]
+    expect tab.texts(css(".timeline .badge"))
+      == ["Promised by 9:31 AM, kept", "Promised by 9:15 AM, kept"]
+  })
+}
+
 test "the form says how many addresses a post will go to, counting each once" {
   play(() => {
     (ann, _) = invited("ann")
