@@ -53,10 +53,10 @@ The proofs trust Stet's store, its sign-in and the server's clock. They end at w
 
 `stet test` runs the real page against the real server, with a simulated clock, network and disk. `stet test --scripts` also runs the built server, and needs Python 3.9 or later.
 
-- **Every screen** is tested for what it shows, even with a stale page, two people at once, a lost reply, a restart or a wrong clock on the device. That includes the team's names and handovers, the offer in the "No news yet" dialog, and the record's order, search, paging and marks. In a tie between promises, the older incident comes first.
+- **Every screen** is tested for what it shows, even with a stale page, two people at once, a lost reply, a restart or a wrong clock on the device. That includes the team's names and handovers, the offer in the "No news yet" dialog, the order of the last four to close, and the record's order, search, paging and marks. It also includes that the older incident comes first in a tie between promises.
 - **Lateness** is tested to reach the record within five seconds, through restarts and changes to the clock.
 - **Accounts and access** are tested for who may use each route, who may send which invitation, and which spellings count as the same name. That no invitation outlasts its sender's right to send it is also checked at every save.
-- **Sending mail** is tested for what each mail says, who gets it and when, which refusals skip it, and that it's dropped once it's stale. Waiting mail is tested through a restart and an upgrade.
+- **Sending mail** is tested for what each mail says, who gets it and when, which refusals skip it, and that it's dropped once it's stale. Waiting mail is tested through a restart and an upgrade. The compiler checks that all mail but invitations and password resets has one way out.
 - **Following** is tested on generated histories, in which each follower gets just their posts, once and in order. The limits on links, which posts a confirmation brings, and that a used link stays used are only tested too. So is that a stop link removes its follower, and that nothing else does.
 - **Privacy** is only tested for what a visitor is told on signing in, resetting a password or following, for when their live updates come, and for whether any other query answers them.
 - **Size** is tested with 5,000 followers in simulation. The built server is tested with 999 followers, 1,000 incidents, a week of "No news yet", the longest requests, and several managers at once. Generated requests look for a panic.
